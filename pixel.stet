@@ -1,0 +1,115 @@
+// A premultiplied pixel in one word, and the arithmetic that blends two of them.
+
+// Red is the low byte, followed by green, blue and alpha. The field is private so that every pixel
+// is made in this module, which has to prove the claim.
+pub type Pixel { word: u32 }
+  claim @red() <= @alpha() and @green() <= @alpha() and @blue() <= @alpha()
+
+pub Pixel is Equal
+
+// Two channels in one word, at bits 0 and 16. The empty byte above each has room for its product.
+const pair_mask: u32 = 0x00ff_00ff
+
+pub fn Pixel.transparent() -> Pixel {
+  claim result.rgba() == [0, 0, 0, 0]
+
+  Pixel { word: 0 }
+}
+
+// Takes channels that are already premultiplied. Returns none if a colour exceeds the alpha.
+pub fn Pixel.of(red: u8, green: u8, blue: u8, alpha: u8) -> Pixel? {
+  claim (result is none) == (red > alpha or green > alpha or blue > alpha)
+  claim if result is some(pixel) { pixel.rgba() == [red, green, blue, alpha] }
+
+  if max(red, max(green, blue)) > alpha { return none }
+  Pixel { word: pack(red, green, blue, alpha) }
+}
+
+// Takes a colour as a paint program or a PNG gives it, and multiplies it by its alpha.
+pub fn Pixel.from_straight(red: u8, green: u8, blue: u8, alpha: u8 = 255) -> Pixel {
+  claim result.red() == scaled(red, alpha)
+  claim result.green() == scaled(green, alpha)
+  claim result.blue() == scaled(blue, alpha)
+  claim result.alpha() == alpha
+
+  Pixel { word: scale(pack(red, green, blue, 255), alpha) }
+}
+
+pub fn Pixel.red(self) -> u8 { u8.wrap(@word) }
+pub fn Pixel.green(self) -> u8 { u8.wrap(@word >> 8) }
+pub fn Pixel.blue(self) -> u8 { u8.wrap(@word >> 16) }
+pub fn Pixel.alpha(self) -> u8 { u8(@word >> 24) }
+pub fn Pixel.rgba(self) -> [u8; 4] { [@red(), @green(), @blue(), @alpha()] }
+
+// Returns what's seen when this pixel is in front of another.
+pub inline fn Pixel.over(self, back: Pixel) -> Pixel {
+  claim result.red() == @red() + scaled(back.red(), 255 - @alpha())
+  claim result.green() == @green() + scaled(back.green(), 255 - @alpha())
+  claim result.blue() == @blue() + scaled(back.blue(), 255 - @alpha())
+  claim result.alpha() == @alpha() + scaled(back.alpha(), 255 - @alpha())
+
+  // These two are why a transparent stretch can be skipped, and an opaque one copied.
+  claim if @alpha() == 0 { result == back }
+  claim if @alpha() == 255 { result == self }
+
+  // No garment makes a hole in what's behind it.
+  claim result.alpha() >= back.alpha()
+
+  // A channel is at most alpha, and gains at most 255 - alpha, so none of the four sums carries.
+  // The claims show that, and `+%` keeps an overflow test out of the callers' vector loops.
+  Pixel { word: @word +% scale(back.word, 255 - @alpha()) }
+}
+
+fn pack(red: u8, green: u8, blue: u8, alpha: u8) -> u32 {
+  u32(red) | (u32(green) << 8) | (u32(blue) << 16) | (u32(alpha) << 24)
+}
+
+// Multiplies each of a word's four bytes by factor / 255.
+inline fn scale(word: u32, factor: u8) -> u32 {
+  claim u8.wrap(result) == scaled(u8.wrap(word), factor)
+  claim u8.wrap(result >> 8) == scaled(u8.wrap(word >> 8), factor)
+  claim u8.wrap(result >> 16) == scaled(u8.wrap(word >> 16), factor)
+  claim result >> 24 == scaled(word >> 24, factor)
+
+  red_blue = scale_pair(word & pair_mask, factor)
+  green_alpha = scale_pair((word >> 8) & pair_mask, factor)
+  joined = red_blue | (green_alpha << 8)
+  prove u8.wrap(joined >> 8) == green_alpha & 0xffff by bits
+  prove u8.wrap(word >> 8) == (word >> 8) & pair_mask & 0xffff by bits
+  joined
+}
+
+// Scales two channels with one multiplication.
+inline fn scale_pair(pair: u32, factor: u8) -> u32 {
+  proved require pair & pair_mask == pair
+  claim result & pair_mask == result
+  claim result & 0xffff == scaled(pair & 0xffff, factor)
+  claim result >> 16 == scaled(pair >> 16, factor)
+
+  products = pair * u32(factor)
+  spec low = Int(pair & 0xffff)
+  spec high = Int(pair >> 16)
+  prove low <= 255 and high <= 255 and pair == high * 0x1_0000 + low
+  prove low * factor <= 255 * 255 and high * factor <= 255 * 255
+  prove products == (high * factor) * 0x1_0000 + low * factor
+  prove products >> 16 == high * factor
+  prove products & 0xffff == low * factor
+  divide_pair(products)
+}
+
+// Divides each half of a word by 255. For a product p of two bytes, and t = p + 128,
+// (t + t / 256) / 256 is exactly p / 255, rounded. No step reaches 2^16, so the halves stay apart.
+inline fn divide_pair(products: u32) -> u32 {
+  proved require products & 0xffff <= 255 * 255 and products >> 16 <= 255 * 255
+  claim result & pair_mask == result
+  claim result & 0xffff == rounded(products & 0xffff)
+  claim result >> 16 == rounded(products >> 16)
+
+  biased = products + 0x0080_0080
+  ((biased + ((biased >> 8) & pair_mask)) >> 8) & pair_mask
+}
+
+spec fn scaled(channel: Int, factor: Int) -> Int { rounded(channel * factor) }
+
+// The whole number nearest to product / 255. There are no ties, since 255 is odd.
+spec fn rounded(product: Int) -> Int { (2 * product + 255) / 510 }
