@@ -2,6 +2,9 @@
 
 pub module
 
+import ./image
 import ./pixel
 
 pub type Pixel = pixel.Pixel
+pub type Image = image.Image
+pub type BadImage = image.BadImage
