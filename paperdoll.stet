@@ -4,7 +4,9 @@ pub module
 
 import ./image
 import ./pixel
+import ./sprite
 
 pub type Pixel = pixel.Pixel
 pub type Image = image.Image
 pub type BadImage = image.BadImage
+pub type Sprite = sprite.Sprite
