@@ -56,12 +56,24 @@ fn Patch.pixel_at(self, x: F64, y: F64) -> Pixel {
   )
 }
 
+// Flips a shape from left to right, within an image of the given width.
+pub fn Shape.mirrored(self, width: F64) -> Shape {
+  match self {
+    :oval(x, y, x_radius, y_radius) => :oval(width - x, y, x_radius, y_radius)
+    :limb(x, y, radius, end_x, end_y, end_radius) =>
+      :limb(width - x, y, radius, width - end_x, end_y, end_radius)
+    :flare(x, top, top_radius, hem, hem_radius) =>
+      :flare(width - x, top, top_radius, hem, hem_radius)
+  }
+}
+
 // Roughly how far a point is inside the shape. It's negative outside.
 fn Shape.depth(self, x: F64, y: F64) -> F64 {
   match self {
     :oval(centre_x, centre_y, x_radius, y_radius) => {
-      reach = length((x - centre_x) / x_radius, (y - centre_y) / y_radius)
-      (1.0 - reach) * min(x_radius, y_radius)
+      (u, v) = ((x - centre_x) / x_radius, (y - centre_y) / y_radius)
+      (reach, slope) = (length(u, v), length(u / x_radius, v / y_radius))
+      if slope == 0.0 { min(x_radius, y_radius) } else { (1.0 - reach) * reach / slope }
     }
     :limb(start_x, start_y, radius, end_x, end_y, end_radius) => {
       (run, rise) = (end_x - start_x, end_y - start_y)

@@ -15,3 +15,8 @@ test "a shadow is half as dark at its edge, and may hang off the image" {
   image = paint(60, [Patch { shape, colour: 0, fabric: :blurred, opacity: 0.8 }])
   expect [0, 30, 50].map(x => image.pixels[x].alpha()) == [204, 102, 0]
 }
+
+test "a long shadow fades out before the end of its bounds" {
+  shape = Shape.oval(0.0, 0.0, 50.0, 5.0)
+  expect paint(80, [Patch { shape, colour: 0, fabric: :blurred }]).get(68, 0) == Pixel.transparent()
+}
