@@ -1,5 +1,5 @@
 import random
-import ./plain
+import ./test/plain
 
 const red = Pixel.from_straight(255, 0, 0)
 const blue = Pixel.from_straight(0, 0, 255)

@@ -1,7 +1,7 @@
 // Drags a hat round a paper doll for 300 frames, says how long that took, and saves the last frame.
 
 import io
-import paperdoll { Image }
+import paperdoll { Image, Sprite }
 import ./bmp
 import ./wardrobe
 
@@ -9,7 +9,7 @@ const frames = 300
 
 fn main() {
   // Indexing is done once, when the garments are loaded.
-  outfit = wardrobe.sprites()
+  outfit = wardrobe.paint_all(image => Sprite.new(image))
 
   // The one canvas is used for every frame.
   var canvas = Image.new(wardrobe.side, wardrobe.side)

@@ -2,7 +2,7 @@
 // would export it, so most of it is empty.
 
 import math { tau }
-import paperdoll { Layer, Sprite }
+import paperdoll { Image, Layer, Sprite }
 import ./paint { Fabric, Patch, Shape, paint }
 
 pub const side = 1000
@@ -18,9 +18,9 @@ const ink: u32 = 0x33243a
 // The last layers are the hat and all that's on it, which the player drags together.
 const dragged_layers = 5
 
-// Paints and indexes every layer, from back to front.
-pub fn sprites() -> List<Sprite> {
-  (room() + doll() + clothes() + hat()).map(patches => Sprite.new(paint(side, patches)))
+// Paints every layer, from back to front, and returns what `keep` makes of each one's image.
+pub fn paint_all<T: Owned>(keep: fn(Image) -> T) -> List<T> {
+  (room() + doll() + clothes() + hat()).map(patches => keep(paint(side, patches)))
 }
 
 // Places the layers for one frame. In each 100 frames, the hat leaves the doll's head, passes over

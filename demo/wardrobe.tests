@@ -1,5 +1,3 @@
-import paperdoll { Image }
-
 test "the doll has thirty layers, of which the hat's are dragged" {
   expect (room() + doll() + clothes() + hat()).size == 30
   expect hat().size == dragged_layers

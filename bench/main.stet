@@ -1,0 +1,82 @@
+// Checks the built code, with its real vector instructions, at the size that the spec speaks of.
+
+import paperdoll { Image, Layer, Pixel, Sprite }
+import ../demo/wardrobe { side }
+import ../test/plain
+
+const frames = 300
+
+// The spec asks for "seconds". This leaves room for a slow and busy machine.
+const time_limit = 30s
+
+data Mismatch { scene: Text }
+data TooSlow { scene: Text, milliseconds: Int }
+
+fn main() {
+  check_every_blend()
+  check_scene("the doll", wardrobe.paint_all(image => image))
+  check_scene("thirty veils", List.filled_by(30, veil))
+}
+
+// Blends every valid colour and alpha over every value of a channel, in each colour's place.
+fn check_every_blend() {
+  back = Image.filled_by(256, 256, (x, _) => Pixel.from_straight(255, 255, 255, u8(x)))
+  var canvas = Image.new(256, 256)
+  for alpha in 0..=255 {
+    front = Image.filled_by(256, 256, (_, y) => {
+      level = y % (alpha + 1)
+      Pixel.of(u8(level), u8(alpha - level), u8(level), u8(alpha))
+        else panic("level is at most alpha")
+    })
+
+    sprites = [Sprite.new(back), Sprite.new(front)]
+    layers = [Layer { sprite: sprites[0] }, Layer { sprite: sprites[1] }]
+    paperdoll.compose(edit canvas, layers)
+    compare("alpha {alpha}", canvas, [copy back, front], layers)
+  }
+}
+
+// A layer with nothing to skip or copy, which is the most work that one can be.
+fn veil(number: Int) -> Image {
+  Image.filled_by(side, side, (x, y) => {
+    Pixel.from_straight(
+      u8.wrap(x),
+      u8.wrap(y),
+      u8.wrap(number * 37),
+      u8(1 + (x + 3 * y + number) % 60),
+    )
+  })
+}
+
+// Times the hat's whole drag, and compares frames in which it's home or over an edge.
+fn check_scene(scene: Str, images: [Image]) {
+  outfit = images.map(image => Sprite.new(image))
+  var canvas = Image.new(side, side)
+  start = Clock.monotonic()
+  for frame in 0..frames {
+    paperdoll.compose(edit canvas, wardrobe.layers_at(frame, outfit))
+  }
+
+  elapsed = Clock.monotonic() - start
+  Console.print("{scene}: {frames} frames in {elapsed.ms()} ms")
+  if elapsed > time_limit { fail TooSlow { scene, milliseconds: elapsed.ms() } }
+
+  for frame in [0, 6, 26, 41, 77] {
+    layers = wardrobe.layers_at(frame, outfit)
+    paperdoll.compose(edit canvas, layers)
+    compare("{scene}, frame {frame}", canvas, images, layers)
+  }
+}
+
+fn compare(scene: Str, canvas: Image, images: [Image], layers: [Layer]) {
+  sheets = List.filled_by(images.size, i => plain.Sheet {
+    width: images[i].width,
+    height: images[i].height,
+    rgba: images[i].to_rgba(),
+    x: layers[i].x,
+    y: layers[i].y,
+  })
+
+  expected = plain.compose(canvas.width, canvas.height, [0, 0, 0, 0], sheets)
+  if canvas.to_rgba() != expected { fail Mismatch { scene } }
+}
