@@ -18,22 +18,36 @@ pub type Sprite = sprite.Sprite
 // borrows its sprite, so it costs nothing to make new ones for each frame.
 pub data Layer { sprite: read Sprite, x: Int = 0, y: Int = 0 }
 
+// The canvas is drawn in bands of this many lines. A band stays in the cache while it gets all of
+// its layers, and reads each sprite in one long run. Going a line at a time was nearly twice as
+// slow.
+const band_height = 32
+
 // Redraws the whole canvas: the background, and then the layers, of which the first is at the back.
+// The bands are shared among the idle cores.
 pub fn compose(edit canvas: Image, layers: [Layer], background: Pixel = Pixel.transparent()) {
   if canvas.pixels.is_empty() { return }
 
   width = canvas.width
-  for y in 0..canvas.height {
-    compose_line(edit canvas.pixels[y * width..(y + 1) * width], y, layers, background)
-  }
+  canvas.pixels.parallel_chunks(band_height * width, (start, edit band) => {
+    compose_band(edit band, width, start / width, layers, background)
+  })
 }
 
-// A line gets all of its layers before the next is begun, so that it stays in the fastest cache.
-simd fn compose_line(edit line: [Pixel], y: Size, layers: [Layer], background: Pixel) {
-  line.fill(background)
+simd fn compose_band(
+  edit band: [Pixel],
+  width: Size,
+  top: Size,
+  layers: [Layer],
+  background: Pixel,
+) {
+  band.fill(background)
+  height = band.size / width
   for layer in layers {
-    // This overflows only for a layer that's far above the canvas.
-    row = Int(y).checked_sub(layer.y) else continue
-    layer.sprite.draw_row(row, layer.x, edit line)
+    for y in 0..height {
+      // This overflows only for a layer that's far above the canvas.
+      row = Int(top + y).checked_sub(layer.y) else continue
+      layer.sprite.draw_row(row, layer.x, edit band[y * width..(y + 1) * width])
+    }
   }
 }

@@ -39,6 +39,18 @@ test "a dragged hat leaves no trail, and doesn't wrap round an edge" {
   }
 }
 
+test "a layer carries on from one band into the next, and into a short last one" {
+  height = 2 * band_height + each(-1, 0, 1)
+  top = band_height + each(-2, -1, 0, 1)
+  ribbon = Image.filled_by(2, height, (_, y) => Pixel.from_straight(u8(y), 0, 0))
+  sprite = Sprite.new(ribbon)
+  var canvas = Image.new(2, height)
+  compose(edit canvas, [Layer { sprite, y: top }], blue)
+  for y in 0..height {
+    expect canvas.get(1, y) == (ribbon.get(1, y - top) else blue)
+  }
+}
+
 test "a layer can be as far away as a number can say" {
   far = [Int.min_value(), Int.min_value() + 1, -(1 << 32), 1 << 32, Int.max_value()]
   hat = patch(9, 9, red)
@@ -67,7 +79,7 @@ fn random_rgba(edit rng: random.Rng, alpha: Int) -> [u8; 4] {
 // Evenly random pixels would never make a span to skip or copy, so these come in stretches. The
 // sheet can be larger than the canvas, hang over any edge, or just miss it.
 fn random_sheet(edit rng: random.Rng, canvas: Image) -> plain.Sheet {
-  (width, height) = (rng.below(100), rng.below(6))
+  (width, height) = (rng.below(100), rng.below(canvas.height + 6))
   var rgba = List<u8>()
   while rgba.size < 4 * width * height {
     kind = rng.below(4)
@@ -85,7 +97,10 @@ fn random_sheet(edit rng: random.Rng, canvas: Image) -> plain.Sheet {
 
 test "every frame equals the plain version's" (seed: Int) {
   var rng = random.new(seed)
-  var canvas = Image.new(1 + rng.below(90), 1 + rng.below(6))
+
+  // A wide canvas has many spans, and a tall one has several bands.
+  (max_width, max_height) = if rng.below(2) == 0 { (90, 6) } else { (6, 3 * band_height) }
+  var canvas = Image.new(1 + rng.below(max_width), 1 + rng.below(max_height))
 
   // The second frame is drawn on what the first one left.
   for _ in 0..2 {
