@@ -1,7 +1,5 @@
 // A rectangle of pixels, and the way in and out for raw bytes.
 
-must only panic explicitly
-
 import ./pixel { Pixel }
 
 // The pixels run left to right, and then top to bottom. They can be changed freely, since there's

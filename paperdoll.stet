@@ -5,6 +5,9 @@
 
 pub module
 
+// Neither a bad image nor a far-flung layer should be able to crash a game.
+must only panic explicitly
+
 import ./image
 import ./pixel
 import ./sprite
@@ -26,6 +29,8 @@ const band_height = 32
 // Redraws the whole canvas: the background, and then the layers, of which the first is at the back.
 // The bands are shared among the idle cores.
 pub fn compose(edit canvas: Image, layers: [Layer], background: Pixel = Pixel.transparent()) {
+  claim never panics
+
   if canvas.pixels.is_empty() { return }
 
   width = canvas.width
@@ -41,6 +46,8 @@ simd fn compose_band(
   layers: [Layer],
   background: Pixel,
 ) {
+  require width > 0
+
   band.fill(background)
   height = band.size / width
   for layer in layers {

@@ -20,6 +20,7 @@ pub type Sprite {
   rows: List<List<Span>>,
   pixels: List<Pixel>,
 }
+  claim every spans in @rows { all_fit(spans, @width, @pixels.size) }
 
 // Indexes an image. The sprite has its own copy of the pixels that it needs.
 pub fn Sprite.new(image: Image) -> Sprite {
@@ -32,8 +33,15 @@ pub fn Sprite.new(image: Image) -> Sprite {
 }
 
 fn Sprite.add_row(edit self, row: [Pixel]) {
+  proved require row.size <= @width
+
   var spans = List<Span>(), previous = Cover.transparent
   for start in 0..row.size by block_size {
+    invariant @pixels.size >= old @pixels.size and all_fit(spans, @width, @pixels.size)
+    invariant if previous != :transparent {
+      spans.last() is some(last) and last.end == min(start, row.size)
+    }
+
     end = min(start + block_size, row.size)
     cover = cover_of(row[start..end])
     if cover != :transparent {
@@ -84,4 +92,11 @@ inline fn blend(front: [Pixel], edit back: [Pixel]) {
   require front.size == back.size
 
   for i in 0..back.size { back[i] = front[i].over(back[i]) }
+}
+
+// Whether each span is within the sprite's width, and has all of its pixels in the sprite's list.
+spec fn all_fit(spans: [Span], width: Int, pixel_count: Int) -> Bool {
+  every span in spans {
+    span.start < span.end <= width and span.offset + (span.end - span.start) <= pixel_count
+  }
 }
