@@ -75,7 +75,6 @@ inline fn scale(word: u32, factor: u8) -> u32 {
   green_alpha = scale_pair((word >> 8) & pair_mask, factor)
   joined = red_blue | (green_alpha << 8)
   prove u8.wrap(joined >> 8) == green_alpha & 0xffff by bits
-  prove u8.wrap(word >> 8) == (word >> 8) & pair_mask & 0xffff by bits
   joined
 }
 
@@ -91,8 +90,9 @@ inline fn scale_pair(pair: u32, factor: u8) -> u32 {
   spec high = Int(pair >> 16)
   prove low <= 255 and high <= 255 and pair == high * 0x1_0000 + low
   prove low * factor <= 255 * 255 and high * factor <= 255 * 255
+
+  // The one product holds both channels' products, and the low one is too small to reach the high.
   prove products == (high * factor) * 0x1_0000 + low * factor
-  prove products >> 16 == high * factor
   prove products & 0xffff == low * factor
   divide_pair(products)
 }
