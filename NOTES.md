@@ -11,3 +11,9 @@
 4. I can drag a layer anywhere. The part that's off the canvas is cut away, and never wraps round or crashes the game.
 5. Nothing of the last frame shows in the next one.
 6. A few hundred frames of thirty layers on a million pixels take seconds.
+
+## Other rules
+- A layer's x and y are its top left corner, in whole pixels from the canvas's top left. x runs right, and y runs down.
+- A canvas or a garment may have no width or no height. Nothing is drawn, and it isn't an error.
+- A colour with an alpha of 0, which some programs use for a glow, is refused like any other colour above its alpha.
+- Bytes with straight alpha can only be refused if some colour exceeds its alpha. Otherwise they're taken as premultiplied.
