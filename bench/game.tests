@@ -1,0 +1,19 @@
+test "the wardrobe has a few backdrops, and one garment in five is translucent" {
+  kinds = List.filled_by(garment_count, garment => kind_of(garment))
+  expect kinds.count(kind => kind == :backdrop) == 4
+  expect kinds.count(kind => kind is :veil | :lace | :shadow) == garment_count / 5
+}
+
+test "a drag takes a garment's middle to all four edges, and then home" {
+  var player = Player.new(), middles = List<(Int, Int)>()
+  for frame in frames_per_drag * 5..frames_per_drag * 6 {
+    player.play(frame)
+    worn = player.outfit[player.dragged]
+    home = cut_of(worn.garment)
+    middles.push((worn.x + home.x.to_int_clamped(0, side), worn.y + home.y.to_int_clamped(0, side)))
+  }
+
+  expect middles.any(((x, _)) => x < 5) and middles.any(((x, _)) => x > side - 5)
+  expect middles.any(((_, y)) => y < 5) and middles.any(((_, y)) => y > side - 5)
+  expect player.outfit.all(worn => worn.x == 0 and worn.y == 0)
+}
