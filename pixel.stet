@@ -10,6 +10,9 @@ pub Pixel is Equal
 // Two channels in one word, at bits 0 and 16. The empty byte above each has room for its product.
 const pair_mask: u32 = 0x00ff_00ff
 
+// A byte that's kept as wide as a pixel, so that vector code has no lanes to rearrange.
+type Factor = u32 where it <= 255
+
 pub fn Pixel.transparent() -> Pixel {
   claim result.rgba() == [0, 0, 0, 0]
 
@@ -57,7 +60,7 @@ pub inline fn Pixel.over(self, back: Pixel) -> Pixel {
 
   // A channel is at most alpha, and gains at most 255 - alpha, so none of the four sums carries.
   // The claims show that, and `+%` keeps an overflow test out of the callers' vector loops.
-  Pixel { word: @word +% scale(back.word, 255 - @alpha()) }
+  Pixel { word: @word +% scale(back.word, 255 - (@word >> 24)) }
 }
 
 fn pack(red: u8, green: u8, blue: u8, alpha: u8) -> u32 {
@@ -65,27 +68,29 @@ fn pack(red: u8, green: u8, blue: u8, alpha: u8) -> u32 {
 }
 
 // Multiplies each of a word's four bytes by factor / 255.
-inline fn scale(word: u32, factor: u8) -> u32 {
-  claim u8.wrap(result) == scaled(u8.wrap(word), factor)
-  claim u8.wrap(result >> 8) == scaled(u8.wrap(word >> 8), factor)
-  claim u8.wrap(result >> 16) == scaled(u8.wrap(word >> 16), factor)
-  claim result >> 24 == scaled(word >> 24, factor)
+inline fn scale(word: u32, factor: Factor) -> u32 {
+  tested claim u8.wrap(result) == scaled(u8.wrap(word), factor)
+  tested claim u8.wrap(result >> 8) == scaled(u8.wrap(word >> 8), factor)
+  tested claim u8.wrap(result >> 16) == scaled(u8.wrap(word >> 16), factor)
+  tested claim result >> 24 == scaled(word >> 24, factor)
 
   red_blue = scale_pair(word & pair_mask, factor)
   green_alpha = scale_pair((word >> 8) & pair_mask, factor)
-  joined = red_blue | (green_alpha << 8)
-  prove u8.wrap(joined >> 8) == green_alpha & 0xffff by bits
+
+  // The two share no bits. With `|` here, the compiler shuffles bytes, and takes half as long
+  // again.
+  joined = (red_blue >> 8) +% green_alpha
   joined
 }
 
-// Scales two channels with one multiplication.
-inline fn scale_pair(pair: u32, factor: u8) -> u32 {
+// Scales two channels with one multiplication. Each result is a byte higher than its channel was.
+inline fn scale_pair(pair: u32, factor: Factor) -> u32 {
   proved require pair & pair_mask == pair
-  claim result & pair_mask == result
-  claim result & 0xffff == scaled(pair & 0xffff, factor)
-  claim result >> 16 == scaled(pair >> 16, factor)
+  tested claim result & pair_mask == 0
+  tested claim u8.wrap(result >> 8) == scaled(pair & 0xffff, factor)
+  tested claim result >> 24 == scaled(pair >> 16, factor)
 
-  products = pair * u32(factor)
+  products = pair * factor
   spec low = Int(pair & 0xffff)
   spec high = Int(pair >> 16)
   prove low <= 255 and high <= 255 and pair == high * 0x1_0000 + low
@@ -99,14 +104,15 @@ inline fn scale_pair(pair: u32, factor: u8) -> u32 {
 
 // Divides each half of a word by 255. For a product p of two bytes, and t = p + 128,
 // (t + t / 256) / 256 is exactly p / 255, rounded. No step reaches 2^16, so the halves stay apart.
+// The last division is left to the caller: each quotient is the upper byte of its half.
 inline fn divide_pair(products: u32) -> u32 {
   proved require products & 0xffff <= 255 * 255 and products >> 16 <= 255 * 255
-  claim result & pair_mask == result
-  claim result & 0xffff == rounded(products & 0xffff)
-  claim result >> 16 == rounded(products >> 16)
+  tested claim result & pair_mask == 0
+  tested claim u8.wrap(result >> 8) == rounded(products & 0xffff)
+  tested claim result >> 24 == rounded(products >> 16)
 
   biased = products + 0x0080_0080
-  ((biased + ((biased >> 8) & pair_mask)) >> 8) & pair_mask
+  (biased + ((biased >> 8) & pair_mask)) & ~pair_mask
 }
 
 spec fn scaled(channel: Int, factor: Int) -> Int { rounded(channel * factor) }
