@@ -18,6 +18,9 @@ pub BadImage is Shown {
   }
 }
 
+// Bytes are converted this many pixels at a time, on the idle cores.
+const chunk_size = 16 * 1024
+
 // Makes a transparent image.
 pub fn Image.new(width: Size, height: Size) -> Image {
   require width * height <= Size.max_items()
@@ -35,32 +38,64 @@ pub fn Image.filled_by(width: Size, height: Size, pixel_at: fn(Int, Int) -> Pixe
 
 // Reads premultiplied red, green, blue and alpha bytes, with no padding between the rows.
 pub fn Image.from_rgba(width: Size, height: Size, bytes: [u8]) -> Image fails BadImage {
-  claim succeeds == (bytes.size == 4 * width * height and is_premultiplied(bytes))
-  claim if succeeds { result.width == width and result.height == height }
-  claim if succeeds { are_bytes_of(bytes, result.pixels) }
+  tested claim succeeds == (bytes.size == 4 * width * height and is_premultiplied(bytes))
+  tested claim if succeeds { result.width == width and result.height == height }
+  tested claim if succeeds { are_bytes_of(bytes, result.pixels) }
 
   count = bytes.size / 4
   if bytes.size % 4 != 0 or width.checked_mul(height) != count { fail :wrong_size }
 
-  var pixels = List<Pixel>()
-  pixels.reserve(count)
-  for i in 0..count {
-    at = 4 * i
-    pixel = Pixel.of(bytes[at], bytes[at + 1], bytes[at + 2], bytes[at + 3])
-      else fail :not_premultiplied(i % width, i / width)
-    pixels.push(pixel)
-  }
+  var pixels = List.filled(count, Pixel.transparent())
+  pixels.parallel_chunks(chunk_size, (start, edit chunk) => {
+    end = start + chunk.size
+    if not read_pixels(bytes[4 * start..4 * end], edit chunk) { check(width, bytes, start, end) }
+  })
 
   Image { width, height, pixels }
 }
 
+// Returns whether every pixel was valid. It doesn't stop at a bad one, so that it's a vector loop.
+simd fn read_pixels(bytes: [u8], edit pixels: [Pixel]) -> Bool {
+  require bytes.size == 4 * pixels.size
+
+  var lost: u32 = 0
+  for i in 0..pixels.size {
+    word = bytes.load_le32(4 * i)
+    pixel = Pixel.of_word(word) else Pixel.transparent()
+    pixels[i] = pixel
+    lost |= pixel.to_word() ^ word
+  }
+
+  lost == 0
+}
+
+// Fails at the first of the pixels start..end that has a colour above its alpha.
+fn check(width: Size, bytes: [u8], start: Size, end: Size) fails BadImage {
+  require width > 0, 4 * end <= bytes.size
+
+  for i in start..end {
+    if Pixel.of_word(bytes.load_le32(4 * i)) is none {
+      fail :not_premultiplied(i % width, i / width)
+    }
+  }
+}
+
 // Returns the bytes that from_rgba reads. They're still premultiplied.
 pub fn Image.to_rgba(self) -> List<u8> {
-  claim are_bytes_of(result, @pixels)
+  tested claim are_bytes_of(result, @pixels)
 
   var bytes = List.filled(4 * @pixels.size, u8(0))
-  for i, pixel in @pixels { bytes[4 * i..4 * i + 4].copy_from(pixel.rgba()) }
+  bytes.parallel_chunks(4 * chunk_size, (start, edit chunk) => {
+    write_pixels(@pixels[start / 4..(start + chunk.size) / 4], edit chunk)
+  })
+
   bytes
+}
+
+simd fn write_pixels(pixels: [Pixel], edit bytes: [u8]) {
+  require bytes.size == 4 * pixels.size
+
+  for i, pixel in pixels { bytes.store_le32(4 * i, pixel.to_word()) }
 }
 
 // Returns none for a point outside the image.

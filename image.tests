@@ -37,3 +37,14 @@ test "get finds what filled_by put there, and nothing outside" {
   expect image.get(2, 1) == Pixel.of(2, 1, 0, 255)
   for (x, y) in [(-1, 1), (3, 0), (0, -1), (0, 2)] { expect image.get(x, y) is none }
 }
+
+test "an image of several chunks keeps its bytes, and is refused at its first fault" {
+  height = 2 * chunk_size / 100 + 2
+  var bytes = List.filled_by(4 * 100 * height, i => if i % 4 == 3 { u8(255) } else { u8(i % 251) })
+  expect Image.from_rgba(100, height, bytes).to_rgba() == bytes
+
+  for i in [100 * height - 1, chunk_size, chunk_size - 1] {
+    bytes[4 * i..4 * i + 4].copy_from([0, 8, 0, 7])
+    expect Image.from_rgba(100, height, bytes) fails :not_premultiplied(x, y) and y * 100 + x == i
+  }
+}

@@ -28,6 +28,12 @@ pub fn Pixel.of(red: u8, green: u8, blue: u8, alpha: u8) -> Pixel? {
   Pixel { word: pack(red, green, blue, alpha) }
 }
 
+// The same as `of`, for four bytes that were loaded together. It suits a vector loop.
+internal inline fn Pixel.of_word(word: u32) -> Pixel? {
+  brightest = max(word & 0xff, max((word >> 8) & 0xff, (word >> 16) & 0xff))
+  if brightest > word >> 24 { none } else { Pixel { word } }
+}
+
 // Takes a colour as a paint program or a PNG gives it, and multiplies it by its alpha.
 pub fn Pixel.from_straight(red: u8, green: u8, blue: u8, alpha: u8 = 255) -> Pixel {
   claim result.red() == scaled(red, alpha)
@@ -43,6 +49,7 @@ pub fn Pixel.green(self) -> u8 { u8.wrap(@word >> 8) }
 pub fn Pixel.blue(self) -> u8 { u8.wrap(@word >> 16) }
 pub fn Pixel.alpha(self) -> u8 { u8(@word >> 24) }
 pub fn Pixel.rgba(self) -> [u8; 4] { [@red(), @green(), @blue(), @alpha()] }
+internal fn Pixel.to_word(self) -> u32 { @word }
 
 // Returns what's seen when this pixel is in front of another.
 pub inline fn Pixel.over(self, back: Pixel) -> Pixel {

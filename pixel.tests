@@ -24,3 +24,7 @@ test "white over white fills every channel, and carries into none" {
     expect Pixel.from_straight(255, 255, 255, u8(alpha)).over(white) == white
   }
 }
+
+test "a word is read as its four bytes would be" (red: u8, green: u8, blue: u8, alpha: u8) {
+  expect Pixel.of_word(pack(red, green, blue, alpha)) == Pixel.of(red, green, blue, alpha)
+}
