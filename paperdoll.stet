@@ -10,7 +10,8 @@ must only panic explicitly
 
 import ./image
 import ./pixel
-import ./sprite
+import ./sprite { tile_height }
+import ./tile { Piece, Tile, tile_width }
 
 pub type Pixel = pixel.Pixel
 pub type Image = image.Image
@@ -21,40 +22,46 @@ pub type Sprite = sprite.Sprite
 // borrows its sprite, so it costs nothing to make new ones for each frame.
 pub data Layer { sprite: read Sprite, x: Int = 0, y: Int = 0 }
 
-// The canvas is drawn in bands of this many lines. A band stays in the cache while it gets all of
-// its layers, and reads each sprite in one long run. Going a line at a time was nearly twice as
-// slow.
-const band_height = 32
+// The canvas is shared among the idle cores in bands of this many lines.
+const band_height = 4 * tile_height
 
 // Redraws the whole canvas: the background, and then the layers, of which the first is at the back.
-// The bands are shared among the idle cores.
 pub fn compose(edit canvas: Image, layers: [Layer], background: Pixel = Pixel.transparent()) {
-  claim never panics
+  tested claim never panics
 
   if canvas.pixels.is_empty() { return }
 
-  width = canvas.width
-  canvas.pixels.parallel_chunks(band_height * width, (start, edit band) => {
-    compose_band(edit band, width, start / width, layers, background)
-  })
+  (width, height) = (canvas.width, canvas.height)
+  for left in 0..width by tile_width {
+    var pieces = List<Piece>()
+    for layer in layers {
+      tile.add_pieces(edit pieces, layer.sprite, layer.x, layer.y, left, height)
+    }
+
+    canvas.pixels.parallel_chunks(band_height * width, (start, edit band) => {
+      compose_band(edit band, width, left, start / width, pieces, background)
+    })
+  }
 }
 
-simd fn compose_band(
+// Draws the part of a band that's in the column of tiles which starts at `left`.
+fn compose_band(
   edit band: [Pixel],
   width: Size,
+  left: Size,
   top: Size,
-  layers: [Layer],
+  pieces: [Piece],
   background: Pixel,
 ) {
-  require width > 0
+  require left < width
 
-  band.fill(background)
-  height = band.size / width
-  for layer in layers {
-    for y in 0..height {
-      // This overflows only for a layer that's far above the canvas.
-      row = Int(top + y).checked_sub(layer.y) else continue
-      layer.sprite.draw_row(row, layer.x, edit band[y * width..(y + 1) * width])
+  (across, height) = (min(width - left, tile_width), band.size / width)
+  var buffer = Tile.new()
+  for y in 0..height by tile_height {
+    buffer.draw(pieces, top + y, tile.blocks_within(across, height - y), background)
+    for k in 0..min(height - y, tile_height) {
+      start = (y + k) * width + left
+      band[start..start + across].copy_from(buffer.line(k)[..across])
     }
   }
 }

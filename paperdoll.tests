@@ -1,10 +1,11 @@
 import random
+import ./scenes { random_rgba, random_sheet, random_size }
 import ./test/plain
 
 const red = Pixel.from_straight(255, 0, 0)
 const blue = Pixel.from_straight(0, 0, 255)
 
-fn patch(width: Size, height: Size, colour: Pixel) -> Sprite {
+fn patch(width: u8, height: u8, colour: Pixel) -> Sprite {
   Sprite.new(Image.filled_by(width, height, (_, _) => colour))
 }
 
@@ -72,39 +73,36 @@ test "a canvas or a sprite may have no pixels" {
   expect empty.pixels.is_empty() and sketch(canvas) == "B"
 }
 
-fn random_rgba(edit rng: random.Rng, alpha: Int) -> [u8; 4] {
-  [u8(rng.below(alpha + 1)), u8(rng.below(alpha + 1)), u8(rng.below(alpha + 1)), u8(alpha)]
+test "a layer that's wider than a strip is whole, wherever it lies on the columns of tiles" {
+  x = each(-tile_width - 1, -tile_width, 1 - tile_width, -17, 0, 1, tile_width - 1, tile_width)
+  sash = Image.filled_by(2 * tile_width + 5, 1, (at, _) => {
+    Pixel.from_straight(u8.wrap(at), u8(at / 256), 0, if at % 200 < 150 { 255 } else { 99 })
+  })
+
+  sprite = Sprite.new(sash)
+  var canvas = Image.new(2 * tile_width + 3, 1)
+  compose(edit canvas, [Layer { sprite, x }], blue)
+  for at, found in canvas.pixels {
+    expect found == (sash.get(at - x, 0) else Pixel.transparent()).over(blue)
+  }
 }
 
-// Evenly random pixels would never make a span to skip or copy, so these come in stretches. The
-// sheet can be larger than the canvas, hang over any edge, or just miss it.
-fn random_sheet(edit rng: random.Rng, canvas: Image) -> plain.Sheet {
-  (width, height) = (rng.below(100), rng.below(canvas.height + 6))
-  var rgba = List<u8>()
-  while rgba.size < 4 * width * height {
-    kind = rng.below(4)
-    for _ in 0..=rng.below(40) {
-      alpha = [0, 255, rng.below(256), [0, 1, 254, 255][rng.below(4)]][kind]
-      rgba.extend(random_rgba(edit rng, alpha))
-    }
-  }
-
-  rgba.truncate(4 * width * height)
-  x = rng.below(canvas.width + width + 3) - width - 1
-  y = rng.below(canvas.height + height + 3) - height - 1
-  plain.Sheet { width, height, rgba, x, y }
+test "an opaque layer hides just what's behind it, at any offset within a block" {
+  (back, front) = (patch(80, 1, red), patch(48, 1, blue))
+  (back_x, front_x) = (each(0, -5), each(0..=17))
+  var canvas = Image.new(70, 1)
+  compose(edit canvas, [Layer { sprite: back, x: back_x }, Layer { sprite: front, x: front_x }])
+  expect sketch(canvas) == "R".repeat(front_x) + "B".repeat(48) + "R".repeat(22 - front_x)
 }
 
 test "every frame equals the plain version's" (seed: Int) {
   var rng = random.new(seed)
-
-  // A wide canvas has many spans, and a tall one has several bands.
-  (max_width, max_height) = if rng.below(2) == 0 { (90, 6) } else { (6, 3 * band_height) }
-  var canvas = Image.new(1 + rng.below(max_width), 1 + rng.below(max_height))
+  (width, height) = random_size(edit rng)
+  var canvas = Image.new(width, height)
 
   // The second frame is drawn on what the first one left.
   for _ in 0..2 {
-    sheets = List.filled_by(rng.below(12), _ => random_sheet(edit rng, canvas))
+    sheets = List.filled_by(rng.below(12), _ => random_sheet(edit rng, width, height))
     sprites =
       sheets.map(sheet => Sprite.new(Image.from_rgba(sheet.width, sheet.height, sheet.rgba)))
     var layers = List<Layer>()

@@ -1,102 +1,131 @@
 // An image whose rows are indexed into spans, so that drawing it only visits what can be seen.
+//
+// A row is cut into blocks of pixels, and its spans are the runs of set bits in two masks: one for
+// the blocks to copy, and one for those to blend. A few operations on words can then clip all of a
+// row's spans, or take away the parts that are hidden behind another garment.
 
+import masks { bitmask_x16 }
+import parallel
 import ./image { Image }
 import ./pixel { Pixel }
 
-// Rows are indexed in blocks of this many pixels, which is one AVX2 vector. Blending is exact for
-// transparent and opaque pixels too, so a mixed block is simply blended. Lace then makes one long
-// span, where an index of single pixels would make a span of every thread and hole.
-const block_size = 8
+// This many pixels make one AVX-512 vector, or two of AVX2's.
+internal const block_size = 16
 
-type Cover = transparent | translucent | opaque
+// A mask has one bit to spare, since a row of 63 blocks lies across 64 once it's moved sideways.
+internal const strip_width = 63 * block_size
 
-// The columns start..end of a row. Their pixels are in the sprite's list, from `offset` on.
-type Span { start: Size, end: Size, offset: Size, is_opaque: Bool }
+// Drawing reads the masks of this many rows at once.
+internal const tile_height = 8
 
 // A garment, ready to draw. Its transparent stretches have no span, and their pixels aren't kept.
 pub type Sprite {
   pub readonly width: Size,
   pub readonly height: Size,
-  rows: List<List<Span>>,
-  pixels: List<Pixel>,
+  internal strips: List<Strip>,
 }
-  claim every spans in @rows { all_fit(spans, @width, @pixels.size) }
+
+// As many of a sprite's columns as a mask has room for. It starts at the sprite's row `top`, and
+// has just enough empty rows above and below the garment for a tile that meets only its edge.
+internal data Strip {
+  top: Int where -tile_height < it <= Size.max_items(),
+  opaque: Spans,
+  opaque_pixels: List<Pixel>,
+
+  // Blending is exact for transparent and opaque pixels too, so a mixed block is simply blended.
+  // Lace then makes one long span, and not a span of every thread and hole.
+  mixed: Spans,
+  mixed_pixels: List<Pixel>,
+} where opaque.masks.size == mixed.masks.size
+
+// Where a strip's blocks of one kind are. Row y has one for each bit of masks[y], with the lowest
+// bit on the left, and the rows above it have starts[y] in all.
+internal data Spans { masks: List<u64>, starts: List<Size> } where starts.size == masks.size + 1
+
+// One row of a strip, with transparent pixels after its end.
+type Line = [Pixel; 64 * block_size]
+
+type Row { opaque: u64 = 0, mixed: u64 = 0 }
+
+// Indexing is shared among the idle cores in batches of this many rows.
+const batch_height = 32
 
 // Indexes an image. The sprite has its own copy of the pixels that it needs.
 pub fn Sprite.new(image: Image) -> Sprite {
-  var sprite = Sprite { width: image.width, height: image.height, rows: [], pixels: [] }
-  if image.width > 0 {
-    for row in image.pixels.chunks(image.width) { sprite.add_row(row) }
+  var strips = List<Strip>()
+  if image.height > 0 {
+    for left in 0..image.width by strip_width {
+      width = min(image.width - left, strip_width)
+      strips.push(Strip.new(width, image.height, (y, edit line) => {
+        start = y * image.width + left
+        line[..width].copy_from(image.pixels[start..start + width])
+      }))
+    }
   }
 
-  sprite
+  Sprite { width: image.width, height: image.height, strips }
 }
 
-fn Sprite.add_row(edit self, row: [Pixel]) {
-  proved require row.size <= @width
-
-  var spans = List<Span>(), previous = Cover.transparent
-  for start in 0..row.size by block_size {
-    invariant @pixels.size >= old @pixels.size and all_fit(spans, @width, @pixels.size)
-    invariant if previous != :transparent {
-      spans.last() is some(last) and last.end == min(start, row.size)
+// `read_row` is called once to find a row's spans, and again to keep their pixels, so that each
+// list is made at its final size.
+inline fn Strip.new(width: Size, height: Size, read_row: pure fn(Int, edit Line)) -> Strip {
+  var rows = List.filled(height, Row {})
+  rows.parallel_chunks(batch_height, (first, edit batch) => {
+    var line = [Pixel.transparent(); 64 * block_size]
+    for y in 0..batch.size {
+      read_row(first + y, edit line)
+      batch[y] = Row.of(line, width.ceil_div(block_size))
     }
+  })
 
-    end = min(start + block_size, row.size)
-    cover = cover_of(row[start..end])
-    if cover != :transparent {
-      if cover == previous {
-        spans[spans.size - 1].end = end
-      } else {
-        spans.push(Span { start, end, offset: @pixels.size, is_opaque: cover == :opaque })
+  top = (rows.find_where(row => row != Row {}) else 0) - (tile_height - 1)
+  bottom = (rows.find_last_where(row => row != Row {}) else 0) + tile_height
+  padded = List.filled_by(bottom - top, y => rows.get(top + y) else Row {})
+
+  opaque = Spans.new(padded.map(row => row.opaque))
+  mixed = Spans.new(padded.map(row => row.mixed))
+  opaque_pixels = opaque.keep((y, edit line) => read_row(top + y, edit line))
+  mixed_pixels = mixed.keep((y, edit line) => read_row(top + y, edit line))
+  Strip { top, opaque, opaque_pixels, mixed, mixed_pixels }
+}
+
+simd fn Row.of(line: Line, block_count: Size) -> Row {
+  require block_count < 64
+
+  var opaque: u64 = 0, seen: u64 = 0
+  for k in 0..block_count {
+    block = line[k * block_size..(k + 1) * block_size]
+    opaque |= u64(bitmask_x16(i => block[i].to_word() >= 0xff00_0000) == 0xffff) << k
+    seen |= u64(bitmask_x16(i => block[i].to_word() != 0) != 0) << k
+  }
+
+  Row { opaque, mixed: seen & ~opaque }
+}
+
+fn Spans.new(take masks: List<u64>) -> Spans {
+  var starts = List<Size>.filled(masks.size + 1, 0)
+  for y, mask in masks { starts[y + 1] = starts[y] + mask.count_ones() }
+  Spans { masks, starts }
+}
+
+// Returns the pixels of all the blocks, in order.
+inline fn Spans.keep(self, read_row: pure fn(Int, edit Line)) -> List<Pixel> {
+  batch_count = @masks.size.ceil_div(batch_height)
+  bounds =
+    List.filled_by(batch_count + 1, k => @starts[min(k * batch_height, @masks.size)] * block_size)
+  var kept = List.filled(bounds[batch_count], Pixel.transparent())
+  parallel.parts(edit kept, bounds, (k, edit part) => {
+    var line = [Pixel.transparent(); 64 * block_size], number = 0
+    for y in k * batch_height..min((k + 1) * batch_height, @masks.size) {
+      var bits = @masks[y]
+      if bits != 0 { read_row(y, edit line) }
+      while bits != 0 {
+        part.chunk(number, block_size).copy_from(line.chunk(bits.trailing_zeros(), block_size))
+        number += 1
+        bits &= bits - 1
       }
-
-      @pixels.extend(row[start..end])
     }
+  })
 
-    previous = cover
-  }
-
-  @rows.push(spans)
-}
-
-fn cover_of(block: [Pixel]) -> Cover {
-  if block.all(pixel => pixel.alpha() == 0) { return :transparent }
-  if block.all(pixel => pixel.alpha() == 255) { :opaque } else { :translucent }
-}
-
-// Draws the sprite's row y over a line of the canvas, starting at column `left` of the line. Both
-// numbers can be anything: whatever falls outside the sprite or the line is left out.
-internal inline fn Sprite.draw_row(self, y: Int, left: Int, edit line: [Pixel]) {
-  spans = @rows.get(y) else return
-
-  // After this test, `left` is small enough to add to.
-  if left <= -@width or left >= line.size { return }
-
-  for span in spans {
-    start = max(left + span.start, 0)
-    end = min(left + span.end, line.size)
-    if start >= end { continue }
-
-    offset = span.offset + (start - (left + span.start))
-    front = @pixels[offset..offset + (end - start)]
-    if span.is_opaque {
-      line[start..end].copy_from(front)
-    } else {
-      blend(front, edit line[start..end])
-    }
-  }
-}
-
-inline fn blend(front: [Pixel], edit back: [Pixel]) {
-  require front.size == back.size
-
-  for i in 0..back.size { back[i] = front[i].over(back[i]) }
-}
-
-// Whether each span is within the sprite's width, and has all of its pixels in the sprite's list.
-spec fn all_fit(spans: [Span], width: Int, pixel_count: Int) -> Bool {
-  every span in spans {
-    span.start < span.end <= width and span.offset + (span.end - span.start) <= pixel_count
-  }
+  kept
 }

@@ -1,38 +1,44 @@
 // Makes a sprite of one row, from stretches that each have an alpha and a length.
-fn strip(stretches: [(u8, Size)]) -> Sprite {
+fn ribbon(stretches: [(u8, Size)]) -> Sprite {
   pixels = stretches.flat_map(((alpha, length)) => List.filled(length, grey(alpha)))
   Sprite.new(Image.filled_by(pixels.size, 1, (x, _) => pixels[x]))
 }
 
 fn grey(alpha: u8) -> Pixel { Pixel.from_straight(100, 100, 100, alpha) }
 
-fn Sprite.outline(self) -> List<(Int, Int, Bool)> {
-  @rows[0].map(span => (Int(span.start), Int(span.end), span.is_opaque))
+// The opaque and the mixed blocks of the first row.
+fn Sprite.outline(self) -> (u64, u64) {
+  strip = @strips[0]
+  (strip.opaque.masks[-strip.top], strip.mixed.masks[-strip.top])
+}
+
+fn Sprite.kept_blocks(self) -> Int {
+  @strips.sum(strip => (strip.opaque_pixels.size + strip.mixed_pixels.size) / block_size)
 }
 
 test "empty stretches are left out, and opaque ones are marked for copying" {
-  sprite = strip([(0, 16), (90, 16), (255, 24), (0, 8), (255, 11)])
-  expect sprite.outline() == [(16, 32, false), (32, 56, true), (64, 75, true)]
-  expect sprite.pixels.size == 16 + 24 + 11
+  sprite = ribbon([(0, 32), (90, 32), (255, 48), (0, 16), (255, 19)])
+  expect sprite.outline() == (0b01_0111_0000, 0b10_0000_1100)
+  expect sprite.kept_blocks() == 2 + 3 + 2
 }
 
 test "a block with one pixel that's nearly transparent or nearly opaque is blended" {
-  expect strip([(0, 7), (1, 1), (255, 7), (254, 1)]).outline() == [(0, 16, false)]
+  expect ribbon([(0, 15), (1, 1), (255, 15), (254, 1)]).outline() == (0, 0b11)
 }
 
 test "lace is one span" {
   lace = Image.filled_by(64, 1, (x, _) => grey(if x % 2 == 0 { 0 } else { 255 }))
-  expect Sprite.new(lace).outline() == [(0, 64, false)]
+  expect Sprite.new(lace).outline() == (0, 0b1111)
 }
 
-test "an empty image keeps no pixels" { expect Sprite.new(Image.new(40, 3)).pixels.is_empty() }
+test "an empty image keeps no pixels" { expect Sprite.new(Image.new(40, 3)).kept_blocks() == 0 }
 
-test "an image with no width takes no time, whatever its height" {
-  expect Sprite.new(Image.new(0, 1 << 50)).rows.is_empty()
+test "the rows far above and below a garment aren't indexed" {
+  belt = Sprite.new(Image.filled_by(3, 100, (_, y) => grey(if y == 50 { 9 } else { 0 })))
+  expect belt.strips[0].top == 43 and belt.strips[0].mixed.masks.size == 15
 }
 
-test "a row is clipped at both ends of the line" {
-  var line = List.filled(12, grey(0))
-  strip([(255, 8), (0, 8), (90, 8)]).draw_row(0, -6, edit line)
-  expect line.map(pixel => pixel.alpha()) == [255, 255, 0, 0, 0, 0, 0, 0, 0, 0, 90, 90]
+test "an image with no width or no height takes no time, whatever its other side" {
+  (width, height) = each((0, 1 << 50), (1 << 50, 0))
+  expect Sprite.new(Image.new(width, height)).strips.is_empty()
 }

@@ -1,0 +1,37 @@
+// Random scenes, for comparing frames with the plain version's.
+
+import random
+import ./test/plain
+
+// A wide canvas has many spans, a tall one has several bands, and a very wide one has two columns
+// of tiles.
+pub fn random_size(edit rng: random.Rng) -> (Size, Size) {
+  match rng.below(5) {
+    0 | 1 => (1 + rng.below(90), 1 + rng.below(10))
+    2 | 3 => (1 + rng.below(6), 1 + rng.below(96))
+    else => (990 + rng.below(60), 1)
+  }
+}
+
+pub fn random_rgba(edit rng: random.Rng, alpha: Int) -> [u8; 4] {
+  [u8(rng.below(alpha + 1)), u8(rng.below(alpha + 1)), u8(rng.below(alpha + 1)), u8(alpha)]
+}
+
+// Evenly random pixels would never make a span to skip or copy, so these come in stretches. The
+// sheet can be larger than the canvas, hang over any edge, or just miss it.
+pub fn random_sheet(edit rng: random.Rng, canvas_width: Size, canvas_height: Size) -> plain.Sheet {
+  (width, height) = (rng.below(max(100, canvas_width + 30)), rng.below(canvas_height + 6))
+  var rgba = List<u8>()
+  while rgba.size < 4 * width * height {
+    kind = rng.below(4)
+    for _ in 0..=rng.below(if rng.below(2) == 0 { 40 } else { 150 }) {
+      alpha = [0, 255, rng.below(256), [0, 1, 254, 255][rng.below(4)]][kind]
+      rgba.extend(random_rgba(edit rng, alpha))
+    }
+  }
+
+  rgba.truncate(4 * width * height)
+  x = rng.below(canvas_width + width + 3) - width - 1
+  y = rng.below(canvas_height + height + 3) - height - 1
+  plain.Sheet { width, height, rgba, x, y }
+}

@@ -1,0 +1,197 @@
+// Draws a few rows of a canvas at a time, in a buffer that stays in the fastest cache.
+//
+// The layers are visited twice. Going from front to back, their masks show which blocks aren't
+// behind something opaque. Going from back to front, only those blocks are copied or blended.
+//
+// A tile's line has a block of margin on each side, and bit n of a mask of the tile is its block n,
+// so bit 0 is the left margin. A sprite's block is always drawn whole, and may spill into a margin,
+// or into a block that a later layer covers or that wasn't asked for. That's how it's clipped.
+
+import ./pixel { Pixel }
+import ./sprite { Spans, Sprite, Strip, block_size, strip_width, tile_height }
+
+internal const tile_width = strip_width
+const line_size = block_size + tile_width + block_size
+
+// A mask for each row of a tile.
+internal type Masks = [u64; tile_height]
+
+internal type Tile { pixels: Lines }
+type Lines = [Pixel; tile_height * line_size]
+
+type Shift = Int where 0 <= it < 64
+type Position = Int where -(1 << 58) <= it <= 1 << 58
+
+// A strip of a sprite, placed on one column of tiles.
+internal type Piece {
+  strip: read Strip,
+
+  // The canvas's row at which the strip starts.
+  top: Position,
+
+  // The strip's block n starts `skew` pixels into the tile's block n - dropped + skipped.
+  dropped: Shift,
+  skipped: Shift,
+  skew: Int where 0 <= it < block_size,
+
+  // This is 1 if each block of the strip lies across two of the tile's, and otherwise 0.
+  spill: Shift,
+}
+
+// Adds the strips of a sprite at x and y that meet the column of tiles which starts at `left`.
+internal fn add_pieces(
+  edit pieces: List<Piece>,
+  sprite: Sprite,
+  x: Int,
+  y: Int,
+  left: Size,
+  canvas_height: Size,
+) {
+  from sprite
+
+  // After these tests, x and y are small enough to add to.
+  if x <= left - sprite.width or x >= left + tile_width { return }
+  if y <= -sprite.height or y >= canvas_height { return }
+
+  first = max(left - x, 0) / strip_width
+  for k in first..min(first + 2, sprite.strips.size) {
+    start = x + k * strip_width - left
+    if start >= tile_width { break }
+
+    (block, skew) = (1 + start.floor_div(block_size), start.floor_mod(block_size))
+    pieces.push(Piece {
+      strip: sprite.strips[k],
+      top: y + sprite.strips[k].top,
+      dropped: max(-block, 0),
+      skipped: max(block, 0),
+      skew,
+      spill: Int(skew > 0),
+    })
+  }
+}
+
+// Returns the strip's row that's at the top of a tile, or none if the garment misses the tile.
+inline fn Piece.row_at(self, tile_top: Size) -> Size? {
+  row = tile_top - @top
+  if 0 <= row <= @strip.opaque.masks.size - tile_height { row } else { none }
+}
+
+// Sets each bit for a block of the tile in which one of the spans' blocks starts.
+inline fn Piece.load(self, spans: Spans, row: Size, edit moved: Masks) {
+  masks = spans.masks[row..row + tile_height]
+  (dropped, skipped) = (@dropped, @skipped)
+  for k in 0..tile_height { moved[k] = masks[k] }
+  for k in 0..tile_height { moved[k] = (moved[k] >> dropped) <<% skipped }
+}
+
+// Returns the blocks of a tile that are on the canvas, given what's left of its width and height.
+internal fn blocks_within(width: Size, height: Size) -> Masks {
+  mask = ((u64(1) << min(width, tile_width).ceil_div(block_size)) - 1) << 1
+  var blocks = [u64(0); tile_height]
+  for k in 0..tile_height {
+    blocks[k] = if k < height { mask } else { 0 }
+  }
+
+  blocks
+}
+
+internal inline fn Tile.new() -> Tile {
+  Tile { pixels: [Pixel.transparent(); tile_height * line_size] }
+}
+
+// Returns a row, without its margins.
+internal inline fn Tile.line(self, k: Size) -> [Pixel] {
+  require k < tile_height
+
+  @pixels[k * line_size + block_size..(k + 1) * line_size - block_size]
+}
+
+// The blocks of a piece that can be seen.
+type Visit { piece: read Piece, row: Size, blocks: Masks }
+  where row + tile_height <= piece.strip.opaque.masks.size
+
+// Draws the given blocks of the tile that starts at the canvas's row `top`. Any other block may be
+// left holding anything.
+internal fn Tile.draw(edit self, pieces: [Piece], top: Size, blocks: Masks, background: Pixel) {
+  var visits = List<Visit>()
+  visits.reserve(min(pieces.size, 32))
+  bare = find_visible(pieces, top, blocks, edit visits)
+  fill(edit @pixels, bare, background)
+  for visit in reverse visits {
+    copy_opaque(edit @pixels, visit)
+    blend_mixed(edit @pixels, visit)
+  }
+}
+
+// Lists what can be seen, from front to back, and returns the blocks where the background shows.
+simd fn find_visible(pieces: [Piece], top: Size, blocks: Masks, edit visits: List<Visit>) -> Masks {
+  from pieces
+
+  var open = blocks, opaque = [u64(0); tile_height], mixed = [u64(0); tile_height]
+  for piece in reverse pieces {
+    row = piece.row_at(top) else continue
+    piece.load(piece.strip.opaque, row, edit opaque)
+    piece.load(piece.strip.mixed, row, edit mixed)
+
+    spill = piece.spill
+    var seen = [u64(0); tile_height], any_seen: u64 = 0
+    for k in 0..tile_height {
+      seen[k] = (opaque[k] | mixed[k]) & (open[k] | (open[k] >> spill))
+    }
+
+    for k in 0..tile_height { open[k] &= ~covered(opaque[k], spill) }
+    for k in 0..tile_height { any_seen |= seen[k] }
+    if any_seen != 0 { visits.push(Visit { piece, row, blocks: seen }) }
+  }
+
+  open
+}
+
+// The blocks of the tile that are wholly under a piece's blocks.
+inline fn covered(starts: u64, spill: Shift) -> u64 { starts & (starts <<% spill) }
+
+simd fn fill(edit pixels: Lines, blocks: Masks, colour: Pixel) {
+  for k in 0..tile_height {
+    var bits = blocks[k]
+    while bits != 0 {
+      at = k * line_size + bits.trailing_zeros() * block_size
+      pixels[at..at + block_size].fill(colour)
+      bits &= bits - 1
+    }
+  }
+}
+
+simd fn copy_opaque(edit pixels: Lines, visit: Visit) {
+  kept = visit.piece.strip.opaque_pixels[..]
+  visit.each_block(visit.piece.strip.opaque, (at, number) => {
+    pixels[at..at + block_size].copy_from(kept[number * block_size..(number + 1) * block_size])
+  })
+}
+
+simd fn blend_mixed(edit pixels: Lines, visit: Visit) {
+  kept = visit.piece.strip.mixed_pixels[..]
+  visit.each_block(visit.piece.strip.mixed, (at, number) => {
+    front = kept[number * block_size..(number + 1) * block_size]
+    for i in 0..block_size { pixels[at + i] = front[i].over(pixels[at + i]) }
+  })
+}
+
+// Gives `draw` the place in the tile of each of the spans' blocks that can be seen, and its number.
+inline fn Visit.each_block(self, spans: Spans, draw: fn(Int, Int)) {
+  masks = spans.masks[@row..@row + tile_height]
+  starts = spans.starts[@row..@row + tile_height]
+  (dropped, skipped, skew) = (@piece.dropped, @piece.skipped, @piece.skew)
+  for k in 0..tile_height {
+    moved = (masks[k] >> dropped) <<% skipped
+    first = starts[k] + (masks[k] & ((u64(1) << dropped) - 1)).count_ones()
+    var bits = @blocks[k] & moved
+    while bits != 0 {
+      to_the_left = moved & ~bits & (bits - 1)
+      draw(
+        k * line_size + bits.trailing_zeros() * block_size + skew,
+        first + to_the_left.count_ones(),
+      )
+      bits &= bits - 1
+    }
+  }
+}

@@ -1,0 +1,27 @@
+import ./image { Image }
+
+fn patch(width: u8, alpha: u8) -> Sprite {
+  Sprite.new(Image.filled_by(width, 1, (_, _) => Pixel.from_straight(100, 100, 100, alpha)))
+}
+
+test "a row is clipped at both ends of the line" {
+  alphas = [u8(255)].repeat(8) + [u8(0)].repeat(tile_width - 4) + [u8(90)].repeat(8)
+  sprite =
+    Sprite.new(Image.filled_by(alphas.size, 1, (x, _) => Pixel.from_straight(0, 0, 0, alphas[x])))
+  var pieces = List<Piece>(), tile = Tile.new()
+  add_pieces(edit pieces, sprite, -6, 0, 0, 1)
+  tile.draw(pieces, 0, blocks_within(tile_width, 1), Pixel.transparent())
+  expect tile.line(0).map(pixel => pixel.alpha()) == alphas[6..6 + tile_width]
+}
+
+test "blocks behind an opaque layer aren't drawn, but those behind a veil are" {
+  (wall, badge, coat, veil) = (patch(96, 255), patch(16, 255), patch(48, 255), patch(96, 90))
+  var pieces = List<Piece>(), visits = List<Visit>()
+  add_pieces(edit pieces, wall, 0, 0, 0, 1)
+  add_pieces(edit pieces, badge, 32, 0, 0, 1)
+  add_pieces(edit pieces, coat, 20, 0, 0, 1)
+  add_pieces(edit pieces, veil, 0, 0, 0, 1)
+  bare = find_visible(pieces, 0, blocks_within(112, 1), edit visits)
+  expect visits.map(visit => visit.blocks[0] >> 1) == [0b111111, 0b001110, 0b110011]
+  expect bare[0] >> 1 == 0b1000000
+}
