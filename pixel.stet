@@ -28,6 +28,10 @@ pub fn Pixel.of(red: u8, green: u8, blue: u8, alpha: u8) -> Pixel? {
   Pixel { word: pack(red, green, blue, alpha) }
 }
 
+internal inline fn Pixel.opaque(red: u8, green: u8, blue: u8) -> Pixel {
+  Pixel { word: pack(red, green, blue, 0) | 0xff00_0000 }
+}
+
 // The same as `of`, for four bytes that were loaded together. It suits a vector loop.
 internal inline fn Pixel.of_word(word: u32) -> Pixel? {
   brightest = max(word & 0xff, max((word >> 8) & 0xff, (word >> 16) & 0xff))

@@ -12,6 +12,9 @@ import ./pixel { Pixel }
 // This many pixels make one AVX-512 vector, or two of AVX2's.
 internal const block_size = 16
 
+// The bytes of an opaque block.
+internal const colours_size = 3 * block_size
+
 // A mask has one bit to spare, since a row of 63 blocks lies across 64 once it's moved sideways.
 internal const strip_width = 63 * block_size
 
@@ -29,13 +32,15 @@ pub type Sprite {
 // has just enough empty rows above and below the garment for a tile that meets only its edge.
 internal data Strip {
   top: Int where -tile_height < it <= Size.max_items(),
+
+  // An opaque pixel keeps just its red, green and blue bytes.
   opaque: Spans,
-  opaque_pixels: List<Pixel>,
+  colours: List<u8>,
 
   // Blending is exact for transparent and opaque pixels too, so a mixed block is simply blended.
   // Lace then makes one long span, and not a span of every thread and hole.
   mixed: Spans,
-  mixed_pixels: List<Pixel>,
+  pixels: List<Pixel>,
 } where opaque.masks.size == mixed.masks.size
 
 // Where a strip's blocks of one kind are. Row y has one for each bit of masks[y], with the lowest
@@ -84,9 +89,21 @@ inline fn Strip.new(width: Size, height: Size, read_row: pure fn(Int, edit Line)
 
   opaque = Spans.new(padded.map(row => row.opaque))
   mixed = Spans.new(padded.map(row => row.mixed))
-  opaque_pixels = opaque.keep((y, edit line) => read_row(top + y, edit line))
-  mixed_pixels = mixed.keep((y, edit line) => read_row(top + y, edit line))
-  Strip { top, opaque, opaque_pixels, mixed, mixed_pixels }
+  colours = opaque.keep(
+    colours_size,
+    u8(0),
+    top,
+    read_row,
+    (block, edit to) => keep_colours(block, edit to),
+  )
+  pixels = mixed.keep(
+    block_size,
+    Pixel.transparent(),
+    top,
+    read_row,
+    (block, edit to) => to.copy_from(block),
+  )
+  Strip { top, opaque, colours, mixed, pixels }
 }
 
 simd fn Row.of(line: Line, block_count: Size) -> Row {
@@ -108,19 +125,25 @@ fn Spans.new(take masks: List<u64>) -> Spans {
   Spans { masks, starts }
 }
 
-// Returns the pixels of all the blocks, in order.
-inline fn Spans.keep(self, read_row: pure fn(Int, edit Line)) -> List<Pixel> {
+// Returns the blocks in order, each as the `size` items that `store` makes of it.
+inline fn Spans.keep<T: Plain>(
+  self,
+  size: Size,
+  blank: T,
+  top: Int,
+  read_row: pure fn(Int, edit Line),
+  store: pure fn([Pixel], edit [T]),
+) -> List<T> {
   batch_count = @masks.size.ceil_div(batch_height)
-  bounds =
-    List.filled_by(batch_count + 1, k => @starts[min(k * batch_height, @masks.size)] * block_size)
-  var kept = List.filled(bounds[batch_count], Pixel.transparent())
+  bounds = List.filled_by(batch_count + 1, k => @starts[min(k * batch_height, @masks.size)] * size)
+  var kept = List.filled(bounds[batch_count], blank)
   parallel.parts(edit kept, bounds, (k, edit part) => {
     var line = [Pixel.transparent(); 64 * block_size], number = 0
     for y in k * batch_height..min((k + 1) * batch_height, @masks.size) {
       var bits = @masks[y]
-      if bits != 0 { read_row(y, edit line) }
+      if bits != 0 { read_row(top + y, edit line) }
       while bits != 0 {
-        part.chunk(number, block_size).copy_from(line.chunk(bits.trailing_zeros(), block_size))
+        store(line.chunk(bits.trailing_zeros(), block_size), edit part.chunk(number, size))
         number += 1
         bits &= bits - 1
       }
@@ -128,4 +151,14 @@ inline fn Spans.keep(self, read_row: pure fn(Int, edit Line)) -> List<Pixel> {
   })
 
   kept
+}
+
+simd fn keep_colours(block: [Pixel], edit colours: [u8]) {
+  require block.size == block_size, colours.size == colours_size
+
+  for i in 0..block_size {
+    colours[3 * i] = block[i].red()
+    colours[3 * i + 1] = block[i].green()
+    colours[3 * i + 2] = block[i].blue()
+  }
 }

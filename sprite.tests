@@ -13,7 +13,7 @@ fn Sprite.outline(self) -> (u64, u64) {
 }
 
 fn Sprite.kept_blocks(self) -> Int {
-  @strips.sum(strip => (strip.opaque_pixels.size + strip.mixed_pixels.size) / block_size)
+  @strips.sum(strip => strip.colours.size / colours_size + strip.pixels.size / block_size)
 }
 
 test "empty stretches are left out, and opaque ones are marked for copying" {
@@ -24,6 +24,11 @@ test "empty stretches are left out, and opaque ones are marked for copying" {
 
 test "a block with one pixel that's nearly transparent or nearly opaque is blended" {
   expect ribbon([(0, 15), (1, 1), (255, 15), (254, 1)]).outline() == (0, 0b11)
+}
+
+test "an opaque pixel is kept as three bytes" {
+  sprite = Sprite.new(Image.filled_by(16, 1, (x, _) => Pixel.from_straight(u8(x), 20, 30)))
+  expect sprite.strips[0].colours == List.filled_by(48, i => [u8(i / 3), 20, 30][i % 3])
 }
 
 test "lace is one span" {

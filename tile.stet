@@ -8,7 +8,7 @@
 // or into a block that a later layer covers or that wasn't asked for. That's how it's clipped.
 
 import ./pixel { Pixel }
-import ./sprite { Spans, Sprite, Strip, block_size, strip_width, tile_height }
+import ./sprite { Spans, Sprite, Strip, block_size, colours_size, strip_width, tile_height }
 
 internal const tile_width = strip_width
 const line_size = block_size + tile_width + block_size
@@ -162,16 +162,23 @@ simd fn fill(edit pixels: Lines, blocks: Masks, colour: Pixel) {
 }
 
 simd fn copy_opaque(edit pixels: Lines, visit: Visit) {
-  kept = visit.piece.strip.opaque_pixels[..]
+  kept = visit.piece.strip.colours[..]
   visit.each_block(visit.piece.strip.opaque, (at, number) => {
-    pixels[at..at + block_size].copy_from(kept[number * block_size..(number + 1) * block_size])
+    front = kept.chunk(number, colours_size)
+
+    // Having a row of 64 bytes is what gets this function a version for AVX-512.
+    var bytes = [u8(0); 64]
+    for i in 0..colours_size { bytes[i] = front[i] }
+    for i in 0..block_size {
+      pixels[at + i] = Pixel.opaque(bytes[3 * i], bytes[3 * i + 1], bytes[3 * i + 2])
+    }
   })
 }
 
 simd fn blend_mixed(edit pixels: Lines, visit: Visit) {
-  kept = visit.piece.strip.mixed_pixels[..]
+  kept = visit.piece.strip.pixels[..]
   visit.each_block(visit.piece.strip.mixed, (at, number) => {
-    front = kept[number * block_size..(number + 1) * block_size]
+    front = kept.chunk(number, block_size)
     for i in 0..block_size { pixels[at + i] = front[i].over(pixels[at + i]) }
   })
 }
