@@ -1,7 +1,7 @@
 // Stacks the layers of a paper doll, as premultiplied-alpha images with eight bits per channel.
 //
-// Index each garment once, as a Sprite. Then call `compose` for each frame, with a Layer that says
-// where each one is.
+// Index each garment once, as a Sprite. Then draw each frame on a Stage, with a Prop that says
+// where each one is. For a single picture, `compose` draws Layers on an Image.
 
 pub module
 
@@ -11,19 +11,19 @@ must only panic explicitly
 import ./image
 import ./pixel
 import ./sprite { tile_height }
-import ./tile { Piece, Tile, tile_width }
+import ./stage
+import ./tile { Piece, Tile, band_height, tile_width }
 
 pub type Pixel = pixel.Pixel
 pub type Image = image.Image
 pub type BadImage = image.BadImage
 pub type Sprite = sprite.Sprite
+pub type Prop = stage.Prop
+pub type Stage = stage.Stage
 
 // A sprite with its top left corner at x and y, which may be anywhere on or off the canvas. A layer
 // borrows its sprite, so it costs nothing to make new ones for each frame.
 pub data Layer { sprite: read Sprite, x: Int = 0, y: Int = 0 }
-
-// The canvas is shared among the idle cores in bands of this many lines.
-const band_height = 4 * tile_height
 
 // Redraws the whole canvas: the background, and then the layers, of which the first is at the back.
 pub fn compose(edit canvas: Image, layers: [Layer], background: Pixel = Pixel.transparent()) {

@@ -13,6 +13,9 @@ import ./sprite { Spans, Sprite, Strip, block_size, colours_size, strip_width, t
 internal const tile_width = strip_width
 const line_size = block_size + tile_width + block_size
 
+// A canvas is shared among the idle cores in bands of this many rows.
+internal const band_height = 4 * tile_height
+
 // A mask for each row of a tile.
 internal type Masks = [u64; tile_height]
 
@@ -27,7 +30,7 @@ internal type Piece {
   strip: read Strip,
 
   // The canvas's row at which the strip starts.
-  top: Position,
+  y: Position,
 
   // The strip's block n starts `skew` pixels into the tile's block n - dropped + skipped.
   dropped: Shift,
@@ -61,7 +64,7 @@ internal fn add_pieces(
     (block, skew) = (1 + start.floor_div(block_size), start.floor_mod(block_size))
     pieces.push(Piece {
       strip: sprite.strips[k],
-      top: y + sprite.strips[k].top,
+      y: y + sprite.strips[k].top,
       dropped: max(-block, 0),
       skipped: max(block, 0),
       skew,
@@ -70,9 +73,13 @@ internal fn add_pieces(
   }
 }
 
+// The canvas's rows top..bottom are those that the garment is on.
+internal fn Piece.top(self) -> Int { @y + (tile_height - 1) }
+internal fn Piece.bottom(self) -> Int { @y + @strip.opaque.masks.size - (tile_height - 1) }
+
 // Returns the strip's row that's at the top of a tile, or none if the garment misses the tile.
 inline fn Piece.row_at(self, tile_top: Size) -> Size? {
-  row = tile_top - @top
+  row = tile_top - @y
   if 0 <= row <= @strip.opaque.masks.size - tile_height { row } else { none }
 }
 
@@ -84,6 +91,10 @@ inline fn Piece.load(self, spans: Spans, row: Size, edit moved: Masks) {
   for k in 0..tile_height { moved[k] = (moved[k] >> dropped) <<% skipped }
 }
 
+// The blocks of the tile that are partly under a piece's blocks, and those that are wholly.
+inline fn reached(starts: u64, spill: Shift) -> u64 { starts | (starts <<% spill) }
+inline fn covered(starts: u64, spill: Shift) -> u64 { starts & (starts <<% spill) }
+
 // Returns the blocks of a tile that are on the canvas, given what's left of its width and height.
 internal fn blocks_within(width: Size, height: Size) -> Masks {
   mask = ((u64(1) << min(width, tile_width).ceil_div(block_size)) - 1) << 1
@@ -93,6 +104,34 @@ internal fn blocks_within(width: Size, height: Size) -> Masks {
   }
 
   blocks
+}
+
+// Returns those of a tile's blocks that a piece touches, and that nothing in front of it hides.
+internal simd fn visibly_touched(
+  pieces: [Piece],
+  in_front: [Piece],
+  top: Size,
+  blocks: Masks,
+) -> Masks {
+  var touched = [u64(0); tile_height], opaque = [u64(0); tile_height], mixed = [u64(0); tile_height]
+  for piece in pieces {
+    row = piece.row_at(top) else continue
+    piece.load(piece.strip.opaque, row, edit opaque)
+    piece.load(piece.strip.mixed, row, edit mixed)
+    spill = piece.spill
+    for k in 0..tile_height {
+      touched[k] |= blocks[k] & reached(opaque[k] | mixed[k], spill)
+    }
+  }
+
+  for piece in in_front {
+    row = piece.row_at(top) else continue
+    piece.load(piece.strip.opaque, row, edit opaque)
+    spill = piece.spill
+    for k in 0..tile_height { touched[k] &= ~covered(opaque[k], spill) }
+  }
+
+  touched
 }
 
 internal inline fn Tile.new() -> Tile {
@@ -146,9 +185,6 @@ simd fn find_visible(pieces: [Piece], top: Size, blocks: Masks, edit visits: Lis
 
   open
 }
-
-// The blocks of the tile that are wholly under a piece's blocks.
-inline fn covered(starts: u64, spill: Shift) -> u64 { starts & (starts <<% spill) }
 
 simd fn fill(edit pixels: Lines, blocks: Masks, colour: Pixel) {
   for k in 0..tile_height {

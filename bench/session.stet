@@ -1,10 +1,11 @@
 // Times a long session of a dressing game. Painting the wardrobe isn't counted.
 //
-//     session FRAMES [check]
+//     session FRAMES [compose] [check]
 //
-// With `check`, the digest covers every byte of every frame, and otherwise only a few.
+// With `compose`, each frame is drawn whole on an Image, and not on a Stage. With `check`, the
+// digest covers every byte of every frame, and otherwise only a few.
 
-import paperdoll { Image, Layer, Sprite }
+import paperdoll { Image, Layer, Prop, Sprite, Stage }
 import xxh
 import ./game { Player, side }
 
@@ -13,20 +14,51 @@ data BadArguments {}
 fn main() {
   args = Env.args()
   frames = args.first()?.to_int() else fail BadArguments {}
-  is_checked = args.size > 1
+  is_checked = args.any(arg => arg == "check")
 
-  var wardrobe = List<Sprite>(), rgba = List.filled(4 * side * side, u8(0)), loading = 0s
+  (wardrobe, loading) = load_wardrobe()
+  start = Clock.monotonic()
+  digest = if args.any(arg => arg == "compose") {
+    play_by_composing(wardrobe, frames, is_checked)
+  } else {
+    play_on_stage(wardrobe, frames, is_checked)
+  }
+
+  drawing = Clock.monotonic() - start
+  Log.line("loaded in {loading.ms()} ms, and drew {frames} frames in {drawing.ms()} ms")
+  Console.print(digest.hex(16))
+}
+
+fn load_wardrobe() -> (List<Frozen<Sprite>>, Duration) {
+  var wardrobe = List<Frozen<Sprite>>(), rgba = List.filled(4 * side * side, u8(0)), loading = 0s
   for garment in 0..game.garment_count {
     game.paint(garment, edit rgba)
     start = Clock.monotonic()
-    wardrobe.push(Sprite.new(Image.from_rgba(side, side, rgba)))
+    wardrobe.push(Frozen.of(Sprite.new(Image.from_rgba(side, side, rgba))))
     loading += Clock.monotonic() - start
   }
 
-  rgba = []
+  (wardrobe, loading)
+}
 
+fn play_on_stage(wardrobe: [Frozen<Sprite>], frames: Int, is_checked: Bool) -> u64 {
+  var player = Player.new(), stage = Stage.new(side, side), digest: u64 = 0
+  for frame in 0..frames {
+    player.play(frame)
+    stage.draw(player.outfit.map(worn => Prop {
+      sprite: wardrobe[worn.garment],
+      x: worn.x,
+      y: worn.y,
+    }))
+
+    digest = show(stage.rgba(), digest, is_checked)
+  }
+
+  digest
+}
+
+fn play_by_composing(wardrobe: [Frozen<Sprite>], frames: Int, is_checked: Bool) -> u64 {
   var player = Player.new(), canvas = Image.new(side, side), digest: u64 = 0
-  start = Clock.monotonic()
   for frame in 0..frames {
     player.play(frame)
     var layers = List<Layer>()
@@ -38,9 +70,7 @@ fn main() {
     digest = show(canvas.to_rgba(), digest, is_checked)
   }
 
-  drawing = Clock.monotonic() - start
-  Log.line("loaded in {loading.ms()} ms, and drew {frames} frames in {drawing.ms()} ms")
-  Console.print(digest.hex(16))
+  digest
 }
 
 // Stands in for the screen.

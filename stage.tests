@@ -1,0 +1,107 @@
+import random
+import ./image { Image }
+import ./scenes { random_rgba, random_sheet, random_size }
+import ./test/plain
+
+const red = Pixel.from_straight(255, 0, 0)
+const blue = Pixel.from_straight(0, 0, 255)
+
+fn patch(width: u8, height: u8, colour: Pixel) -> Frozen<Sprite> {
+  Frozen.of(Sprite.new(Image.filled_by(width, height, (_, _) => colour)))
+}
+
+// Shows a stage's rows, with a letter for each pixel.
+fn Stage.sketch(self) -> Text {
+  letters = @rgba().chunks(4).map(found => {
+    if found == red.rgba() { "R" } else if found == blue.rgba() { "B" } else { "." }
+  })
+
+  letters.chunks(@width).map(row => row.join("")).join(" ")
+}
+
+test "a stage shows its background until it has props, and again when they're gone" {
+  var stage = Stage.new(2, 2, blue)
+  expect stage.sketch() == "BB BB"
+  stage.draw([Prop { sprite: patch(1, 1, red), x: 1 }])
+  expect stage.sketch() == "BR BB"
+  stage.draw([])
+  expect stage.sketch() == "BB BB"
+}
+
+test "a dragged hat leaves no trail, however far it goes" {
+  hat = patch(2, 2, red)
+  var stage = Stage.new(3, 3)
+  for (x, y, expected) in [
+    (-1, -1, "R.. ... ..."),
+    (Int.min_value(), 0, "... ... ..."),
+    (2, -1, "..R ... ..."),
+    (2, 2, "... ... ..R"),
+    (0, Int.max_value(), "... ... ..."),
+    (-1, 1, "... R.. R.."),
+  ] {
+    stage.draw([Prop { sprite: hat, x, y }])
+    expect stage.sketch() == expected
+  }
+}
+
+test "a change of order is drawn, though nothing moved" {
+  (coat, scarf) = (Prop { sprite: patch(32, 1, red) }, Prop { sprite: patch(32, 1, blue) })
+  var stage = Stage.new(3, 1)
+  stage.draw([coat, scarf])
+  stage.draw([scarf, coat])
+  expect stage.sketch() == "RRR"
+}
+
+test "a stage may have no pixels" {
+  (width, height) = each((0, 0), (0, 1 << 50), (1 << 50, 0))
+  var stage = Stage.new(width, height)
+  stage.draw([Prop { sprite: patch(1, 1, red) }])
+  expect stage.rgba().is_empty()
+}
+
+test "only what can be seen to change is redrawn" {
+  (hat, screen) = (patch(16, 1, red), Prop { sprite: patch(16, 1, blue), x: 32 })
+  var stage = Stage.new(64, 1)
+  stage.draw([Prop { sprite: hat, x: 16 }, screen])
+
+  // What's redrawn loses this mark.
+  stage.bytes = List.filled(4 * 64, u8(7))
+  stage.draw([Prop { sprite: hat, x: 32 }, screen])
+  expect stage.rgba().chunks(4 * 16).map(block => block[0]) == [7, 0, 7, 7]
+}
+
+// Makes one of the changes that a player can. A sheet is worn with the sprite that was made of it.
+fn change(edit rng: random.Rng, edit worn: List<(plain.Sheet, Frozen<Sprite>)>, stage: Stage) {
+  depth = rng.below(worn.size + 1)
+  if depth == worn.size or rng.below(5) == 0 {
+    sheet = random_sheet(edit rng, stage.width, stage.height)
+    sprite = Frozen.of(Sprite.new(Image.from_rgba(sheet.width, sheet.height, sheet.rgba)))
+    worn.insert(depth, (sheet, sprite))
+    return
+  }
+
+  match rng.below(6) {
+    0 => worn.remove(depth)
+    1 => worn.swap(depth, rng.below(worn.size))
+    2 => worn[depth] = copy worn[rng.below(worn.size)]
+    else => {
+      worn[depth].0.x += rng.between(-20, 20)
+      worn[depth].0.y += rng.between(-2, 2)
+    }
+  }
+}
+
+test "every frame of a session equals the plain version's" (seed: Int) {
+  var rng = random.new(seed), worn = List<(plain.Sheet, Frozen<Sprite>)>()
+  (width, height) = random_size(edit rng)
+  background = random_rgba(edit rng, rng.below(256))
+  var stage = Stage.new(width, height, Image.from_rgba(1, 1, background).pixels[0])
+  for frame in 0..8 {
+    for _ in 0..if frame == 0 { 8 } else { [0, 1, 1, 1, 2, 3][rng.below(6)] } {
+      change(edit rng, edit worn, stage)
+    }
+
+    stage.draw(worn.map(((sheet, sprite)) => Prop { sprite, x: sheet.x, y: sheet.y }))
+    expect stage.rgba() == plain.compose(width, height, background, worn.map(pair => pair.0))
+  }
+}
