@@ -19,7 +19,7 @@ internal const colours_size = 3 * block_size
 internal const strip_width = 63 * block_size
 
 // Drawing reads the masks of this many rows at once.
-internal const tile_height = 8
+internal const tile_height = 4
 
 // A garment, ready to draw. Its transparent stretches have no span, and their pixels aren't kept.
 pub type Sprite {

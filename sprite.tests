@@ -40,7 +40,7 @@ test "an empty image keeps no pixels" { expect Sprite.new(Image.new(40, 3)).kept
 
 test "the rows far above and below a garment aren't indexed" {
   belt = Sprite.new(Image.filled_by(3, 100, (_, y) => grey(if y == 50 { 9 } else { 0 })))
-  expect belt.strips[0].top == 43 and belt.strips[0].mixed.masks.size == 15
+  expect belt.strips[0].top == 47 and belt.strips[0].mixed.masks.size == 7
 }
 
 test "an image with no width or no height takes no time, whatever its other side" {

@@ -112,11 +112,24 @@ fn redraw_band(edit band: [u8], width: Size, top: Size, column: Column, backgrou
     stale = tile.visibly_touched(column.changed, column.pieces[column.in_front..], top + y, within)
     if stale.all(mask => mask == 0) { continue }
 
+    for k in 0..tile_height {
+      prefetch_blocks(band, 4 * ((y + k) * width + column.left), stale[k] >> 1)
+    }
+
     buffer.draw(column.pieces, top + y, stale, background)
     for k in 0..min(height - y, tile_height) {
       start = 4 * ((y + k) * width + column.left)
       write_blocks(buffer.line(k), stale[k] >> 1, edit band[start..start + 4 * across])
     }
+  }
+}
+
+// Another core probably wrote these bytes last, so they're fetched while the tile is being drawn.
+inline fn prefetch_blocks(bytes: [u8], start: Int, blocks: u64) {
+  var bits = blocks
+  while bits != 0 {
+    bytes.prefetch(start + 4 * block_size * bits.trailing_zeros())
+    bits &= bits - 1
   }
 }
 

@@ -14,7 +14,7 @@ internal const tile_width = strip_width
 const line_size = block_size + tile_width + block_size
 
 // A canvas is shared among the idle cores in bands of this many rows.
-internal const band_height = 4 * tile_height
+internal const band_height = 6 * tile_height
 
 // A mask for each row of a tile.
 internal type Masks = [u64; tile_height]
