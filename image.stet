@@ -42,10 +42,9 @@ pub fn Image.from_rgba(width: Size, height: Size, bytes: [u8]) -> Image fails Ba
   tested claim if succeeds { result.width == width and result.height == height }
   tested claim if succeeds { are_bytes_of(bytes, result.pixels) }
 
-  count = bytes.size / 4
-  if bytes.size % 4 != 0 or width.checked_mul(height) != count { fail :wrong_size }
+  if not is_right_size(width, height, bytes) { fail :wrong_size }
 
-  var pixels = List.filled(count, Pixel.transparent())
+  var pixels = List.filled(bytes.size / 4, Pixel.transparent())
   pixels.parallel_chunks(chunk_size, (start, edit chunk) => {
     end = start + chunk.size
     if not read_pixels(bytes[4 * start..4 * end], edit chunk) { check(width, bytes, start, end) }
@@ -54,8 +53,12 @@ pub fn Image.from_rgba(width: Size, height: Size, bytes: [u8]) -> Image fails Ba
   Image { width, height, pixels }
 }
 
+internal fn is_right_size(width: Size, height: Size, bytes: [u8]) -> Bool {
+  bytes.size % 4 == 0 and width.checked_mul(height) == bytes.size / 4
+}
+
 // Returns whether every pixel was valid. It doesn't stop at a bad one, so that it's a vector loop.
-simd fn read_pixels(bytes: [u8], edit pixels: [Pixel]) -> Bool {
+internal simd fn read_pixels(bytes: [u8], edit pixels: [Pixel]) -> Bool {
   require bytes.size == 4 * pixels.size
 
   var lost: u32 = 0

@@ -6,7 +6,7 @@
 
 import masks { bitmask_x16 }
 import parallel
-import ./image { Image }
+import ./image { BadImage, Image, is_right_size, read_pixels }
 import ./pixel { Pixel }
 
 // This many pixels make one AVX-512 vector, or two of AVX2's.
@@ -52,34 +52,57 @@ type Line = [Pixel; 64 * block_size]
 
 type Row { opaque: u64 = 0, mixed: u64 = 0 }
 
+// The columns of an image that make one strip.
+type Window { left: Size, width: Size, image_width: Size, height: Size }
+  where 0 < width <= strip_width and left + width <= image_width
+
 // Indexing is shared among the idle cores in batches of this many rows.
 const batch_height = 32
 
 // Indexes an image. The sprite has its own copy of the pixels that it needs.
 pub fn Sprite.new(image: Image) -> Sprite {
+  index(image.width, image.height, (start, edit pixels) => {
+    pixels.copy_from(image.pixels[start..start + pixels.size])
+  })
+}
+
+// Indexes the bytes that Image.from_rgba reads, and refuses the same ones, without making an Image.
+pub fn Sprite.from_rgba(width: Size, height: Size, bytes: [u8]) -> Sprite fails BadImage {
+  if not is_right_size(width, height, bytes) { fail :wrong_size }
+
+  index(width, height, (start, edit pixels) => {
+    if not read_pixels(bytes[4 * start..4 * (start + pixels.size)], edit pixels) { fail Refused {} }
+  }) catch _ {
+    // A later strip may have an earlier fault, so Image is left to find the first.
+    Sprite.new(Image.from_rgba(width, height, bytes))
+  }
+}
+
+type Refused {}
+
+// `fetch` gives an image's pixels, from the one that has the given index on.
+inline fn index<E>(width: Size, height: Size, fetch: pure fn(Int, edit [Pixel]) fails E) -> Sprite
+    fails E {
   var strips = List<Strip>()
-  if image.height > 0 {
-    for left in 0..image.width by strip_width {
-      width = min(image.width - left, strip_width)
-      strips.push(Strip.new(width, image.height, (y, edit line) => {
-        start = y * image.width + left
-        line[..width].copy_from(image.pixels[start..start + width])
-      }))
+  if height > 0 {
+    for left in 0..width by strip_width {
+      window = Window { left, width: min(width - left, strip_width), image_width: width, height }
+      strips.push(Strip.new(window, fetch))
     }
   }
 
-  Sprite { width: image.width, height: image.height, strips }
+  Sprite { width, height, strips }
 }
 
-// `read_row` is called once to find a row's spans, and again to keep their pixels, so that each
-// list is made at its final size.
-inline fn Strip.new(width: Size, height: Size, read_row: pure fn(Int, edit Line)) -> Strip {
-  var rows = List.filled(height, Row {})
+// The pixels are fetched once to find the spans, and again to keep them, so that each list is made
+// at its final size.
+inline fn Strip.new<E>(window: Window, fetch: pure fn(Int, edit [Pixel]) fails E) -> Strip fails E {
+  var rows = List.filled(window.height, Row {})
   rows.parallel_chunks(batch_height, (first, edit batch) => {
     var line = [Pixel.transparent(); 64 * block_size]
     for y in 0..batch.size {
-      read_row(first + y, edit line)
-      batch[y] = Row.of(line, width.ceil_div(block_size))
+      fetch(window.start_of(first + y), edit line[..window.width])
+      batch[y] = Row.of(line, window.width.ceil_div(block_size))
     }
   })
 
@@ -88,23 +111,27 @@ inline fn Strip.new(width: Size, height: Size, read_row: pure fn(Int, edit Line)
   padded = List.filled_by(bottom - top, y => rows.get(top + y) else Row {})
 
   opaque = Spans.new(padded.map(row => row.opaque))
-  mixed = Spans.new(padded.map(row => row.mixed))
   colours = opaque.keep(
+    window,
+    top,
+    fetch,
     colours_size,
     u8(0),
-    top,
-    read_row,
     (block, edit to) => keep_colours(block, edit to),
   )
+  mixed = Spans.new(padded.map(row => row.mixed))
   pixels = mixed.keep(
+    window,
+    top,
+    fetch,
     block_size,
     Pixel.transparent(),
-    top,
-    read_row,
     (block, edit to) => to.copy_from(block),
   )
   Strip { top, opaque, colours, mixed, pixels }
 }
+
+fn Window.start_of(self, y: Int) -> Int { y * @image_width + @left }
 
 simd fn Row.of(line: Line, block_count: Size) -> Row {
   require block_count < 64
@@ -126,14 +153,15 @@ fn Spans.new(take masks: List<u64>) -> Spans {
 }
 
 // Returns the blocks in order, each as the `size` items that `store` makes of it.
-inline fn Spans.keep<T: Plain>(
+inline fn Spans.keep<T: Plain, E>(
   self,
+  window: Window,
+  top: Int,
+  fetch: pure fn(Int, edit [Pixel]) fails E,
   size: Size,
   blank: T,
-  top: Int,
-  read_row: pure fn(Int, edit Line),
   store: pure fn([Pixel], edit [T]),
-) -> List<T> {
+) -> List<T> fails E {
   batch_count = @masks.size.ceil_div(batch_height)
   bounds = List.filled_by(batch_count + 1, k => @starts[min(k * batch_height, @masks.size)] * size)
   var kept = List.filled(bounds[batch_count], blank)
@@ -141,7 +169,11 @@ inline fn Spans.keep<T: Plain>(
     var line = [Pixel.transparent(); 64 * block_size], number = 0
     for y in k * batch_height..min((k + 1) * batch_height, @masks.size) {
       var bits = @masks[y]
-      if bits != 0 { read_row(top + y, edit line) }
+      if bits == 0 { continue }
+
+      (start, end) =
+        (bits.trailing_zeros() * block_size, min(bits.bit_width() * block_size, window.width))
+      fetch(window.start_of(top + y) + start, edit line[start..end])
       while bits != 0 {
         store(line.chunk(bits.trailing_zeros(), block_size), edit part.chunk(number, size))
         number += 1

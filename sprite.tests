@@ -1,3 +1,6 @@
+import random
+import ./scenes { random_sheet, random_size }
+
 // Makes a sprite of one row, from stretches that each have an alpha and a length.
 fn ribbon(stretches: [(u8, Size)]) -> Sprite {
   pixels = stretches.flat_map(((alpha, length)) => List.filled(length, grey(alpha)))
@@ -46,4 +49,28 @@ test "the rows far above and below a garment aren't indexed" {
 test "an image with no width or no height takes no time, whatever its other side" {
   (width, height) = each((0, 1 << 50), (1 << 50, 0))
   expect Sprite.new(Image.new(width, height)).strips.is_empty()
+}
+
+test "bytes make the sprite that their image would" (seed: Int) {
+  var rng = random.new(seed)
+  (width, height) = random_size(edit rng)
+  sheet = random_sheet(edit rng, width, height)
+  expect Sprite.from_rgba(sheet.width, sheet.height, sheet.rgba)
+    == Sprite.new(Image.from_rgba(sheet.width, sheet.height, sheet.rgba))
+}
+
+test "bytes of the wrong size are refused" {
+  expect Sprite.from_rgba(2, 1, List.filled(each(0, 4, 7, 9, 12), u8(0))) fails :wrong_size
+  expect Sprite.from_rgba(1 << 32, 1 << 32, []) fails :wrong_size
+}
+
+test "bytes are refused at their first fault, even where they'd be skipped as empty" {
+  width = strip_width + 2
+  var bytes = List.filled(4 * width * 2, u8(0))
+  channel = each(0..3)
+  for (x, y) in [(width - 1, 1), (0, 1), (width - 1, 0), (7, 0)] {
+    bytes[4 * (y * width + x) + channel] = 1
+    expect Sprite.from_rgba(width, 2, bytes) fails :not_premultiplied(at_x, at_y)
+      and (at_x, at_y) == (x, y)
+  }
 }

@@ -75,7 +75,7 @@ fn change(edit rng: random.Rng, edit worn: List<(plain.Sheet, Frozen<Sprite>)>, 
   depth = rng.below(worn.size + 1)
   if depth == worn.size or rng.below(5) == 0 {
     sheet = random_sheet(edit rng, stage.width, stage.height)
-    sprite = Frozen.of(Sprite.new(Image.from_rgba(sheet.width, sheet.height, sheet.rgba)))
+    sprite = Frozen.of(Sprite.from_rgba(sheet.width, sheet.height, sheet.rgba))
     worn.insert(depth, (sheet, sprite))
     return
   }

@@ -34,7 +34,7 @@ fn load_wardrobe() -> (List<Frozen<Sprite>>, Duration) {
   for garment in 0..game.garment_count {
     game.paint(garment, edit rgba)
     start = Clock.monotonic()
-    wardrobe.push(Frozen.of(Sprite.new(Image.from_rgba(side, side, rgba))))
+    wardrobe.push(Frozen.of(Sprite.from_rgba(side, side, rgba)))
     loading += Clock.monotonic() - start
   }
 
