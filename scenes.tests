@@ -17,16 +17,18 @@ pub fn random_rgba(edit rng: random.Rng, alpha: Int) -> [u8; 4] {
   [u8(rng.below(alpha + 1)), u8(rng.below(alpha + 1)), u8(rng.below(alpha + 1)), u8(alpha)]
 }
 
-// Evenly random pixels would never make a span to skip or copy, so these come in stretches. The
-// sheet can be larger than the canvas, hang over any edge, or just miss it.
+// Evenly random pixels would never make a span to skip, copy or repeat, so these come in stretches.
+// The sheet can be larger than the canvas, hang over any edge, or just miss it.
 pub fn random_sheet(edit rng: random.Rng, canvas_width: Size, canvas_height: Size) -> plain.Sheet {
   (width, height) = (rng.below(max(100, canvas_width + 30)), rng.below(canvas_height + 6))
   var rgba = List<u8>()
   while rgba.size < 4 * width * height {
     kind = rng.below(4)
+    is_plain = rng.below(3) == 0
+    plain_colour = random_rgba(edit rng, if kind < 2 { 255 } else { rng.below(256) })
     for _ in 0..=rng.below(if rng.below(2) == 0 { 40 } else { 150 }) {
       alpha = [0, 255, rng.below(256), [0, 1, 254, 255][rng.below(4)]][kind]
-      rgba.extend(random_rgba(edit rng, alpha))
+      rgba.extend(if is_plain { plain_colour } else { random_rgba(edit rng, alpha) })
     }
   }
 

@@ -41,16 +41,20 @@ internal data Strip {
   // Lace then makes one long span, and not a span of every thread and hole.
   mixed: Spans,
   pixels: List<Pixel>,
-} where opaque.masks.size == mixed.masks.size
+
+  // For each row, the blocks that equal the one on their left, as in cloth of a plain colour. They
+  // aren't kept again.
+  repeats: List<u64>,
+} where opaque.masks.size == repeats.size and mixed.masks.size == repeats.size
 
 // Where a strip's blocks of one kind are. Row y has one for each bit of masks[y], with the lowest
-// bit on the left, and the rows above it have starts[y] in all.
+// bit on the left, and the rows above it keep starts[y] in all.
 internal data Spans { masks: List<u64>, starts: List<Size> } where starts.size == masks.size + 1
 
 // One row of a strip, with transparent pixels after its end.
 type Line = [Pixel; 64 * block_size]
 
-type Row { opaque: u64 = 0, mixed: u64 = 0 }
+type Row { opaque: u64 = 0, mixed: u64 = 0, repeats: u64 = 0 }
 
 // The columns of an image that make one strip.
 type Window { left: Size, width: Size, image_width: Size, height: Size }
@@ -110,8 +114,10 @@ inline fn Strip.new<E>(window: Window, fetch: pure fn(Int, edit [Pixel]) fails E
   bottom = (rows.find_last_where(row => row != Row {}) else 0) + tile_height
   padded = List.filled_by(bottom - top, y => rows.get(top + y) else Row {})
 
-  opaque = Spans.new(padded.map(row => row.opaque))
+  repeats = padded.map(row => row.repeats)
+  opaque = Spans.new(padded.map(row => row.opaque), repeats)
   colours = opaque.keep(
+    repeats,
     window,
     top,
     fetch,
@@ -119,8 +125,9 @@ inline fn Strip.new<E>(window: Window, fetch: pure fn(Int, edit [Pixel]) fails E
     u8(0),
     (block, edit to) => keep_colours(block, edit to),
   )
-  mixed = Spans.new(padded.map(row => row.mixed))
+  mixed = Spans.new(padded.map(row => row.mixed), repeats)
   pixels = mixed.keep(
+    repeats,
     window,
     top,
     fetch,
@@ -128,7 +135,7 @@ inline fn Strip.new<E>(window: Window, fetch: pure fn(Int, edit [Pixel]) fails E
     Pixel.transparent(),
     (block, edit to) => to.copy_from(block),
   )
-  Strip { top, opaque, colours, mixed, pixels }
+  Strip { top, opaque, colours, mixed, pixels, repeats }
 }
 
 fn Window.start_of(self, y: Int) -> Int { y * @image_width + @left }
@@ -136,25 +143,34 @@ fn Window.start_of(self, y: Int) -> Int { y * @image_width + @left }
 simd fn Row.of(line: Line, block_count: Size) -> Row {
   require block_count < 64
 
-  var opaque: u64 = 0, seen: u64 = 0
+  var opaque: u64 = 0, seen: u64 = 0, repeats: u64 = 0
   for k in 0..block_count {
     block = line[k * block_size..(k + 1) * block_size]
     opaque |= u64(bitmask_x16(i => block[i].to_word() >= 0xff00_0000) == 0xffff) << k
     seen |= u64(bitmask_x16(i => block[i].to_word() != 0) != 0) << k
+    before = line.chunk(max(k - 1, 0), block_size)
+    repeats |= u64(bitmask_x16(i => block[i].to_word() != before[i].to_word()) == 0) << k
   }
 
-  Row { opaque, mixed: seen & ~opaque }
+  Row { opaque, mixed: seen & ~opaque, repeats: repeats & seen & ~1 }
 }
 
-fn Spans.new(take masks: List<u64>) -> Spans {
+fn Spans.new(take masks: List<u64>, repeats: [u64]) -> Spans {
+  require repeats.size == masks.size
+
   var starts = List<Size>.filled(masks.size + 1, 0)
-  for y, mask in masks { starts[y + 1] = starts[y] + mask.count_ones() }
+  for y, mask in masks {
+    starts[y + 1] = starts[y] + (mask & ~repeats[y]).count_ones()
+  }
+
   Spans { masks, starts }
 }
 
-// Returns the blocks in order, each as the `size` items that `store` makes of it.
+// Returns the blocks that aren't repeats, in order, each as the `size` items that `store` makes of
+// it.
 inline fn Spans.keep<T: Plain, E>(
   self,
+  repeats: [u64],
   window: Window,
   top: Int,
   fetch: pure fn(Int, edit [Pixel]) fails E,
@@ -168,7 +184,7 @@ inline fn Spans.keep<T: Plain, E>(
   parallel.parts(edit kept, bounds, (k, edit part) => {
     var line = [Pixel.transparent(); 64 * block_size], number = 0
     for y in k * batch_height..min((k + 1) * batch_height, @masks.size) {
-      var bits = @masks[y]
+      var bits = @masks[y] & ~repeats[y]
       if bits == 0 { continue }
 
       (start, end) =

@@ -22,7 +22,14 @@ fn Sprite.kept_blocks(self) -> Int {
 test "empty stretches are left out, and opaque ones are marked for copying" {
   sprite = ribbon([(0, 32), (90, 32), (255, 48), (0, 16), (255, 19)])
   expect sprite.outline() == (0b01_0111_0000, 0b10_0000_1100)
-  expect sprite.kept_blocks() == 2 + 3 + 2
+  expect sprite.kept_blocks() == 4
+}
+
+test "a block that repeats the one on its left is kept once, and any other is kept" {
+  stripes = Image.filled_by(64, 2, (x, y) => grey(if x == 40 and y == 1 { 8 } else { 9 }))
+  sprite = Sprite.new(stripes)
+  expect sprite.strips[0].repeats.filter(mask => mask != 0) == [0b1110, 0b0010]
+  expect sprite.kept_blocks() == 1 + 3
 }
 
 test "a block with one pixel that's nearly transparent or nearly opaque is blended" {

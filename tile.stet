@@ -223,17 +223,19 @@ simd fn blend_mixed(edit pixels: Lines, visit: Visit) {
 inline fn Visit.each_block(self, spans: Spans, draw: fn(Int, Int)) {
   masks = spans.masks[@row..@row + tile_height]
   starts = spans.starts[@row..@row + tile_height]
+  repeats = @piece.strip.repeats[@row..@row + tile_height]
   (dropped, skipped, skew) = (@piece.dropped, @piece.skipped, @piece.skew)
   for k in 0..tile_height {
-    moved = (masks[k] >> dropped) <<% skipped
-    first = starts[k] + (masks[k] & ((u64(1) << dropped) - 1)).count_ones()
-    var bits = @blocks[k] & moved
+    var bits = @blocks[k] & ((masks[k] >> dropped) <<% skipped)
+    if bits == 0 { continue }
+
+    // A block's pixels are the last that were kept, up to and including its own place.
+    kept = masks[k] & ~repeats[k]
+    before = starts[k] + (kept & ((u64(1) << dropped) - 1)).count_ones() - 1
+    moved = (kept >> dropped) <<% skipped
     while bits != 0 {
-      to_the_left = moved & ~bits & (bits - 1)
-      draw(
-        k * line_size + bits.trailing_zeros() * block_size + skew,
-        first + to_the_left.count_ones(),
-      )
+      at = k * line_size + bits.trailing_zeros() * block_size + skew
+      draw(at, before + (moved & (bits ^ (bits - 1))).count_ones())
       bits &= bits - 1
     }
   }
