@@ -1,8 +1,9 @@
 // Checks the built code, with its real vector instructions, at the size that the spec speaks of.
 
-import paperdoll { Image, Layer, Pixel, Sprite }
+import paperdoll { Image, Layer, Pixel, Prop, Sprite, Stage }
 import ../demo/wardrobe { side }
 import ../test/plain
+import ./game { Player }
 
 const frames = 300
 
@@ -16,6 +17,7 @@ fn main() {
   check_every_blend()
   check_scene("the doll", wardrobe.paint_all(image => image))
   check_scene("thirty veils", List.filled_by(30, veil))
+  check_session()
 }
 
 // Blends every valid colour and alpha over every value of a channel, in each colour's place.
@@ -65,6 +67,37 @@ fn check_scene(scene: Str, images: [Image]) {
     layers = wardrobe.layers_at(frame, outfit)
     paperdoll.compose(edit canvas, layers)
     compare("{scene}, frame {frame}", canvas, images, layers)
+  }
+}
+
+// Plays the start of the long session on a stage, and compares a frame now and then. What a stage
+// draws wrongly stays wrong, so these also show a slip in an earlier frame.
+fn check_session() {
+  var rgba = List.filled(4 * side * side, u8(0))
+  garments = List.filled_by(game.garment_count, garment => {
+    game.paint(garment, edit rgba)
+    Frozen.of(Sprite.from_rgba(side, side, rgba))
+  })
+
+  var player = Player.new(), stage = Stage.new(side, side)
+  for frame in 0..frames {
+    player.play(frame)
+    stage.draw(player.outfit.map(worn => Prop {
+      sprite: garments[worn.garment],
+      x: worn.x,
+      y: worn.y,
+    }))
+
+    if frame % 100 != 60 { continue }
+
+    sheets = player.outfit.map(worn => {
+      game.paint(worn.garment, edit rgba)
+      plain.Sheet { width: side, height: side, rgba, x: worn.x, y: worn.y }
+    })
+
+    if stage.rgba() != plain.compose(side, side, [0, 0, 0, 0], sheets) {
+      fail Mismatch { scene: "the session, frame {frame}" }
+    }
   }
 }
 

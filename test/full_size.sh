@@ -1,13 +1,21 @@
 #!/bin/sh
-# Runs the benchmark and the demo as optimized builds, which are the only ones with vector code.
+# Runs the benchmarks and the demo as optimized builds, which are the only ones with vector code.
 set -e
 
 mkdir -p tmp/full_size
 stet build bench/main.stet -o tmp/full_size/bench
+stet build bench/main.stet --no-avx512 -o tmp/full_size/bench_narrow
+stet build bench/session.stet -o tmp/full_size/session
 stet build demo/main.stet -o tmp/full_size/demo
 cd tmp/full_size
 
 ./bench
+./bench_narrow
+
+# A stage's frames are the ones that compose draws whole, byte for byte.
+on_stage=$(./session 2000 check)
+composed=$(./session 2000 compose check)
+test "$on_stage" = "$composed"
 
 rm -f doll.bmp
 ./demo
