@@ -211,9 +211,14 @@ simd fn copy_opaque(edit pixels: Lines, visit: Visit) {
   })
 }
 
+// A tile reads only a few rows of each layer, which is too little for the processor to see a
+// stream.
+const prefetch_distance = 32
+
 simd fn blend_mixed(edit pixels: Lines, visit: Visit) {
   kept = visit.piece.strip.pixels[..]
   visit.each_block(visit.piece.strip.mixed, (at, number) => {
+    kept.prefetch((number + prefetch_distance) * block_size)
     front = kept.chunk(number, block_size)
     for i in 0..block_size { pixels[at + i] = front[i].over(pixels[at + i]) }
   })
