@@ -1,5 +1,6 @@
 // A rectangle of pixels, and the way in and out for raw bytes.
 
+import parallel
 import ./pixel { Pixel }
 
 // The pixels run left to right, and then top to bottom. They can be changed freely, since there's
@@ -38,18 +39,25 @@ pub fn Image.filled_by(width: Size, height: Size, pixel_at: fn(Int, Int) -> Pixe
 
 // Reads premultiplied red, green, blue and alpha bytes, with no padding between the rows.
 pub fn Image.from_rgba(width: Size, height: Size, bytes: [u8]) -> Image fails BadImage {
-  tested claim succeeds == (bytes.size == 4 * width * height and is_premultiplied(bytes))
-  tested claim if succeeds { result.width == width and result.height == height }
-  tested claim if succeeds { are_bytes_of(bytes, result.pixels) }
+  claim succeeds == (bytes.size == 4 * width * height and is_premultiplied(bytes))
+  claim if succeeds { result.width == width and result.height == height }
+  claim if succeeds { are_bytes_of(bytes, result.pixels) }
 
   if not is_right_size(width, height, bytes) { fail :wrong_size }
 
   var pixels = List.filled(bytes.size / 4, Pixel.transparent())
-  pixels.parallel_chunks(chunk_size, (start, edit chunk) => {
-    end = start + chunk.size
-    if not read_pixels(bytes[4 * start..4 * end], edit chunk) { check(width, bytes, start, end) }
+  var is_valid = List.filled(pixels.size.ceil_div(chunk_size), false)
+  parallel.each_index(is_valid.size, k => {
+    invariant every i in 0..min(k * chunk_size, pixels.size) {
+      if is_valid[i / chunk_size] { pixels[i].to_word() == bytes.load_le32(4 * i) }
+    }
+
+    edit chunk = pixels.chunk_up_to(k, chunk_size)
+    start = 4 * k * chunk_size
+    is_valid[k] = read_pixels(bytes[start..start + 4 * chunk.size], edit chunk)
   })
 
+  if is_valid.has(false) { read_slowly(width, bytes, edit pixels) }
   Image { width, height, pixels }
 }
 
@@ -60,9 +68,16 @@ internal fn is_right_size(width: Size, height: Size, bytes: [u8]) -> Bool {
 // Returns whether every pixel was valid. It doesn't stop at a bad one, so that it's a vector loop.
 internal simd fn read_pixels(bytes: [u8], edit pixels: [Pixel]) -> Bool {
   require bytes.size == 4 * pixels.size
+  claim if result {
+    every i, pixel in pixels { pixel.to_word() == bytes.load_le32(4 * i) }
+  }
 
   var lost: u32 = 0
   for i in 0..pixels.size {
+    invariant if lost == 0 {
+      every j in 0..i { pixels[j].to_word() == bytes.load_le32(4 * j) }
+    }
+
     word = bytes.load_le32(4 * i)
     pixel = Pixel.of_word(word) else Pixel.transparent()
     pixels[i] = pixel
@@ -72,20 +87,22 @@ internal simd fn read_pixels(bytes: [u8], edit pixels: [Pixel]) -> Bool {
   lost == 0
 }
 
-// Fails at the first of the pixels start..end that has a colour above its alpha.
-fn check(width: Size, bytes: [u8], start: Size, end: Size) fails BadImage {
-  require width > 0, 4 * end <= bytes.size
+// Reads a pixel at a time, to find the first that has a colour above its alpha.
+fn read_slowly(width: Size, bytes: [u8], edit pixels: [Pixel]) fails BadImage {
+  require width > 0, bytes.size == 4 * pixels.size
+  claim succeeds == is_premultiplied(bytes)
+  claim if succeeds { are_bytes_of(bytes, pixels) }
 
-  for i in start..end {
-    if Pixel.of_word(bytes.load_le32(4 * i)) is none {
-      fail :not_premultiplied(i % width, i / width)
-    }
+  for i in 0..pixels.size {
+    at = 4 * i
+    pixels[i] = Pixel.of(bytes[at], bytes[at + 1], bytes[at + 2], bytes[at + 3])
+      else fail :not_premultiplied(i % width, i / width)
   }
 }
 
 // Returns the bytes that from_rgba reads. They're still premultiplied.
 pub fn Image.to_rgba(self) -> List<u8> {
-  tested claim are_bytes_of(result, @pixels)
+  claim are_bytes_of(result, @pixels)
 
   var bytes = List.filled(4 * @pixels.size, u8(0))
   bytes.parallel_chunks(4 * chunk_size, (start, edit chunk) => {

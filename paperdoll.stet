@@ -53,7 +53,7 @@ fn compose_band(
   pieces: [Piece],
   background: Pixel,
 ) {
-  require left < width
+  require left < width, top <= Size.max_items()
 
   (across, height) = (min(width - left, tile_width), band.size / width)
   var buffer = Tile.new()

@@ -80,10 +80,10 @@ fn pack(red: u8, green: u8, blue: u8, alpha: u8) -> u32 {
 
 // Multiplies each of a word's four bytes by factor / 255.
 inline fn scale(word: u32, factor: Factor) -> u32 {
-  tested claim u8.wrap(result) == scaled(u8.wrap(word), factor)
-  tested claim u8.wrap(result >> 8) == scaled(u8.wrap(word >> 8), factor)
-  tested claim u8.wrap(result >> 16) == scaled(u8.wrap(word >> 16), factor)
-  tested claim result >> 24 == scaled(word >> 24, factor)
+  claim u8.wrap(result) == scaled(u8.wrap(word), factor)
+  claim u8.wrap(result >> 8) == scaled(u8.wrap(word >> 8), factor)
+  claim u8.wrap(result >> 16) == scaled(u8.wrap(word >> 16), factor)
+  claim result >> 24 == scaled(word >> 24, factor)
 
   red_blue = scale_pair(word & pair_mask, factor)
   green_alpha = scale_pair((word >> 8) & pair_mask, factor)
@@ -97,9 +97,9 @@ inline fn scale(word: u32, factor: Factor) -> u32 {
 // Scales two channels with one multiplication. Each result is a byte higher than its channel was.
 inline fn scale_pair(pair: u32, factor: Factor) -> u32 {
   proved require pair & pair_mask == pair
-  tested claim result & pair_mask == 0
-  tested claim u8.wrap(result >> 8) == scaled(pair & 0xffff, factor)
-  tested claim result >> 24 == scaled(pair >> 16, factor)
+  claim result & pair_mask == 0
+  claim u8.wrap(result >> 8) == scaled(pair & 0xffff, factor)
+  claim result >> 24 == scaled(pair >> 16, factor)
 
   products = pair * factor
   spec low = Int(pair & 0xffff)
@@ -118,9 +118,9 @@ inline fn scale_pair(pair: u32, factor: Factor) -> u32 {
 // The last division is left to the caller: each quotient is the upper byte of its half.
 inline fn divide_pair(products: u32) -> u32 {
   proved require products & 0xffff <= 255 * 255 and products >> 16 <= 255 * 255
-  tested claim result & pair_mask == 0
-  tested claim u8.wrap(result >> 8) == rounded(products & 0xffff)
-  tested claim result >> 24 == rounded(products >> 16)
+  claim result & pair_mask == 0
+  claim u8.wrap(result >> 8) == rounded(products & 0xffff)
+  claim result >> 24 == rounded(products >> 16)
 
   biased = products + 0x0080_0080
   (biased + ((biased >> 8) & pair_mask)) & ~pair_mask

@@ -12,8 +12,10 @@ import ./pixel { Pixel }
 // This many pixels make one AVX-512 vector, or two of AVX2's.
 internal const block_size = 16
 
-// The bytes of an opaque block.
-internal const colours_size = 3 * block_size
+internal type Block = [Pixel; block_size]
+
+// The red, green and blue bytes of an opaque block.
+internal type Colours = [u8; 3 * block_size]
 
 // A mask has one bit to spare, since a row of 63 blocks lies across 64 once it's moved sideways.
 internal const strip_width = 63 * block_size
@@ -32,15 +34,13 @@ pub type Sprite {
 // has just enough empty rows above and below the garment for a tile that meets only its edge.
 internal data Strip {
   top: Int where -tile_height < it <= Size.max_items(),
-
-  // An opaque pixel keeps just its red, green and blue bytes.
   opaque: Spans,
-  colours: List<u8>,
+  colours: List<Colours>,
 
   // Blending is exact for transparent and opaque pixels too, so a mixed block is simply blended.
   // Lace then makes one long span, and not a span of every thread and hole.
   mixed: Spans,
-  pixels: List<Pixel>,
+  pixels: List<Block>,
 
   // For each row, the blocks that equal the one on their left, as in cloth of a plain colour. They
   // aren't kept again.
@@ -51,94 +51,99 @@ internal data Strip {
 // bit on the left, and the rows above it keep starts[y] in all.
 internal data Spans { masks: List<u64>, starts: List<Size> } where starts.size == masks.size + 1
 
-// One row of a strip, with transparent pixels after its end.
-type Line = [Pixel; 64 * block_size]
+// The pixels of an image, by rows. Bytes haven't been checked yet.
+type Source = pixels([Pixel]) | bytes([u8])
 
-type Row { opaque: u64 = 0, mixed: u64 = 0, repeats: u64 = 0 }
+fn Source.size(self) -> Size {
+  match self {
+    :pixels(pixels) => pixels.size
+    :bytes(bytes) => bytes.size / 4
+  }
+}
 
 // The columns of an image that make one strip.
-type Window { left: Size, width: Size, image_width: Size, height: Size }
-  where 0 < width <= strip_width and left + width <= image_width
+type Window { source: Source, image_width: Size, height: Size, left: Size, width: Size }
+  where 0 < width <= strip_width
+    and left + width <= image_width
+    and source.size() == image_width * height
+
+// One row of a window, with transparent pixels after its end.
+type Line = [Pixel; 64 * block_size]
+type BlockNumber = Int where 0 <= it < 64
+
+type Row { opaque: u64 = 0, mixed: u64 = 0, repeats: u64 = 0, is_valid: Bool = true }
 
 // Indexing is shared among the idle cores in batches of this many rows.
 const batch_height = 32
 
 // Indexes an image. The sprite has its own copy of the pixels that it needs.
 pub fn Sprite.new(image: Image) -> Sprite {
-  index(image.width, image.height, (start, edit pixels) => {
-    pixels.copy_from(image.pixels[start..start + pixels.size])
-  })
+  index(:pixels(image.pixels), image.width, image.height).0
 }
 
 // Indexes the bytes that Image.from_rgba reads, and refuses the same ones, without making an Image.
 pub fn Sprite.from_rgba(width: Size, height: Size, bytes: [u8]) -> Sprite fails BadImage {
   if not is_right_size(width, height, bytes) { fail :wrong_size }
 
-  index(width, height, (start, edit pixels) => {
-    if not read_pixels(bytes[4 * start..4 * (start + pixels.size)], edit pixels) { fail Refused {} }
-  }) catch _ {
-    // A later strip may have an earlier fault, so Image is left to find the first.
-    Sprite.new(Image.from_rgba(width, height, bytes))
-  }
+  // A later strip may have an earlier fault, so Image is left to say where the first one is.
+  (sprite, is_valid) = index(:bytes(bytes), width, height)
+  if is_valid { sprite } else { Sprite.new(Image.from_rgba(width, height, bytes)) }
 }
 
-type Refused {}
+// Also returns whether every pixel was validly premultiplied. The source is read once to find the
+// spans, and again to keep their pixels, so that each list is made at its final size.
+fn index(source: Source, width: Size, height: Size) -> (Sprite, Bool) {
+  require source.size() == width * height
 
-// `fetch` gives an image's pixels, from the one that has the given index on.
-inline fn index<E>(width: Size, height: Size, fetch: pure fn(Int, edit [Pixel]) fails E) -> Sprite
-    fails E {
-  var strips = List<Strip>()
+  var strips = List<Strip>(), is_valid = true
   if height > 0 {
     for left in 0..width by strip_width {
-      window = Window { left, width: min(width - left, strip_width), image_width: width, height }
-      strips.push(Strip.new(window, fetch))
+      window = Window {
+        source,
+        image_width: width,
+        height,
+        left,
+        width: min(width - left, strip_width),
+      }
+
+      rows = window.scan()
+      is_valid = is_valid and rows.all(row => row.is_valid)
+      strips.push(Strip.new(window, rows))
     }
   }
 
-  Sprite { width, height, strips }
+  (Sprite { width, height, strips }, is_valid)
 }
 
-// The pixels are fetched once to find the spans, and again to keep them, so that each list is made
-// at its final size.
-inline fn Strip.new<E>(window: Window, fetch: pure fn(Int, edit [Pixel]) fails E) -> Strip fails E {
-  var rows = List.filled(window.height, Row {})
+// Copies the columns start..end of a row into a line, and returns whether they were all valid.
+fn Window.fetch(self, y: Size, start: Size, end: Size, edit line: Line) -> Bool {
+  require y < @height, start <= end <= @width
+
+  first = y * @image_width + @left
+  match @source {
+    :pixels(pixels) => {
+      line[start..end].copy_from(pixels[first + start..first + end])
+      true
+    }
+    :bytes(bytes) =>
+      read_pixels(bytes[4 * (first + start)..4 * (first + end)], edit line[start..end])
+  }
+}
+
+fn Window.scan(self) -> List<Row> {
+  claim result.size == @height
+
+  var rows = List.filled(@height, Row {})
   rows.parallel_chunks(batch_height, (first, edit batch) => {
     var line = [Pixel.transparent(); 64 * block_size]
     for y in 0..batch.size {
-      fetch(window.start_of(first + y), edit line[..window.width])
-      batch[y] = Row.of(line, window.width.ceil_div(block_size))
+      is_valid = @fetch(first + y, 0, @width, edit line)
+      batch[y] = Row { ..Row.of(line, @width.ceil_div(block_size)), is_valid }
     }
   })
 
-  top = (rows.find_where(row => row != Row {}) else 0) - (tile_height - 1)
-  bottom = (rows.find_last_where(row => row != Row {}) else 0) + tile_height
-  padded = List.filled_by(bottom - top, y => rows.get(top + y) else Row {})
-
-  repeats = padded.map(row => row.repeats)
-  opaque = Spans.new(padded.map(row => row.opaque), repeats)
-  colours = opaque.keep(
-    repeats,
-    window,
-    top,
-    fetch,
-    colours_size,
-    u8(0),
-    (block, edit to) => keep_colours(block, edit to),
-  )
-  mixed = Spans.new(padded.map(row => row.mixed), repeats)
-  pixels = mixed.keep(
-    repeats,
-    window,
-    top,
-    fetch,
-    block_size,
-    Pixel.transparent(),
-    (block, edit to) => to.copy_from(block),
-  )
-  Strip { top, opaque, colours, mixed, pixels, repeats }
+  rows
 }
-
-fn Window.start_of(self, y: Int) -> Int { y * @image_width + @left }
 
 simd fn Row.of(line: Line, block_count: Size) -> Row {
   require block_count < 64
@@ -155,8 +160,32 @@ simd fn Row.of(line: Line, block_count: Size) -> Row {
   Row { opaque, mixed: seen & ~opaque, repeats: repeats & seen & ~1 }
 }
 
+fn Strip.new(window: Window, rows: [Row]) -> Strip {
+  require rows.size == window.height
+
+  colours = window.keep(
+    rows.map(row => row.opaque & ~row.repeats),
+    [u8(0); 3 * block_size],
+    (line, k, edit to) => keep_colours(line, k, edit to),
+  )
+  pixels = window.keep(
+    rows.map(row => row.mixed & ~row.repeats),
+    [Pixel.transparent(); block_size],
+    (line, k, edit to) => to.copy_from(line.chunk(k, block_size)),
+  )
+
+  top = (rows.find_where(row => row != Row {}) else 0) - (tile_height - 1)
+  bottom = (rows.find_last_where(row => row != Row {}) else 0) + tile_height
+  padded = List.filled_by(bottom - top, y => rows.get(top + y) else Row {})
+  repeats = padded.map(row => row.repeats)
+  opaque = Spans.new(padded.map(row => row.opaque), repeats)
+  mixed = Spans.new(padded.map(row => row.mixed), repeats)
+  Strip { top, opaque, colours, mixed, pixels, repeats }
+}
+
 fn Spans.new(take masks: List<u64>, repeats: [u64]) -> Spans {
   require repeats.size == masks.size
+  claim result.masks.size == repeats.size
 
   var starts = List<Size>.filled(masks.size + 1, 0)
   for y, mask in masks {
@@ -166,33 +195,30 @@ fn Spans.new(take masks: List<u64>, repeats: [u64]) -> Spans {
   Spans { masks, starts }
 }
 
-// Returns the blocks that aren't repeats, in order, each as the `size` items that `store` makes of
-// it.
-inline fn Spans.keep<T: Plain, E>(
+// Returns what `store` makes of each block that a row's mask picks.
+inline fn Window.keep<T: Plain>(
   self,
-  repeats: [u64],
-  window: Window,
-  top: Int,
-  fetch: pure fn(Int, edit [Pixel]) fails E,
-  size: Size,
+  masks: [u64],
   blank: T,
-  store: pure fn([Pixel], edit [T]),
-) -> List<T> fails E {
-  batch_count = @masks.size.ceil_div(batch_height)
-  bounds = List.filled_by(batch_count + 1, k => @starts[min(k * batch_height, @masks.size)] * size)
-  var kept = List.filled(bounds[batch_count], blank)
-  parallel.parts(edit kept, bounds, (k, edit part) => {
-    var line = [Pixel.transparent(); 64 * block_size], number = 0
-    for y in k * batch_height..min((k + 1) * batch_height, @masks.size) {
-      var bits = @masks[y] & ~repeats[y]
-      if bits == 0 { continue }
+  store: pure fn(Line, BlockNumber, edit T),
+) -> List<T> {
+  require masks.size == @height
 
-      (start, end) =
-        (bits.trailing_zeros() * block_size, min(bits.bit_width() * block_size, window.width))
-      fetch(window.start_of(top + y) + start, edit line[start..end])
+  bounds = bounds_of(masks)
+  var kept = List.filled(bounds[bounds.size - 1], blank)
+  parallel.parts(edit kept, bounds, (k, edit part) => {
+    var line = [Pixel.transparent(); 64 * block_size], count: Size = 0
+    for y in k * batch_height..min((k + 1) * batch_height, masks.size) {
+      var bits = masks[y]
+      start = bits.trailing_zeros() * block_size
+      end = min(bits.bit_width() * block_size, @width)
+      if start >= end { continue }
+
+      _ = @fetch(y, start, end, edit line)
       while bits != 0 {
-        store(line.chunk(bits.trailing_zeros(), block_size), edit part.chunk(number, size))
-        number += 1
+        edit block = part.get(count) else panic("a batch has room for each bit of its masks")
+        store(line, bits.trailing_zeros(), edit block)
+        count += 1
         bits &= bits - 1
       }
     }
@@ -201,9 +227,27 @@ inline fn Spans.keep<T: Plain, E>(
   kept
 }
 
-simd fn keep_colours(block: [Pixel], edit colours: [u8]) {
-  require block.size == block_size, colours.size == colours_size
+// Returns where each batch's blocks start, and where the last one's end.
+fn bounds_of(masks: [u64]) -> List<Int> {
+  claim result.size > 0
+  claim every k in 1..result.size { 0 <= result[k - 1] <= result[k] <= result[result.size - 1] }
+  claim result[result.size - 1] >= 0
 
+  var bounds: List<Int> = [0], total = 0
+  for y, mask in masks {
+    invariant 0 <= total <= y * 64
+    invariant every k in 0..bounds.size { 0 <= bounds[k] <= total }
+    invariant every k in 1..bounds.size { bounds[k - 1] <= bounds[k] }
+
+    total += mask.count_ones()
+    if (y + 1) % batch_height == 0 or y + 1 == masks.size { bounds.push(total) }
+  }
+
+  bounds
+}
+
+simd fn keep_colours(line: Line, k: BlockNumber, edit colours: Colours) {
+  block = line.chunk(k, block_size)
   for i in 0..block_size {
     colours[3 * i] = block[i].red()
     colours[3 * i + 1] = block[i].green()

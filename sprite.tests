@@ -15,9 +15,7 @@ fn Sprite.outline(self) -> (u64, u64) {
   (strip.opaque.masks[-strip.top], strip.mixed.masks[-strip.top])
 }
 
-fn Sprite.kept_blocks(self) -> Int {
-  @strips.sum(strip => strip.colours.size / colours_size + strip.pixels.size / block_size)
-}
+fn Sprite.kept_blocks(self) -> Int { @strips.sum(strip => strip.colours.size + strip.pixels.size) }
 
 test "empty stretches are left out, and opaque ones are marked for copying" {
   sprite = ribbon([(0, 32), (90, 32), (255, 48), (0, 16), (255, 19)])
@@ -38,7 +36,7 @@ test "a block with one pixel that's nearly transparent or nearly opaque is blend
 
 test "an opaque pixel is kept as three bytes" {
   sprite = Sprite.new(Image.filled_by(16, 1, (x, _) => Pixel.from_straight(u8(x), 20, 30)))
-  expect sprite.strips[0].colours == List.filled_by(48, i => [u8(i / 3), 20, 30][i % 3])
+  expect sprite.strips[0].colours[0][..] == List.filled_by(48, i => [u8(i / 3), 20, 30][i % 3])
 }
 
 test "lace is one span" {

@@ -103,7 +103,7 @@ fn redraw(edit bytes: [u8], width: Size, height: Size, column: Column, backgroun
 }
 
 fn redraw_band(edit band: [u8], width: Size, top: Size, column: Column, background: Pixel) {
-  require column.left < width
+  require column.left < width, top <= 2 * Size.max_items()
 
   (across, height) = (min(width - column.left, tile_width), band.size / (4 * width))
   var buffer = Tile.new()

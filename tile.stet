@@ -8,7 +8,7 @@
 // or into a block that a later layer covers or that wasn't asked for. That's how it's clipped.
 
 import ./pixel { Pixel }
-import ./sprite { Spans, Sprite, Strip, block_size, colours_size, strip_width, tile_height }
+import ./sprite { Spans, Sprite, Strip, block_size, strip_width, tile_height }
 
 internal const tile_width = strip_width
 const line_size = block_size + tile_width + block_size
@@ -200,11 +200,11 @@ simd fn fill(edit pixels: Lines, blocks: Masks, colour: Pixel) {
 simd fn copy_opaque(edit pixels: Lines, visit: Visit) {
   kept = visit.piece.strip.colours[..]
   visit.each_block(visit.piece.strip.opaque, (at, number) => {
-    front = kept.chunk(number, colours_size)
+    if not (0 <= number < kept.size) { missing_block() }
 
     // Having a row of 64 bytes is what gets this function a version for AVX-512.
     var bytes = [u8(0); 64]
-    for i in 0..colours_size { bytes[i] = front[i] }
+    for i in 0..3 * block_size { bytes[i] = kept[number][i] }
     for i in 0..block_size {
       pixels[at + i] = Pixel.opaque(bytes[3 * i], bytes[3 * i + 1], bytes[3 * i + 2])
     }
@@ -213,16 +213,21 @@ simd fn copy_opaque(edit pixels: Lines, visit: Visit) {
 
 // A tile reads only a few rows of each layer, which is too little for the processor to see a
 // stream.
-const prefetch_distance = 32
+const prefetch_distance = 32 * block_size
 
 simd fn blend_mixed(edit pixels: Lines, visit: Visit) {
   kept = visit.piece.strip.pixels[..]
   visit.each_block(visit.piece.strip.mixed, (at, number) => {
-    kept.prefetch((number + prefetch_distance) * block_size)
-    front = kept.chunk(number, block_size)
+    if not (0 <= number < kept.size) { missing_block() }
+
+    // The loop is only vectorized if this is a slice.
+    front = kept[number][..]
+    front.prefetch(prefetch_distance)
     for i in 0..block_size { pixels[at + i] = front[i].over(pixels[at + i]) }
   })
 }
+
+fn missing_block() -> never { panic("a strip keeps each block of its spans") }
 
 // Gives `draw` the place in the tile of each of the spans' blocks that can be seen, and its number.
 inline fn Visit.each_block(self, spans: Spans, draw: fn(Int, Int)) {
