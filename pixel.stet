@@ -88,10 +88,8 @@ inline fn scale(word: u32, factor: Factor) -> u32 {
   red_blue = scale_pair(word & pair_mask, factor)
   green_alpha = scale_pair((word >> 8) & pair_mask, factor)
 
-  // The two share no bits. With `|` here, the compiler shuffles bytes, and takes half as long
-  // again.
-  joined = (red_blue >> 8) +% green_alpha
-  joined
+  // The two share no bits, but `|` compiles to byte shuffles, which are slower.
+  (red_blue >> 8) +% green_alpha
 }
 
 // Scales two channels with one multiplication. Each result is a byte higher than its channel was.
