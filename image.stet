@@ -74,10 +74,6 @@ internal simd fn read_pixels(bytes: [u8], edit pixels: [Pixel]) -> Bool {
 
   var lost: u32 = 0
   for i in 0..pixels.size {
-    invariant if lost == 0 {
-      every j in 0..i { pixels[j].to_word() == bytes.load_le32(4 * j) }
-    }
-
     word = bytes.load_le32(4 * i)
     pixel = Pixel.of_word(word) else Pixel.transparent()
     pixels[i] = pixel

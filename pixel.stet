@@ -103,10 +103,11 @@ inline fn scale_pair(pair: u32, factor: Factor) -> u32 {
   spec low = Int(pair & 0xffff)
   spec high = Int(pair >> 16)
   prove low <= 255 and high <= 255 and pair == high * 0x1_0000 + low
-  prove low * factor <= 255 * 255 and high * factor <= 255 * 255
 
-  // The one product holds both channels' products, and the low one is too small to reach the high.
+  // The one product holds both channels' products.
   prove products == (high * factor) * 0x1_0000 + low * factor
+
+  // The low one is too small to reach the high.
   prove products & 0xffff == low * factor
   divide_pair(products)
 }

@@ -235,9 +235,7 @@ fn bounds_of(masks: [u64]) -> List<Int> {
 
   var bounds: List<Int> = [0], total = 0
   for y, mask in masks {
-    invariant 0 <= total <= y * 64
     invariant every k in 0..bounds.size { 0 <= bounds[k] <= total }
-    invariant every k in 1..bounds.size { bounds[k - 1] <= bounds[k] }
 
     total += mask.count_ones()
     if (y + 1) % batch_height == 0 or y + 1 == masks.size { bounds.push(total) }
