@@ -1,5 +1,5 @@
 import random
-import ./scenes { random_rgba, random_sheet, random_size }
+import ./scenes { random_large_size, random_rgba, random_sheet, random_size }
 import ./test/plain
 
 const red = Pixel.from_straight(255, 0, 0)
@@ -98,6 +98,17 @@ test "an opaque layer hides just what's behind it, at any offset within a block"
 test "every frame equals the plain version's" (seed: Int) {
   var rng = random.new(seed)
   (width, height) = random_size(edit rng)
+  check_frames(edit rng, width, height)
+}
+
+test "every frame of several columns and several bands equals the plain version's" (seed: Int) {
+  set_time_limit(120s)
+  var rng = random.new(seed)
+  (width, height) = random_large_size(edit rng)
+  check_frames(edit rng, width, height)
+}
+
+fn check_frames(edit rng: random.Rng, width: Size, height: Size) {
   var canvas = Image.new(width, height)
 
   // The second frame is drawn on what the first one left.

@@ -2,6 +2,7 @@
 
 import random
 import ./test/plain
+import ./tile { band_height, tile_width }
 
 // A wide canvas has many spans, a tall one has several bands, and a very wide one has two columns
 // of tiles.
@@ -11,6 +12,14 @@ pub fn random_size(edit rng: random.Rng) -> (Size, Size) {
     2 | 3 => (1 + rng.below(6), 1 + rng.below(96))
     else => (990 + rng.below(60), 1)
   }
+}
+
+// Has two or three columns of tiles, and two or three bands. The last of each may be full, or have
+// just a pixel.
+pub fn random_large_size(edit rng: random.Rng) -> (Size, Size) {
+  columns = rng.between(2, 3)
+  last_column = [1, 1 + rng.below(40), 1 + rng.below(tile_width), tile_width][rng.below(4)]
+  ((columns - 1) * tile_width + last_column, band_height + 1 + rng.below(band_height + 4))
 }
 
 pub fn random_rgba(edit rng: random.Rng, alpha: Int) -> [u8; 4] {

@@ -1,6 +1,6 @@
 import random
 import ./image { Image }
-import ./scenes { random_rgba, random_sheet, random_size }
+import ./scenes { random_large_size, random_rgba, random_sheet, random_size }
 import ./test/plain
 
 const red = Pixel.from_straight(255, 0, 0)
@@ -80,10 +80,14 @@ fn change(edit rng: random.Rng, edit worn: List<(plain.Sheet, Frozen<Sprite>)>, 
     return
   }
 
-  match rng.below(6) {
+  match rng.below(7) {
     0 => worn.remove(depth)
     1 => worn.swap(depth, rng.below(worn.size))
     2 => worn[depth] = copy worn[rng.below(worn.size)]
+    3 => {
+      worn[depth].0.x = rng.below(stage.width) - worn[depth].0.width / 2
+      worn[depth].0.y = rng.below(stage.height) - worn[depth].0.height / 2
+    }
     else => {
       worn[depth].0.x += rng.between(-20, 20)
       worn[depth].0.y += rng.between(-2, 2)
@@ -92,8 +96,20 @@ fn change(edit rng: random.Rng, edit worn: List<(plain.Sheet, Frozen<Sprite>)>, 
 }
 
 test "every frame of a session equals the plain version's" (seed: Int) {
-  var rng = random.new(seed), worn = List<(plain.Sheet, Frozen<Sprite>)>()
+  var rng = random.new(seed)
   (width, height) = random_size(edit rng)
+  check_session(edit rng, width, height)
+}
+
+test "a session on several columns and several bands equals the plain version's" (seed: Int) {
+  set_time_limit(120s)
+  var rng = random.new(seed)
+  (width, height) = random_large_size(edit rng)
+  check_session(edit rng, width, height)
+}
+
+fn check_session(edit rng: random.Rng, width: Size, height: Size) {
+  var worn = List<(plain.Sheet, Frozen<Sprite>)>()
   background = random_rgba(edit rng, rng.below(256))
   var stage = Stage.new(width, height, Image.from_rgba(1, 1, background).pixels[0])
   for frame in 0..8 {
