@@ -25,6 +25,9 @@ const chunk_size = 16 * 1024
 // Makes a transparent image.
 pub fn Image.new(width: Size, height: Size) -> Image {
   require width * height <= Size.max_items()
+  claim never panics
+  claim result.width == width and result.height == height
+  claim every pixel in result.pixels { pixel.rgba() == [0, 0, 0, 0] }
 
   Image { width, height, pixels: List.filled(width * height, Pixel.transparent()) }
 }
@@ -32,6 +35,10 @@ pub fn Image.new(width: Size, height: Size) -> Image {
 // Makes an image by asking for the pixel at each x and y.
 pub fn Image.filled_by(width: Size, height: Size, pixel_at: fn(Int, Int) -> Pixel) -> Image {
   require width * height <= Size.max_items()
+  claim result.width == width and result.height == height
+  claim every y in 0..height {
+    every x in 0..width { result.get(x, y) == pixel_at(x, y) }
+  }
 
   pixels = List.filled_by(width * height, i => pixel_at(i % width, i / width))
   Image { width, height, pixels }
@@ -39,7 +46,9 @@ pub fn Image.filled_by(width: Size, height: Size, pixel_at: fn(Int, Int) -> Pixe
 
 // Reads premultiplied red, green, blue and alpha bytes, with no padding between the rows.
 pub fn Image.from_rgba(width: Size, height: Size, bytes: [u8]) -> Image fails BadImage {
+  claim never panics
   claim succeeds == (bytes.size == 4 * width * height and is_premultiplied(bytes))
+  claim if fails problem { is_first_fault(problem, width, height, bytes) }
   claim if succeeds { result.width == width and result.height == height }
   claim if succeeds { are_bytes_of(bytes, result.pixels) }
 
@@ -87,6 +96,10 @@ internal simd fn read_pixels(bytes: [u8], edit pixels: [Pixel]) -> Bool {
 fn read_slowly(width: Size, bytes: [u8], edit pixels: [Pixel]) fails BadImage {
   require width > 0, bytes.size == 4 * pixels.size
   claim succeeds == is_premultiplied(bytes)
+  claim if fails problem {
+    problem is :not_premultiplied(x, y) and x < width and is_first_invalid(bytes, y * width + x)
+  }
+
   claim if succeeds { are_bytes_of(bytes, pixels) }
 
   for i in 0..pixels.size {
@@ -116,14 +129,35 @@ simd fn write_pixels(pixels: [Pixel], edit bytes: [u8]) {
 
 // Returns none for a point outside the image.
 pub fn Image.get(self, x: Int, y: Int) -> Pixel? {
+  claim never panics
+  claim (result is not none) == (0 <= x < @width and 0 <= y < @height)
+  claim if result is some(pixel) { pixel == @pixels[y * @width + x] }
+
   if 0 <= x < @width and 0 <= y < @height { @pixels[y * @width + x] } else { none }
 }
 
-spec fn is_premultiplied(bytes: [u8]) -> Bool {
-  every i in 0..bytes.size / 4 {
-    bytes[4 * i] <= bytes[4 * i + 3]
-      and bytes[4 * i + 1] <= bytes[4 * i + 3]
-      and bytes[4 * i + 2] <= bytes[4 * i + 3]
+// No colour of the bytes' pixel number i is above its alpha.
+internal spec fn is_valid_at(bytes: [u8], i: Int) -> Bool {
+  0 <= i < bytes.size / 4
+    and bytes[4 * i] <= bytes[4 * i + 3]
+    and bytes[4 * i + 1] <= bytes[4 * i + 3]
+    and bytes[4 * i + 2] <= bytes[4 * i + 3]
+}
+
+internal spec fn is_premultiplied(bytes: [u8]) -> Bool {
+  every i in 0..bytes.size / 4 { is_valid_at(bytes, i) }
+}
+
+spec fn is_first_invalid(bytes: [u8], at: Int) -> Bool {
+  at < bytes.size / 4 and not is_valid_at(bytes, at) and every i in 0..at { is_valid_at(bytes, i) }
+}
+
+// The problem is the size if that's wrong, and otherwise the first pixel that isn't valid.
+internal spec fn is_first_fault(problem: BadImage, width: Int, height: Int, bytes: [u8]) -> Bool {
+  match problem {
+    :wrong_size => bytes.size != 4 * width * height
+    :not_premultiplied(x, y) =>
+      bytes.size == 4 * width * height and x < width and is_first_invalid(bytes, y * width + x)
   }
 }
 
