@@ -77,6 +77,7 @@ internal fn is_right_size(width: Size, height: Size, bytes: [u8]) -> Bool {
 // Returns whether every pixel was valid. It doesn't stop at a bad one, so that it's a vector loop.
 internal simd fn read_pixels(bytes: [u8], edit pixels: [Pixel]) -> Bool {
   require bytes.size == 4 * pixels.size
+  claim every i, pixel in pixels { pixel == pixel_of(bytes, i) }
   claim if result {
     every i, pixel in pixels { pixel.to_word() == bytes.load_le32(4 * i) }
   }
@@ -134,6 +135,12 @@ pub fn Image.get(self, x: Int, y: Int) -> Pixel? {
   claim if result is some(pixel) { pixel == @pixels[y * @width + x] }
 
   if 0 <= x < @width and 0 <= y < @height { @pixels[y * @width + x] } else { none }
+}
+
+// What read_pixels makes of the bytes' pixel number i. One that isn't valid is transparent.
+internal spec fn pixel_of(bytes: [u8], i: Int) -> Pixel {
+  if not (0 <= i < bytes.size / 4) { return Pixel.transparent() }
+  Pixel.of_word(bytes.load_le32(4 * i)) else Pixel.transparent()
 }
 
 // No colour of the bytes' pixel number i is above its alpha.

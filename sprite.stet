@@ -4,9 +4,11 @@
 // the blocks to copy, and one for those to blend. A few operations on words can then clip all of a
 // row's spans, or take away the parts that are hidden behind another garment.
 
+part proofs/sprite
+
 import masks { bitmask_x16 }
 import parallel
-import ./image { BadImage, Image, is_right_size, read_pixels }
+import ./image { BadImage, Image, is_right_size, pixel_of, read_pixels }
 import ./pixel { Pixel }
 
 // This many pixels make one AVX-512 vector, or two of AVX2's.
@@ -118,6 +120,13 @@ fn index(source: Source, width: Size, height: Size) -> (Sprite, Bool) {
 // Copies the columns start..end of a row into a line, and returns whether they were all valid.
 fn Window.fetch(self, y: Size, start: Size, end: Size, edit line: Line) -> Bool {
   require y < @height, start <= end <= @width
+  claim every x in 0..64 * block_size {
+    line[x] == if start <= x < end { @at(x, y) } else { (old line)[x] }
+  }
+
+  claim if result {
+    every x in start..end { @source.is_valid(y * @image_width + @left + x) }
+  }
 
   first = y * @image_width + @left
   match @source {
@@ -132,32 +141,73 @@ fn Window.fetch(self, y: Size, start: Size, end: Size, edit line: Line) -> Bool 
 
 fn Window.scan(self) -> List<Row> {
   claim result.size == @height
+  claim every y, row in result { @is_scanned(y, row) }
 
   var rows = List.filled(@height, Row {})
   rows.parallel_chunks(batch_height, (first, edit batch) => {
-    var line = [Pixel.transparent(); 64 * block_size]
-    for y in 0..batch.size {
-      is_valid = @fetch(first + y, 0, @width, edit line)
-      batch[y] = Row { ..Row.of(line, @width.ceil_div(block_size)), is_valid }
-    }
+    invariant every y in 0..min(first, rows.size) { @is_scanned(y, rows[y]) }
+
+    @scan_batch(first, edit batch)
   })
 
   rows
 }
 
+fn Window.scan_batch(self, first: Size, edit batch: [Row]) {
+  require first + batch.size <= @height
+  claim every y, row in batch { @is_scanned(first + y, row) }
+
+  var line = [Pixel.transparent(); 64 * block_size]
+  for y in 0..batch.size {
+    invariant every x in @width..64 * block_size { line[x] == Pixel.transparent() }
+    invariant every done in 0..y { @is_scanned(first + done, batch[done]) }
+
+    is_valid = @fetch(first + y, 0, @width, edit line)
+    prove line == @line(first + y)
+    batch[y] = Row { ..Row.of(line, @width.ceil_div(block_size)), is_valid }
+    prove @is_scanned(first + y, batch[y])
+  }
+}
+
 simd fn Row.of(line: Line, block_count: Size) -> Row {
   require block_count < 64
+  claim result.describes(line, block_count)
 
   var opaque: u64 = 0, seen: u64 = 0, repeats: u64 = 0
   for k in 0..block_count {
-    block = line[k * block_size..(k + 1) * block_size]
-    opaque |= u64(bitmask_x16(i => block[i].to_word() >= 0xff00_0000) == 0xffff) << k
-    seen |= u64(bitmask_x16(i => block[i].to_word() != 0) != 0) << k
-    before = line.chunk(max(k - 1, 0), block_size)
-    repeats |= u64(bitmask_x16(i => block[i].to_word() != before[i].to_word()) == 0) << k
+    invariant every j in 0..64 { has_bit(opaque, j) == (j < k and is_opaque_block(line, j)) }
+    invariant every j in 0..64 { has_bit(seen, j) == (j < k and not is_empty_block(line, j)) }
+    invariant every j in 1..64 {
+      if has_bit(repeats, j) { is_repeated_block(line, j) }
+    }
+
+    opaque |= u64(is_opaque(line, k)) << k
+    seen |= u64(not is_empty(line, k)) << k
+    repeats |= u64(is_repeat(line, k)) << k
   }
 
   Row { opaque, mixed: seen & ~opaque, repeats: repeats & seen & ~1 }
+}
+
+inline fn is_opaque(line: Line, k: BlockNumber) -> Bool {
+  claim result == is_opaque_block(line, k)
+
+  block = line.chunk(k, block_size)
+  bitmask_x16(i => block[i].to_word() >= 0xff00_0000) == 0xffff
+}
+
+inline fn is_empty(line: Line, k: BlockNumber) -> Bool {
+  claim result == is_empty_block(line, k)
+
+  block = line.chunk(k, block_size)
+  bitmask_x16(i => block[i].to_word() != 0) == 0
+}
+
+inline fn is_repeat(line: Line, k: BlockNumber) -> Bool {
+  claim if result and k > 0 { is_repeated_block(line, k) }
+
+  (before, block) = (line.chunk(max(k - 1, 0), block_size), line.chunk(k, block_size))
+  bitmask_x16(i => block[i].to_word() != before[i].to_word()) == 0
 }
 
 fn Strip.new(window: Window, rows: [Row]) -> Strip {
