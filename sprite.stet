@@ -10,6 +10,7 @@ import masks { bitmask_x16 }
 import parallel
 import ./image { BadImage, Image, is_right_size, pixel_of, read_pixels }
 import ./pixel { Pixel }
+import ./proofs/ones { count_grows, count_next, lowest_bit, ones_below }
 
 // This many pixels make one AVX-512 vector, or two of AVX2's.
 internal const block_size = 16
@@ -29,29 +30,79 @@ internal const tile_height = 4
 pub type Sprite {
   pub readonly width: Size,
   pub readonly height: Size,
-  internal strips: List<Strip>,
+  internal readonly strips: List<Strip>,
 }
+  // Its strips cover its width, and their spans don't leave its rectangle.
+  claim @strips.size == if @height == 0 { 0 } else { @width.ceil_div(strip_width) }
+  claim every k, strip in @strips {
+    strip.is_within(min(@width - k * strip_width, strip_width), @height)
+  }
 
 // As many of a sprite's columns as a mask has room for. It starts at the sprite's row `top`, and
 // has just enough empty rows above and below the garment for a tile that meets only its edge.
-internal data Strip {
-  top: Int where -tile_height < it <= Size.max_items(),
-  opaque: Spans,
-  colours: List<Colours>,
+internal type Strip {
+  internal readonly top: Top,
+  internal readonly opaque: Spans,
+  internal readonly colours: List<Colours>,
 
   // Blending is exact for transparent and opaque pixels too, so a mixed block is simply blended.
   // Lace then makes one long span, and not a span of every thread and hole.
-  mixed: Spans,
-  pixels: List<Block>,
+  internal readonly mixed: Spans,
+  internal readonly pixels: List<Block>,
 
   // For each row, the blocks that equal the one on their left, as in cloth of a plain colour. They
   // aren't kept again.
-  repeats: List<u64>,
+  internal readonly repeats: List<u64>,
 } where opaque.masks.size == repeats.size and mixed.masks.size == repeats.size
+  // Each block of its spans has its pixels kept.
+  claim @opaque.are_kept(@repeats, @colours.size) and @mixed.are_kept(@repeats, @pixels.size)
+
+type Top = Int where -tile_height < it <= Size.max_items()
 
 // Where a strip's blocks of one kind are. Row y has one for each bit of masks[y], with the lowest
 // bit on the left, and the rows above it keep starts[y] in all.
 internal data Spans { masks: List<u64>, starts: List<Size> } where starts.size == masks.size + 1
+
+// None of a mask's blocks starts at or after `width`.
+spec fn fits(mask: u64, width: Int) -> Bool {
+  every k in 0..64 {
+    if has_bit(mask, k) { k * block_size < width }
+  }
+}
+
+// Each block is on a picture of this size, if the spans' first row is its row `top`.
+spec fn Spans.is_within(self, top: Int, width: Int, height: Int) -> Bool {
+  every row, mask in @masks { mask == 0 or (0 <= top + row < height and fits(mask, width)) }
+}
+
+spec fn Strip.is_within(self, width: Int, height: Int) -> Bool {
+  opaque
+
+  @opaque.is_within(@top, width, height) and @mixed.is_within(@top, width, height)
+}
+
+// Where the pixels of a row's block k are kept. They're the last up to and including its own place.
+internal spec fn Spans.number(self, repeats: [u64], row: Int, k: Int) -> Int {
+  require 0 <= row < @masks.size, repeats.size == @masks.size, 0 <= k < 64
+
+  @starts[row] + ones_below(@masks[row] & ~repeats[row], k + 1) - 1
+}
+
+internal spec fn Spans.are_kept(self, repeats: [u64], count: Int) -> Bool {
+  opaque
+
+  repeats.size == @masks.size and every row, mask in @masks {
+    every k in 0..64 {
+      if has_bit(mask, k) { 0 <= @number(repeats, row, k) < count }
+    }
+  }
+}
+
+internal spec fn opaque_pixel(colours: Colours, i: Int) -> Pixel {
+  require 0 <= i < block_size
+
+  Pixel.opaque(colours[3 * i], colours[3 * i + 1], colours[3 * i + 2])
+}
 
 // The pixels of an image, by rows. Bytes haven't been checked yet.
 type Source = pixels([Pixel]) | bytes([u8])
@@ -80,11 +131,15 @@ const batch_height = 32
 
 // Indexes an image. The sprite has its own copy of the pixels that it needs.
 pub fn Sprite.new(image: Image) -> Sprite {
+  claim never panics
+
   index(:pixels(image.pixels), image.width, image.height).0
 }
 
 // Indexes the bytes that Image.from_rgba reads, and refuses the same ones, without making an Image.
 pub fn Sprite.from_rgba(width: Size, height: Size, bytes: [u8]) -> Sprite fails BadImage {
+  claim never panics
+
   if not is_right_size(width, height, bytes) { fail :wrong_size }
 
   // A later strip may have an earlier fault, so Image is left to say where the first one is.
@@ -99,7 +154,13 @@ fn index(source: Source, width: Size, height: Size) -> (Sprite, Bool) {
 
   var strips = List<Strip>(), is_valid = true
   if height > 0 {
-    for left in 0..width by strip_width {
+    for k in 0..width.ceil_div(strip_width) {
+      invariant strips.size == k
+      invariant every j, strip in strips {
+        strip.is_within(min(width - j * strip_width, strip_width), height)
+      }
+
+      left = k * strip_width
       window = Window {
         source,
         image_width: width,
@@ -212,17 +273,8 @@ inline fn is_repeat(line: Line, k: BlockNumber) -> Bool {
 
 fn Strip.new(window: Window, rows: [Row]) -> Strip {
   require rows.size == window.height
-
-  colours = window.keep(
-    rows.map(row => row.opaque & ~row.repeats),
-    [u8(0); 3 * block_size],
-    (line, k, edit to) => keep_colours(line, k, edit to),
-  )
-  pixels = window.keep(
-    rows.map(row => row.mixed & ~row.repeats),
-    [Pixel.transparent(); block_size],
-    (line, k, edit to) => to.copy_from(line.chunk(k, block_size)),
-  )
+  proved require every y, row in rows { window.is_scanned(y, row) }
+  claim result.is_within(window.width, window.height)
 
   top = (rows.find_where(row => row != Row {}) else 0) - (tile_height - 1)
   bottom = (rows.find_last_where(row => row != Row {}) else 0) + tile_height
@@ -230,75 +282,211 @@ fn Strip.new(window: Window, rows: [Row]) -> Strip {
   repeats = padded.map(row => row.repeats)
   opaque = Spans.new(padded.map(row => row.opaque), repeats)
   mixed = Spans.new(padded.map(row => row.mixed), repeats)
+  prove every row in 0..padded.size {
+    window.has_masks(top + row, opaque.masks[row], mixed.masks[row], repeats[row])
+  } by {
+    masks_of_row(window, top + row, padded[row])
+  }
+
+  proof spans_of_rows(window, top, opaque, mixed, repeats)
+  colours = window.keep(top, opaque, repeats, [u8(0); 3 * block_size], colours_of)
+  pixels = window.keep(top, mixed, repeats, [Pixel.transparent(); block_size], block => block)
   Strip { top, opaque, colours, mixed, pixels, repeats }
 }
 
 fn Spans.new(take masks: List<u64>, repeats: [u64]) -> Spans {
   require repeats.size == masks.size
-  claim result.masks.size == repeats.size
+  claim result.masks == masks and result.counts(repeats)
 
   var starts = List<Size>.filled(masks.size + 1, 0)
   for y, mask in masks {
+    invariant starts[0] == 0 and starts[y] <= 64 * y
+    invariant every row in 0..y {
+      starts[row + 1] == starts[row] + (masks[row] & ~repeats[row]).count_ones()
+    }
+
     starts[y + 1] = starts[y] + (mask & ~repeats[y]).count_ones()
   }
 
   Spans { masks, starts }
 }
 
-// Returns what `store` makes of each block that a row's mask picks.
+// Returns what `store` makes of each of the spans' blocks that isn't a repeat. The spans' first row
+// is the window's row `top`.
 inline fn Window.keep<T: Plain>(
   self,
-  masks: [u64],
+  top: Top,
+  spans: Spans,
+  repeats: [u64],
   blank: T,
-  store: pure fn(Line, BlockNumber, edit T),
+  store: pure fn(Block) -> T,
 ) -> List<T> {
-  require masks.size == @height
-
-  bounds = bounds_of(masks)
-  var kept = List.filled(bounds[bounds.size - 1], blank)
-  parallel.parts(edit kept, bounds, (k, edit part) => {
-    var line = [Pixel.transparent(); 64 * block_size], count: Size = 0
-    for y in k * batch_height..min((k + 1) * batch_height, masks.size) {
-      var bits = masks[y]
-      start = bits.trailing_zeros() * block_size
-      end = min(bits.bit_width() * block_size, @width)
-      if start >= end { continue }
-
-      _ = @fetch(y, start, end, edit line)
-      while bits != 0 {
-        edit block = part.get(count) else panic("a batch has room for each bit of its masks")
-        store(line, bits.trailing_zeros(), edit block)
-        count += 1
-        bits &= bits - 1
+  require repeats.size == spans.masks.size
+  proved require spans.counts(repeats) and spans.is_within(top, @width, @height)
+  proved require every row, mask in spans.masks { @has_repeats(top + row, mask, repeats[row]) }
+  claim spans.are_kept(repeats, result.size)
+  claim every row, mask in spans.masks {
+    every k in 0..64 {
+      if has_bit(mask, k) {
+        result.get(spans.number(repeats, row, k)) == store(@block(top + row, k))
       }
     }
+  }
+
+  proof starts_grow(spans, repeats)
+  bounds = List.filled_by(
+    repeats.size.ceil_div(batch_height) + 1,
+    k => Int(spans.starts[min(k * batch_height, repeats.size)]),
+  )
+  var kept = List.filled(spans.starts[repeats.size], blank)
+  parallel.parts(edit kept, bounds, (k, edit part) => {
+    invariant every row in 0..min(k * batch_height, repeats.size) {
+      @is_kept(top + row, spans.masks[row] & ~repeats[row], kept, spans.starts[row], store)
+    }
+
+    @keep_batch(
+      top,
+      spans,
+      repeats,
+      k * batch_height,
+      min((k + 1) * batch_height, repeats.size),
+      edit part,
+      store,
+    )
   })
+
+  prove every row, mask in spans.masks {
+    every k in 0..64 {
+      if has_bit(mask, k) {
+        kept.get(spans.number(repeats, row, k)) == store(@block(top + row, k))
+      }
+    }
+  } by {
+    repeat_is_kept(self, top + row, mask, repeats[row], kept, spans.starts[row], store, k)
+  }
 
   kept
 }
 
-// Returns where each batch's blocks start, and where the last one's end.
-fn bounds_of(masks: [u64]) -> List<Int> {
-  claim result.size > 0
-  claim every k in 1..result.size { 0 <= result[k - 1] <= result[k] <= result[result.size - 1] }
-  claim result[result.size - 1] >= 0
-
-  var bounds: List<Int> = [0], total = 0
-  for y, mask in masks {
-    invariant every k in 0..bounds.size { 0 <= bounds[k] <= total }
-
-    total += mask.count_ones()
-    if (y + 1) % batch_height == 0 or y + 1 == masks.size { bounds.push(total) }
+fn Window.keep_batch<T: Plain>(
+  self,
+  top: Top,
+  spans: Spans,
+  repeats: [u64],
+  first: Size,
+  end: Size,
+  edit part: [T],
+  store: pure fn(Block) -> T,
+) {
+  require first <= end <= repeats.size, repeats.size == spans.masks.size
+  require part.size == spans.starts[end] - spans.starts[first]
+  proved require spans.counts(repeats) and spans.is_within(top, @width, @height)
+  claim every row in first..end {
+    @is_kept(
+      top + row,
+      spans.masks[row] & ~repeats[row],
+      part,
+      spans.starts[row] - spans.starts[first],
+      store,
+    )
   }
 
-  bounds
+  proof starts_grow(spans, repeats)
+  var line = [Pixel.transparent(); 64 * block_size]
+  base = spans.starts[first]
+  for row in first..end {
+    invariant every x in @width..64 * block_size { line[x] == Pixel.transparent() }
+    invariant every done in first..row {
+      @is_kept(
+        top + done,
+        spans.masks[done] & ~repeats[done],
+        part,
+        spans.starts[done] - base,
+        store,
+      )
+    }
+
+    mask = spans.masks[row] & ~repeats[row]
+    if mask == 0 { continue }
+
+    edit blocks = part[spans.starts[row] - base..spans.starts[row + 1] - base]
+    @keep_row(top + row, mask, edit line, edit blocks, store)
+  }
 }
 
-simd fn keep_colours(line: Line, k: BlockNumber, edit colours: Colours) {
-  block = line.chunk(k, block_size)
+inline fn Window.keep_row<T: Plain>(
+  self,
+  y: Size,
+  mask: u64,
+  edit line: Line,
+  edit blocks: [T],
+  store: pure fn(Block) -> T,
+) {
+  proved require y < @height, blocks.size == mask.count_ones(), mask != 0, fits(mask, @width)
+  proved require every x in @width..64 * block_size { line[x] == Pixel.transparent() }
+  claim every x in @width..64 * block_size { line[x] == Pixel.transparent() }
+  claim @is_kept(y, mask, blocks, 0, store)
+
+  proof lowest_bit(mask)
+  _ = @fetch(
+    y,
+    mask.trailing_zeros() * block_size,
+    min(mask.bit_width() * block_size, @width),
+    edit line,
+  )
+  var bits = mask, count: Size = 0
+  spec var next = 0
+  while bits != 0 {
+    invariant 0 <= next <= 64 and count == ones_below(mask, next)
+    invariant every k in 0..64 { has_bit(bits, k) == (k >= next and has_bit(mask, k)) }
+    invariant every k in 0..next {
+      if has_bit(mask, k) {
+        ones_below(mask, k) < count and blocks[ones_below(mask, k)] == store(@block(y, k))
+      }
+    }
+
+    k = bits.trailing_zeros()
+    proof {
+      lowest_bit(bits)
+      count_grows(mask, next, k)
+      count_next(mask, k)
+    }
+
+    prove mask.trailing_zeros() <= k < mask.bit_width()
+    block = block_of(line, k)
+    prove block == @block(y, k)
+    blocks[count] = store(block)
+    count += 1
+    bits &= bits - 1
+    spec next = k + 1
+  }
+}
+
+inline fn block_of(line: Line, k: BlockNumber) -> Block {
+  claim every i in 0..block_size { result[i] == line[k * block_size + i] }
+
+  var block = [Pixel.transparent(); block_size]
+  block.copy_from(line.chunk(k, block_size))
+  block
+}
+
+simd fn colours_of(block: Block) -> Colours {
+  claim every i in 0..block_size {
+    if block[i].alpha() == 255 { opaque_pixel(result, i) == block[i] }
+  }
+
+  var colours = [u8(0); 3 * block_size]
   for i in 0..block_size {
+    invariant every done in 0..i {
+      colours[3 * done] == block[done].red()
+        and colours[3 * done + 1] == block[done].green()
+        and colours[3 * done + 2] == block[done].blue()
+    }
+
     colours[3 * i] = block[i].red()
     colours[3 * i + 1] = block[i].green()
     colours[3 * i + 2] = block[i].blue()
   }
+
+  colours
 }

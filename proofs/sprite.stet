@@ -76,3 +76,155 @@ spec fn Row.describes(self, line: [Pixel], count: Int) -> Bool {
         or (0 < k < count and not is_empty_block(line, k) and is_repeated_block(line, k)))
   }
 }
+
+spec fn Window.block(self, y: Int, k: Int) -> Block {
+  opaque
+
+  claim every i in 0..block_size { result[i] == @at(k * block_size + i, y) }
+
+  var block = [Pixel.transparent(); block_size]
+  for i in 0..block_size {
+    invariant every done in 0..i { block[done] == @at(k * block_size + done, y) }
+
+    block[i] = @at(k * block_size + i, y)
+  }
+
+  block
+}
+
+// Each row starts where the blocks that the row above it keeps end.
+spec fn Spans.counts(self, repeats: [u64]) -> Bool {
+  repeats.size == @masks.size and @starts[0] == 0 and every row in 0..repeats.size {
+    @starts[row + 1] == @starts[row] + (@masks[row] & ~repeats[row]).count_ones()
+  }
+}
+
+proof fn starts_grow(spans: Spans, repeats: [u64]) {
+  require spans.counts(repeats)
+  claim every b in 0..=repeats.size {
+    every a in 0..=b { spans.starts[a] <= spans.starts[b] }
+  }
+}
+
+// What `store` makes of the blocks of row y that the mask picks is in `kept`, from `start` on.
+spec fn Window.is_kept<T: Plain>(
+  self,
+  y: Int,
+  mask: u64,
+  kept: [T],
+  start: Int,
+  store: fn(Block) -> T,
+) -> Bool {
+  every k in 0..64 {
+    if has_bit(mask, k) {
+      0 <= start + ones_below(mask, k) < kept.size
+        and ones_below(mask, k) < mask.count_ones()
+        and kept[start + ones_below(mask, k)] == store(@block(y, k))
+    }
+  }
+}
+
+// Each of the mask's blocks that's marked as a repeat has an equal one on its left.
+spec fn Window.has_repeats(self, y: Int, mask: u64, repeats: u64) -> Bool {
+  opaque
+
+  every k in 0..64 {
+    if has_bit(mask, k) and has_bit(repeats, k) {
+      has_bit(mask, k - 1) and @block(y, k) == @block(y, k - 1)
+    }
+  }
+}
+
+// These masks are right for row y, which may be above or below the window.
+spec fn Window.has_masks(self, y: Int, opaque: u64, mixed: u64, repeats: u64) -> Bool {
+  opaque
+
+  ((opaque == 0 and mixed == 0) or 0 <= y < @height)
+    and fits(opaque, @width)
+    and fits(mixed, @width)
+    and @has_repeats(y, opaque, repeats)
+    and @has_repeats(y, mixed, repeats)
+    and every k in 0..64 {
+      if has_bit(opaque, k) {
+        not has_bit(mixed, k) and is_opaque_block(@line(y), k)
+      } else {
+        has_bit(mixed, k) or is_empty_block(@line(y), k)
+      }
+    }
+}
+
+proof fn repeat_is_alike(window: Window, y: Int, k: Int) {
+  require 0 < k < 64, is_repeated_block(window.line(y), k)
+  claim window.block(y, k) == window.block(y, k - 1)
+  claim is_opaque_block(window.line(y), k) == is_opaque_block(window.line(y), k - 1)
+  claim is_empty_block(window.line(y), k) == is_empty_block(window.line(y), k - 1)
+
+  line = window.line(y)
+  unfold is_repeated_block(line, k)
+  prove every x in (k - 1) * block_size..k * block_size { line[x] == line[x + block_size] }
+  prove every i in 0..block_size { window.block(y, k)[i] == window.block(y, k - 1)[i] } by {
+    prove line[k * block_size + i] == line[(k - 1) * block_size + i]
+  }
+}
+
+proof fn masks_of_row(window: Window, y: Int, row: Row) {
+  require if 0 <= y < window.height { window.is_scanned(y, row) } else { row == Row {} }
+  claim window.has_masks(y, row.opaque, row.mixed, row.repeats)
+
+  line = window.line(y)
+  count = window.width.ceil_div(block_size)
+  if 0 <= y < window.height {
+    prove row.describes(line, count)
+    prove every k in count..64 { is_empty_block(line, k) }
+    prove every k in 0..64 {
+      if has_bit(row.repeats, k) {
+        has_bit(row.opaque, k) == has_bit(row.opaque, k - 1)
+          and has_bit(row.mixed, k) == has_bit(row.mixed, k - 1)
+          and window.block(y, k) == window.block(y, k - 1)
+      }
+    } by {
+      repeat_is_alike(window, y, k)
+    }
+  } else {
+    prove every k in 0..64 { is_empty_block(line, k) }
+  }
+
+  prove window.has_repeats(y, row.opaque, row.repeats)
+  prove window.has_repeats(y, row.mixed, row.repeats)
+}
+
+proof fn spans_of_rows(window: Window, top: Int, opaque: Spans, mixed: Spans, repeats: [u64]) {
+  require opaque.masks.size == repeats.size, mixed.masks.size == repeats.size
+  require every row in 0..repeats.size {
+    window.has_masks(top + row, opaque.masks[row], mixed.masks[row], repeats[row])
+  }
+
+  claim opaque.is_within(top, window.width, window.height)
+  claim mixed.is_within(top, window.width, window.height)
+  claim every row, mask in opaque.masks { window.has_repeats(top + row, mask, repeats[row]) }
+  claim every row, mask in mixed.masks { window.has_repeats(top + row, mask, repeats[row]) }
+}
+
+// A repeat's pixels are found with those of the first block of its run.
+proof fn repeat_is_kept<T: Plain>(
+  window: Window,
+  y: Int,
+  mask: u64,
+  repeats: u64,
+  kept: [T],
+  start: Int,
+  store: fn(Block) -> T,
+  k: Int,
+) {
+  require window.has_repeats(y, mask, repeats),
+    window.is_kept(y, mask & ~repeats, kept, start, store)
+  require has_bit(mask, k)
+  decreases k
+  claim kept.get(start + ones_below(mask & ~repeats, k + 1) - 1) == store(window.block(y, k))
+
+  count_next(mask & ~repeats, k)
+  unfold window.has_repeats(y, mask, repeats)
+  if has_bit(repeats, k) {
+    repeat_is_kept(window, y, mask, repeats, kept, start, store, k - 1)
+  }
+}
