@@ -168,11 +168,15 @@ internal spec fn is_first_fault(problem: BadImage, width: Int, height: Int, byte
   }
 }
 
+// The bytes' pixel number i is this one.
+internal spec fn has_pixel(bytes: [u8], i: Int, pixel: Pixel) -> Bool {
+  0 <= i < bytes.size / 4
+    and bytes[4 * i] == pixel.red()
+    and bytes[4 * i + 1] == pixel.green()
+    and bytes[4 * i + 2] == pixel.blue()
+    and bytes[4 * i + 3] == pixel.alpha()
+}
+
 spec fn are_bytes_of(bytes: [u8], pixels: [Pixel]) -> Bool {
-  bytes.size == 4 * pixels.size and every i, pixel in pixels {
-    bytes[4 * i] == pixel.red()
-      and bytes[4 * i + 1] == pixel.green()
-      and bytes[4 * i + 2] == pixel.blue()
-      and bytes[4 * i + 3] == pixel.alpha()
-  }
+  bytes.size == 4 * pixels.size and every i, pixel in pixels { has_pixel(bytes, i, pixel) }
 }

@@ -8,7 +8,10 @@ part proofs/sprite
 
 import masks { bitmask_x16 }
 import parallel
-import ./image { BadImage, Image, is_right_size, pixel_of, read_pixels }
+import ./image {
+  BadImage, Image, has_pixel, is_first_fault, is_premultiplied, is_right_size, pixel_of,
+  read_pixels,
+}
 import ./pixel { Pixel }
 import ./proofs/ones { count_grows, count_next, lowest_bit, ones_below }
 
@@ -56,12 +59,46 @@ internal type Strip {
 } where opaque.masks.size == repeats.size and mixed.masks.size == repeats.size
   // Each block of its spans has its pixels kept.
   claim @opaque.are_kept(@repeats, @colours.size) and @mixed.are_kept(@repeats, @pixels.size)
+  // No block is of both kinds or in the spare bit, and the rows at each end are empty.
+  claim every row in 0..@repeats.size {
+    is_laid_out(@opaque.masks[row], @mixed.masks[row], row, @repeats.size)
+  }
 
 type Top = Int where -tile_height < it <= Size.max_items()
 
 // Where a strip's blocks of one kind are. Row y has one for each bit of masks[y], with the lowest
 // bit on the left, and the rows above it keep starts[y] in all.
 internal data Spans { masks: List<u64>, starts: List<Size> } where starts.size == masks.size + 1
+
+// The pixel that a sprite has at x and y. It's transparent all round.
+pub spec fn Sprite.at(self, x: Int, y: Int) -> Pixel {
+  opaque
+
+  if not (0 <= x < @width and 0 <= y < @height) { return Pixel.transparent() }
+  strip = @strips[x / strip_width]
+  strip.at(x % strip_width, y - strip.top)
+}
+
+// Reads a pixel back out of the spans.
+internal spec fn Strip.at(self, x: Int, row: Int) -> Pixel {
+  opaque
+
+  if not (0 <= x < strip_width and 0 <= row < @repeats.size) { return Pixel.transparent() }
+  (k, i) = (x / block_size, x % block_size)
+  if has_bit(@opaque.masks[row], k) {
+    opaque_pixel(@colours[@opaque.number(@repeats, row, k)], i)
+  } else if has_bit(@mixed.masks[row], k) {
+    @pixels[@mixed.number(@repeats, row, k)][i]
+  } else {
+    Pixel.transparent()
+  }
+}
+
+internal spec fn is_laid_out(opaque: u64, mixed: u64, row: Int, row_count: Int) -> Bool {
+  opaque & mixed == 0
+    and not has_bit(opaque | mixed, 63)
+    and (tile_height - 1 <= row <= row_count - tile_height or opaque | mixed == 0)
+}
 
 // None of a mask's blocks starts at or after `width`.
 spec fn fits(mask: u64, width: Int) -> Bool {
@@ -78,7 +115,11 @@ spec fn Spans.is_within(self, top: Int, width: Int, height: Int) -> Bool {
 spec fn Strip.is_within(self, width: Int, height: Int) -> Bool {
   opaque
 
-  @opaque.is_within(@top, width, height) and @mixed.is_within(@top, width, height)
+  @opaque.is_within(@top, width, height)
+    and @mixed.is_within(@top, width, height)
+    and every row in 0..@repeats.size {
+      every x in width..strip_width { @at(x, row) == Pixel.transparent() }
+    }
 }
 
 // Where the pixels of a row's block k are kept. They're the last up to and including its own place.
@@ -132,6 +173,10 @@ const batch_height = 32
 // Indexes an image. The sprite has its own copy of the pixels that it needs.
 pub fn Sprite.new(image: Image) -> Sprite {
   claim never panics
+  claim result.width == image.width and result.height == image.height
+  claim every y in 0..image.height {
+    every x in 0..image.width { result.at(x, y) == image.get(x, y) }
+  }
 
   index(:pixels(image.pixels), image.width, image.height).0
 }
@@ -139,6 +184,14 @@ pub fn Sprite.new(image: Image) -> Sprite {
 // Indexes the bytes that Image.from_rgba reads, and refuses the same ones, without making an Image.
 pub fn Sprite.from_rgba(width: Size, height: Size, bytes: [u8]) -> Sprite fails BadImage {
   claim never panics
+  claim succeeds == (bytes.size == 4 * width * height and is_premultiplied(bytes))
+  claim if fails problem { is_first_fault(problem, width, height, bytes) }
+  claim if succeeds { result.width == width and result.height == height }
+  claim if succeeds {
+    every y in 0..height {
+      every x in 0..width { has_pixel(bytes, y * width + x, result.at(x, y)) }
+    }
+  }
 
   if not is_right_size(width, height, bytes) { fail :wrong_size }
 
@@ -151,6 +204,14 @@ pub fn Sprite.from_rgba(width: Size, height: Size, bytes: [u8]) -> Sprite fails 
 // spans, and again to keep their pixels, so that each list is made at its final size.
 fn index(source: Source, width: Size, height: Size) -> (Sprite, Bool) {
   require source.size() == width * height
+  claim result.0.width == width and result.0.height == height
+  claim every y in 0..height {
+    every x in 0..width { result.0.at(x, y) == source.at(y * width + x) }
+  }
+
+  claim if result.1 {
+    every i in 0..source.size() { source.is_valid(i) }
+  }
 
   var strips = List<Strip>(), is_valid = true
   if height > 0 {
@@ -158,6 +219,14 @@ fn index(source: Source, width: Size, height: Size) -> (Sprite, Bool) {
       invariant strips.size == k
       invariant every j, strip in strips {
         strip.is_within(min(width - j * strip_width, strip_width), height)
+      }
+
+      invariant every j, strip in strips {
+        strip.is_cut_from(source, width, height, j * strip_width)
+      }
+
+      invariant if is_valid {
+        source.is_valid_up_to(width, height, min(k * strip_width, width))
       }
 
       left = k * strip_width
@@ -171,11 +240,22 @@ fn index(source: Source, width: Size, height: Size) -> (Sprite, Bool) {
 
       rows = window.scan()
       is_valid = is_valid and rows.all(row => row.is_valid)
-      strips.push(Strip.new(window, rows))
+      strip = Strip.new(window, rows)
+      proof cut_from_window(strip, window)
+      proof if is_valid { rows_are_valid(window, rows) }
+      strips.push(strip)
     }
   }
 
-  (Sprite { width, height, strips }, is_valid)
+  sprite = Sprite { width, height, strips }
+  prove every y in 0..height {
+    every x in 0..width { sprite.at(x, y) == source.at(y * width + x) }
+  } by {
+    sprite_shows(sprite, source, x, y)
+  }
+
+  proof if is_valid { all_are_valid(source, width, height) }
+  (sprite, is_valid)
 }
 
 // Copies the columns start..end of a row into a line, and returns whether they were all valid.
@@ -274,7 +354,7 @@ inline fn is_repeat(line: Line, k: BlockNumber) -> Bool {
 fn Strip.new(window: Window, rows: [Row]) -> Strip {
   require rows.size == window.height
   proved require every y, row in rows { window.is_scanned(y, row) }
-  claim result.is_within(window.width, window.height)
+  claim result.is_within(window.width, window.height) and result.shows(window)
 
   top = (rows.find_where(row => row != Row {}) else 0) - (tile_height - 1)
   bottom = (rows.find_last_where(row => row != Row {}) else 0) + tile_height
@@ -291,7 +371,21 @@ fn Strip.new(window: Window, rows: [Row]) -> Strip {
   proof spans_of_rows(window, top, opaque, mixed, repeats)
   colours = window.keep(top, opaque, repeats, [u8(0); 3 * block_size], colours_of)
   pixels = window.keep(top, mixed, repeats, [Pixel.transparent(); block_size], block => block)
-  Strip { top, opaque, colours, mixed, pixels, repeats }
+  prove every row in 0..padded.size {
+    is_laid_out(opaque.masks[row], mixed.masks[row], row, padded.size)
+  } by {
+    masks_are_laid_out(window, top + row, opaque.masks[row], mixed.masks[row], repeats[row])
+  }
+
+  strip = Strip { top, opaque, colours, mixed, pixels, repeats }
+  prove every y in 0..window.height {
+    if not (top <= y < bottom) { window.has_masks(y, 0, 0, 0) }
+  } by {
+    masks_of_row(window, y, rows[y])
+  }
+
+  proof strip_shows(strip, window)
+  strip
 }
 
 fn Spans.new(take masks: List<u64>, repeats: [u64]) -> Spans {

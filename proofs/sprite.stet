@@ -228,3 +228,153 @@ proof fn repeat_is_kept<T: Plain>(
     repeat_is_kept(window, y, mask, repeats, kept, start, store, k - 1)
   }
 }
+
+proof fn masks_are_laid_out(window: Window, y: Int, opaque: u64, mixed: u64, repeats: u64) {
+  require window.has_masks(y, opaque, mixed, repeats)
+  claim opaque & mixed == 0 and not has_bit(opaque | mixed, 63)
+
+  unfold window.has_masks(y, opaque, mixed, repeats)
+  prove not has_bit(opaque, 63) and not has_bit(mixed, 63)
+  if opaque & mixed != 0 {
+    lowest_bit(opaque & mixed)
+    k = (opaque & mixed).trailing_zeros()
+    prove has_bit(opaque, k) and has_bit(mixed, k)
+  }
+}
+
+spec fn Strip.shows(self, window: Window) -> Bool {
+  opaque
+
+  every y in 0..window.height {
+    every x in 0..strip_width { @at(x, y - @top) == window.at(x, y) }
+  }
+}
+
+// The strip has the window's masks, and keeps its blocks.
+spec fn Strip.keeps(self, window: Window, row: Int) -> Bool {
+  require 0 <= row < @repeats.size
+
+  window.has_masks(@top + row, @opaque.masks[row], @mixed.masks[row], @repeats[row])
+    and (every k in 0..64 {
+      if has_bit(@opaque.masks[row], k) {
+        @colours.get(@opaque.number(@repeats, row, k)) == colours_of(window.block(@top + row, k))
+      }
+    })
+    and every k in 0..64 {
+      if has_bit(@mixed.masks[row], k) {
+        @pixels.get(@mixed.number(@repeats, row, k)) == window.block(@top + row, k)
+      }
+    }
+}
+
+proof fn pixel_is_kept(strip: Strip, window: Window, x: Int, row: Int) {
+  require 0 <= row < strip.repeats.size, 0 <= x < strip_width, strip.keeps(window, row)
+  claim strip.at(x, row) == window.at(x, strip.top + row)
+
+  (y, k, i) = (strip.top + row, x / block_size, x % block_size)
+  unfold strip.at(x, row)
+  unfold window.has_masks(y, strip.opaque.masks[row], strip.mixed.masks[row], strip.repeats[row])
+  prove window.block(y, k)[i] == window.at(x, y) and window.line(y)[x] == window.at(x, y)
+  if has_bit(strip.opaque.masks[row], k) {
+    prove is_opaque_block(window.line(y), k)
+    prove window.line(y)[x].alpha() == 255
+    prove opaque_pixel(colours_of(window.block(y, k)), i) == window.at(x, y)
+  } else if not has_bit(strip.mixed.masks[row], k) {
+    prove is_empty_block(window.line(y), k)
+    prove window.line(y)[x] == Pixel.transparent()
+  }
+}
+
+proof fn empty_row(window: Window, x: Int, y: Int) {
+  require window.has_masks(y, 0, 0, 0), 0 <= x < strip_width
+  claim window.at(x, y) == Pixel.transparent()
+
+  prove not has_bit(0, x / block_size)
+  prove is_empty_block(window.line(y), x / block_size)
+  prove window.line(y)[x] == Pixel.transparent()
+}
+
+proof fn strip_shows(strip: Strip, window: Window) {
+  require every row in 0..strip.repeats.size { strip.keeps(window, row) }
+  require every y in 0..window.height {
+    if not (0 <= y - strip.top < strip.repeats.size) { window.has_masks(y, 0, 0, 0) }
+  }
+
+  require strip.opaque.is_within(strip.top, window.width, window.height)
+  require strip.mixed.is_within(strip.top, window.width, window.height)
+  claim strip.shows(window) and strip.is_within(window.width, window.height)
+
+  prove every row in 0..strip.repeats.size {
+    every x in 0..strip_width { strip.at(x, row) == window.at(x, strip.top + row) }
+  } by {
+    pixel_is_kept(strip, window, x, row)
+  }
+
+  prove every y in 0..window.height {
+    every x in 0..strip_width { strip.at(x, y - strip.top) == window.at(x, y) }
+  } by {
+    if not (0 <= y - strip.top < strip.repeats.size) { empty_row(window, x, y) }
+  }
+}
+
+// The strip has the pixels of an image's columns from `left` on.
+spec fn Strip.is_cut_from(self, source: Source, width: Int, height: Int, left: Int) -> Bool {
+  opaque
+
+  every y in 0..height {
+    every x in 0..min(width - left, strip_width) {
+      @at(x, y - @top) == source.at(y * width + left + x)
+    }
+  }
+}
+
+proof fn cut_from_window(strip: Strip, window: Window) {
+  require strip.shows(window), window.width == min(window.image_width - window.left, strip_width)
+  claim strip.is_cut_from(window.source, window.image_width, window.height, window.left)
+}
+
+proof fn sprite_shows(sprite: Sprite, source: Source, x: Int, y: Int) {
+  require 0 <= x < sprite.width, 0 <= y < sprite.height
+  require every j, strip in sprite.strips {
+    strip.is_cut_from(source, sprite.width, sprite.height, j * strip_width)
+  }
+
+  claim sprite.at(x, y) == source.at(y * sprite.width + x)
+
+  j = x / strip_width
+  unfold sprite.at(x, y)
+  unfold sprite.strips[j].is_cut_from(source, sprite.width, sprite.height, j * strip_width)
+}
+
+spec fn Source.is_valid_at(self, width: Int, x: Int, y: Int) -> Bool {
+  opaque
+
+  @is_valid(y * width + x)
+}
+
+// The image's columns before `end` are valid.
+spec fn Source.is_valid_up_to(self, width: Int, height: Int, end: Int) -> Bool {
+  every y in 0..height {
+    every x in 0..end { @is_valid_at(width, x, y) }
+  }
+}
+
+proof fn rows_are_valid(window: Window, rows: [Row]) {
+  require rows.size == window.height,
+    every y, row in rows { window.is_scanned(y, row) and row.is_valid }
+  claim every y in 0..window.height {
+    every x in window.left..window.left + window.width {
+      window.source.is_valid_at(window.image_width, x, y)
+    }
+  } by {
+    unfold window.is_scanned(y, rows[y])
+    prove window.source.is_valid(y * window.image_width + window.left + (x - window.left))
+  }
+}
+
+proof fn all_are_valid(source: Source, width: Int, height: Int) {
+  require width >= 0, height >= 0, source.is_valid_up_to(width, height, width)
+  claim every i in 0..width * height { source.is_valid(i) } by {
+    prove source.is_valid_at(width, i % width, i / width)
+  }
+}
