@@ -27,7 +27,7 @@ pub data Layer { sprite: read Sprite, x: Int = 0, y: Int = 0 }
 
 // Redraws the whole canvas: the background, and then the layers, of which the first is at the back.
 pub fn compose(edit canvas: Image, layers: [Layer], background: Pixel = Pixel.transparent()) {
-  tested claim never panics
+  claim never panics
 
   if canvas.pixels.is_empty() { return }
 

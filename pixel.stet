@@ -125,6 +125,24 @@ inline fn divide_pair(products: u32) -> u32 {
   (biased + ((biased >> 8) & pair_mask)) & ~pair_mask
 }
 
+// Blends pixels onto a background, one at a time. The first is at the back.
+pub spec fn stacked(fronts: [Pixel], background: Pixel) -> Pixel {
+  front = fronts.last() else return background
+  blended(front, stacked(fronts[..fronts.size - 1], background))
+}
+
+// This is `over`, whose claims give each channel. A proof about layers needs only these three
+// facts.
+pub spec fn blended(front: Pixel, back: Pixel) -> Pixel {
+  opaque
+
+  claim if front.alpha() == 0 { result == back }
+  claim if front.alpha() == 255 { result == front }
+  claim result.alpha() >= max(front.alpha(), back.alpha())
+
+  front.over(back)
+}
+
 spec fn scaled(channel: Int, factor: Int) -> Int { rounded(channel * factor) }
 
 // The whole number nearest to product / 255. There are no ties, since 255 is odd.

@@ -66,6 +66,15 @@ internal type Strip {
 
 type Top = Int where -tile_height < it <= Size.max_items()
 
+internal type Kind = opaque | mixed
+
+internal inline fn Strip.spans(self, kind: Kind) -> read Spans {
+  match kind {
+    :opaque => @opaque
+    :mixed => @mixed
+  }
+}
+
 // Where a strip's blocks of one kind are. Row y has one for each bit of masks[y], with the lowest
 // bit on the left, and the rows above it keep starts[y] in all.
 internal data Spans { masks: List<u64>, starts: List<Size> } where starts.size == masks.size + 1

@@ -30,7 +30,7 @@ pub fn Stage.rgba(self) -> [u8] { @bytes }
 
 // Shows these props in place of the last ones. The first is at the back.
 pub fn Stage.draw(edit self, props: [Prop]) {
-  tested claim never panics
+  claim never panics
 
   if @bytes.is_empty() { return }
 

@@ -7,8 +7,14 @@
 // so bit 0 is the left margin. A sprite's block is always drawn whole, and may spill into a margin,
 // or into a block that a later layer covers or that wasn't asked for. That's how it's clipped.
 
-import ./pixel { Pixel }
-import ./sprite { Spans, Sprite, Strip, block_size, strip_width, tile_height }
+part proofs/tile
+
+import ./pixel { Pixel, blended, stacked }
+import ./proofs/ones { count_next, lowest_bit, ones_below, take_lowest }
+import ./sprite {
+  Block, Colours, Kind, Spans, Sprite, Strip, block_size, has_block, opaque_pixel, strip_width,
+  tile_height,
+}
 
 internal const tile_width = strip_width
 const line_size = block_size + tile_width + block_size
@@ -20,7 +26,8 @@ internal const band_height = 6 * tile_height
 internal type Masks = [u64; tile_height]
 
 internal type Tile { pixels: Lines }
-type Lines = [Pixel; tile_height * line_size]
+type Lines = [Line; tile_height]
+type Line = [Pixel; line_size]
 
 type Shift = Int where 0 <= it < 64
 type Position = Int where -(1 << 58) <= it <= 1 << 58
@@ -39,6 +46,14 @@ internal type Piece {
 
   // This is 1 if each block of the strip lies across two of the tile's, and otherwise 0.
   spill: Shift,
+}
+  claim @spill == Int(@skew > 0) and (@dropped == 0 or @skipped == 0)
+
+// The pixel that a piece has x pixels into its column of tiles, on the canvas's row y.
+internal spec fn Piece.at(self, x: Int, y: Int) -> Pixel {
+  opaque
+
+  @strip.at(x - (@skipped - @dropped - 1) * block_size - @skew, y - @y)
 }
 
 // Adds the strips of a sprite at x and y that meet the column of tiles which starts at `left`.
@@ -82,6 +97,9 @@ inline fn Piece.row_at(self, tile_top: Size) -> Size? {
   row = tile_top - @y
   if 0 <= row <= @strip.opaque.masks.size - tile_height { row } else { none }
 }
+
+// Moves a mask of the strip's blocks to the tile's blocks in which they start.
+inline fn Piece.moved(self, mask: u64) -> u64 { (mask >> @dropped) <<% @skipped }
 
 // Sets each bit for a block of the tile in which one of the spans' blocks starts.
 inline fn Piece.load(self, spans: Spans, row: Size, edit moved: Masks) {
@@ -135,14 +153,14 @@ internal simd fn visibly_touched(
 }
 
 internal inline fn Tile.new() -> Tile {
-  Tile { pixels: [Pixel.transparent(); tile_height * line_size] }
+  Tile { pixels: [[Pixel.transparent(); line_size]; tile_height] }
 }
 
 // Returns a row, without its margins.
 internal inline fn Tile.line(self, k: Size) -> [Pixel] {
   require k < tile_height
 
-  @pixels[k * line_size + block_size..(k + 1) * line_size - block_size]
+  @pixels[k][block_size..line_size - block_size]
 }
 
 // The blocks of a piece that can be seen.
@@ -190,63 +208,129 @@ simd fn fill(edit pixels: Lines, blocks: Masks, colour: Pixel) {
   for k in 0..tile_height {
     var bits = blocks[k]
     while bits != 0 {
-      at = k * line_size + bits.trailing_zeros() * block_size
-      pixels[at..at + block_size].fill(colour)
+      at = bits.trailing_zeros() * block_size
+      pixels[k][at..at + block_size].fill(colour)
       bits &= bits - 1
     }
   }
 }
 
 simd fn copy_opaque(edit pixels: Lines, visit: Visit) {
-  kept = visit.piece.strip.colours[..]
-  visit.each_block(visit.piece.strip.opaque, (at, number) => {
-    if not (0 <= number < kept.size) { missing_block() }
+  claim visit.has_drawn(:opaque, old pixels, pixels)
 
-    // Having a row of 64 bytes is what gets this function a version for AVX-512.
-    var bytes = [u8(0); 64]
-    for i in 0..3 * block_size { bytes[i] = kept[number][i] }
-    for i in 0..block_size {
-      pixels[at + i] = Pixel.opaque(bytes[3 * i], bytes[3 * i + 1], bytes[3 * i + 2])
+  visit.draw(:opaque, edit pixels)
+}
+
+simd fn blend_mixed(edit pixels: Lines, visit: Visit) {
+  claim visit.has_drawn(:mixed, old pixels, pixels)
+
+  visit.draw(:mixed, edit pixels)
+}
+
+// Draws the blocks of one kind that can be seen. It's inline, so that the kind is a constant.
+inline fn Visit.draw(self, kind: Kind, edit pixels: Lines) {
+  claim @has_drawn(kind, old pixels, pixels)
+
+  for k in 0..tile_height {
+    invariant every done in 0..k {
+      @piece.has_drawn(
+        @piece.y + @row + done,
+        @visible(kind, done),
+        (old pixels)[done],
+        pixels[done],
+      )
     }
-  })
+
+    invariant every later in k..tile_height { pixels[later] == (old pixels)[later] }
+
+    @piece.draw_row(kind, @row + k, @blocks[k], edit pixels[k])
+  }
+}
+
+inline fn Piece.draw_row(self, kind: Kind, row: Size, blocks: u64, edit line: Line) {
+  proved require row < @strip.repeats.size
+  claim @has_drawn(@y + row, blocks & @starts(kind, @y + row), old line, line)
+
+  spans = @strip.spans(kind)
+  visible = blocks & @moved(spans.masks[row])
+  prove visible == blocks & @starts(kind, @y + row)
+  if visible == 0 { return }
+
+  // A block's pixels are the last that were kept, up to and including its own place.
+  kept = spans.masks[row] & ~@strip.repeats[row]
+  before = spans.starts[row] + (kept & ((u64(1) << @dropped) - 1)).count_ones() - 1
+  moved = @moved(kept)
+  var bits = visible
+  while bits != 0 {
+    invariant bits & ~visible == 0
+    invariant @has_drawn(@y + row, visible & ~bits, old line, line)
+
+    place = bits.trailing_zeros()
+    at = place * block_size + @skew
+    number = before + (moved & (bits ^ (bits - 1))).count_ones()
+    proof {
+      take_lowest(visible, bits)
+      block_is_kept(self, kind, row, bits, number)
+    }
+
+    spec undrawn = line
+    match kind {
+      :opaque => copy_block(@strip.colours[number], at, edit line)
+      :mixed => blend_block(@strip.pixels[number], at, edit line)
+    }
+
+    proof one_more_block(
+      self,
+      @y + row,
+      visible & ~bits,
+      visible & ~(bits & (bits - 1)),
+      place,
+      old line,
+      undrawn,
+      line,
+    )
+    bits &= bits - 1
+  }
+}
+
+inline fn copy_block(colours: Colours, at: Size, edit line: Line) {
+  proved require at + block_size <= line_size
+  claim every x in 0..line_size {
+    line[x] == if at <= x < at + block_size { opaque_pixel(colours, x - at) } else { (old line)[x] }
+  }
+
+  // Having a row of 64 bytes is what gets the caller a version for AVX-512.
+  var bytes = [u8(0); 64]
+  for i in 0..3 * block_size { bytes[i] = colours[i] }
+  for i in 0..block_size {
+    line[at + i] = Pixel.opaque(bytes[3 * i], bytes[3 * i + 1], bytes[3 * i + 2])
+  }
 }
 
 // A tile reads only a few rows of each layer, which is too little for the processor to see a
 // stream.
 const prefetch_distance = 32 * block_size
 
-simd fn blend_mixed(edit pixels: Lines, visit: Visit) {
-  kept = visit.piece.strip.pixels[..]
-  visit.each_block(visit.piece.strip.mixed, (at, number) => {
-    if not (0 <= number < kept.size) { missing_block() }
+inline fn blend_block(block: Block, at: Size, edit line: Line) {
+  proved require at + block_size <= line_size
+  claim every x in 0..line_size {
+    line[x]
+      == if at <= x < at + block_size {
+        blended(block[x - at], (old line)[x])
+      } else {
+        (old line)[x]
+      }
+  }
 
-    // The loop is only vectorized if this is a slice.
-    front = kept[number][..]
-    front.prefetch(prefetch_distance)
-    for i in 0..block_size { pixels[at + i] = front[i].over(pixels[at + i]) }
-  })
-}
-
-fn missing_block() -> never { panic("a strip keeps each block of its spans") }
-
-// Gives `draw` the place in the tile of each of the spans' blocks that can be seen, and its number.
-inline fn Visit.each_block(self, spans: Spans, draw: fn(Int, Int)) {
-  masks = spans.masks[@row..@row + tile_height]
-  starts = spans.starts[@row..@row + tile_height]
-  repeats = @piece.strip.repeats[@row..@row + tile_height]
-  (dropped, skipped, skew) = (@piece.dropped, @piece.skipped, @piece.skew)
-  for k in 0..tile_height {
-    var bits = @blocks[k] & ((masks[k] >> dropped) <<% skipped)
-    if bits == 0 { continue }
-
-    // A block's pixels are the last that were kept, up to and including its own place.
-    kept = masks[k] & ~repeats[k]
-    before = starts[k] + (kept & ((u64(1) << dropped) - 1)).count_ones() - 1
-    moved = (kept >> dropped) <<% skipped
-    while bits != 0 {
-      at = k * line_size + bits.trailing_zeros() * block_size + skew
-      draw(at, before + (moved & (bits ^ (bits - 1))).count_ones())
-      bits &= bits - 1
+  // The loop is only vectorized if this is a slice.
+  front = block[..]
+  front.prefetch(prefetch_distance)
+  for i in 0..block_size {
+    invariant every x in 0..line_size {
+      line[x]
+        == if at <= x < at + i { blended(block[x - at], (old line)[x]) } else { (old line)[x] }
     }
+
+    line[at + i] = front[i].over(line[at + i])
   }
 }

@@ -41,3 +41,15 @@ pub proof fn lowest_bit(bits: u64) {
     has_bit(bits & (bits - 1), k) == (has_bit(bits, k) and k != bits.trailing_zeros())
   }
 }
+
+// A loop that has `bits` left of `all` takes the lowest, and so has done one more.
+pub proof fn take_lowest(all: u64, bits: u64) {
+  require bits != 0, bits & ~all == 0
+  claim has_bit(bits, bits.trailing_zeros()) and has_bit(all, bits.trailing_zeros())
+  claim not has_bit(all & ~bits, bits.trailing_zeros())
+  claim (bits & (bits - 1)) & ~all == 0
+  claim every k in -1..65 {
+    has_bit(all & ~(bits & (bits - 1)), k)
+      == (has_bit(all & ~bits, k) or k == bits.trailing_zeros())
+  }
+}

@@ -378,3 +378,27 @@ proof fn all_are_valid(source: Source, width: Int, height: Int) {
     prove source.is_valid_at(width, i % width, i / width)
   }
 }
+
+// What drawing needs to know of a block of a strip's spans.
+internal proof fn has_block(strip: Strip, kind: Kind, row: Int, k: Int) {
+  spec number = strip.spans(kind).number(strip.repeats, row, k)
+  spec start = k * block_size
+
+  require 0 <= row < strip.repeats.size, has_bit(strip.spans(kind).masks[row], k)
+
+  claim if kind == :opaque {
+    0 <= number < strip.colours.size and every x in start..start + block_size {
+      strip.at(x, row) == opaque_pixel(strip.colours[number], x - start)
+        and strip.at(x, row).alpha() == 255
+    }
+  }
+
+  claim if kind == :mixed {
+    0 <= number < strip.pixels.size and every x in start..start + block_size {
+      strip.at(x, row) == strip.pixels[number][x - start]
+    }
+  }
+
+  prove is_laid_out(strip.opaque.masks[row], strip.mixed.masks[row], row, strip.repeats.size)
+  prove k < 63 and not (has_bit(strip.opaque.masks[row], k) and has_bit(strip.mixed.masks[row], k))
+}
