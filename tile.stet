@@ -7,13 +7,14 @@
 // so bit 0 is the left margin. A sprite's block is always drawn whole, and may spill into a margin,
 // or into a block that a later layer covers or that wasn't asked for. That's how it's clipped.
 
-part proofs/tile
+part proofs/pieces, proofs/visits
 
 import ./pixel { Pixel, blended, stacked }
+import ./proofs/stacks { stack_joined }
 import ./proofs/ones { count_next, lowest_bit, ones_below, take_lowest }
 import ./sprite {
-  Block, Colours, Kind, Spans, Sprite, Strip, block_size, has_block, opaque_pixel, strip_width,
-  tile_height,
+  Block, Colours, Kind, Spans, Sprite, Strip, block_size, has_block, has_no_block, opaque_pixel,
+  strip_width, tile_height,
 }
 
 internal const tile_width = strip_width
@@ -55,6 +56,13 @@ internal spec fn Piece.at(self, x: Int, y: Int) -> Pixel {
 
   @strip.at(x - (@skipped - @dropped - 1) * block_size - @skew, y - @y)
 }
+
+internal spec fn pixels_at(pieces: [Piece], x: Int, y: Int) -> [Pixel] {
+  pieces.map(piece => piece.at(x, y))
+}
+
+// Whether a mask of a tile has the block that's x pixels into its line.
+internal spec fn has_column(blocks: u64, x: Int) -> Bool { has_bit(blocks, 1 + x / block_size) }
 
 // Adds the strips of a sprite at x and y that meet the column of tiles which starts at `left`.
 internal fn add_pieces(
@@ -102,8 +110,11 @@ inline fn Piece.row_at(self, tile_top: Size) -> Size? {
 inline fn Piece.moved(self, mask: u64) -> u64 { (mask >> @dropped) <<% @skipped }
 
 // Sets each bit for a block of the tile in which one of the spans' blocks starts.
-inline fn Piece.load(self, spans: Spans, row: Size, edit moved: Masks) {
-  masks = spans.masks[row..row + tile_height]
+inline fn Piece.load(self, kind: Kind, row: Size, edit moved: Masks) {
+  proved require row + tile_height <= @strip.repeats.size
+  claim every k in 0..tile_height { moved[k] == @starts(kind, @y + row + k) }
+
+  masks = @strip.spans(kind).masks[row..row + tile_height]
   (dropped, skipped) = (@dropped, @skipped)
   for k in 0..tile_height { moved[k] = masks[k] }
   for k in 0..tile_height { moved[k] = (moved[k] >> dropped) <<% skipped }
@@ -115,6 +126,10 @@ inline fn covered(starts: u64, spill: Shift) -> u64 { starts & (starts <<% spill
 
 // Returns the blocks of a tile that are on the canvas, given what's left of its width and height.
 internal fn blocks_within(width: Size, height: Size) -> Masks {
+  claim every k in 0..min(height, tile_height) {
+    every x in 0..min(width, tile_width) { has_column(result[k], x) }
+  }
+
   mask = ((u64(1) << min(width, tile_width).ceil_div(block_size)) - 1) << 1
   var blocks = [u64(0); tile_height]
   for k in 0..tile_height {
@@ -134,8 +149,8 @@ internal simd fn visibly_touched(
   var touched = [u64(0); tile_height], opaque = [u64(0); tile_height], mixed = [u64(0); tile_height]
   for piece in pieces {
     row = piece.row_at(top) else continue
-    piece.load(piece.strip.opaque, row, edit opaque)
-    piece.load(piece.strip.mixed, row, edit mixed)
+    piece.load(:opaque, row, edit opaque)
+    piece.load(:mixed, row, edit mixed)
     spill = piece.spill
     for k in 0..tile_height {
       touched[k] |= blocks[k] & reached(opaque[k] | mixed[k], spill)
@@ -144,7 +159,7 @@ internal simd fn visibly_touched(
 
   for piece in in_front {
     row = piece.row_at(top) else continue
-    piece.load(piece.strip.opaque, row, edit opaque)
+    piece.load(:opaque, row, edit opaque)
     spill = piece.spill
     for k in 0..tile_height { touched[k] &= ~covered(opaque[k], spill) }
   }
@@ -159,6 +174,7 @@ internal inline fn Tile.new() -> Tile {
 // Returns a row, without its margins.
 internal inline fn Tile.line(self, k: Size) -> [Pixel] {
   require k < tile_height
+  claim result.size == tile_width
 
   @pixels[k][block_size..line_size - block_size]
 }
@@ -170,25 +186,60 @@ type Visit { piece: read Piece, row: Size, blocks: Masks }
 // Draws the given blocks of the tile that starts at the canvas's row `top`. Any other block may be
 // left holding anything.
 internal fn Tile.draw(edit self, pieces: [Piece], top: Size, blocks: Masks, background: Pixel) {
+  claim every k in 0..tile_height {
+    every x in 0..tile_width {
+      if has_column(blocks[k], x) {
+        @line(k)[x] == stacked(pixels_at(pieces, x, top + k), background)
+      }
+    }
+  }
+
   var visits = List<Visit>()
   visits.reserve(min(pieces.size, 32))
   bare = find_visible(pieces, top, blocks, edit visits)
   fill(edit @pixels, bare, background)
-  for visit in reverse visits {
+  proof start_drawing(pieces, top, blocks, visits, bare, background, @pixels)
+  for at, visit in reverse visits {
+    invariant will_show(pieces, top, blocks, background, visits[..at], @pixels)
+
+    spec undrawn = @pixels
     copy_opaque(edit @pixels, visit)
+    spec copied = @pixels
     blend_mixed(edit @pixels, visit)
+    proof one_visit_less(
+      pieces,
+      top,
+      blocks,
+      background,
+      visits[..at + 1],
+      undrawn,
+      copied,
+      @pixels,
+    )
+    prove visits[..at + 1][..at] == visits[..at]
   }
 }
 
 // Lists what can be seen, from front to back, and returns the blocks where the background shows.
 simd fn find_visible(pieces: [Piece], top: Size, blocks: Masks, edit visits: List<Visit>) -> Masks {
   from pieces
+  proved require visits.is_empty()
+  claim are_found(pieces, top, blocks, visits, result)
 
   var open = blocks, opaque = [u64(0); tile_height], mixed = [u64(0); tile_height]
-  for piece in reverse pieces {
+  proof none_are_found(top, blocks, pieces[pieces.size..], visits)
+  for at, piece in reverse pieces {
+    invariant are_found(pieces[at..], top, blocks, visits, open)
+
+    prove pieces[at..] == [piece] + pieces[at + 1..]
+    proof if piece.row_at(top) is none {
+      misses_tile(piece, top)
+      pass_over(piece, pieces[at + 1..], top, blocks, visits, open)
+    }
+
     row = piece.row_at(top) else continue
-    piece.load(piece.strip.opaque, row, edit opaque)
-    piece.load(piece.strip.mixed, row, edit mixed)
+    piece.load(:opaque, row, edit opaque)
+    piece.load(:mixed, row, edit mixed)
 
     spill = piece.spill
     var seen = [u64(0); tile_height], any_seen: u64 = 0
@@ -196,22 +247,46 @@ simd fn find_visible(pieces: [Piece], top: Size, blocks: Masks, edit visits: Lis
       seen[k] = (opaque[k] | mixed[k]) & (open[k] | (open[k] >> spill))
     }
 
+    spec was_open = open
     for k in 0..tile_height { open[k] &= ~covered(opaque[k], spill) }
     for k in 0..tile_height { any_seen |= seen[k] }
-    if any_seen != 0 { visits.push(Visit { piece, row, blocks: seen }) }
+    prove every k in 0..tile_height { seen[k] == piece.seen(top + k, was_open[k]) }
+    prove every k in 0..tile_height { open[k] == was_open[k] & ~piece.hides(top + k) }
+    if any_seen != 0 {
+      visit = Visit { piece, row, blocks: seen }
+      proof one_more_visit(visit, pieces[at + 1..], top, blocks, visits, was_open, open)
+      visits.push(visit)
+    } else {
+      prove every k in 0..tile_height { seen[k] == 0 }
+      proof nothing_seen(piece, top, was_open, open)
+      proof pass_over(piece, pieces[at + 1..], top, blocks, visits, open)
+    }
   }
 
   open
 }
 
 simd fn fill(edit pixels: Lines, blocks: Masks, colour: Pixel) {
+  claim every k in 0..tile_height { is_filled(pixels[k], blocks[k], colour) }
+
   for k in 0..tile_height {
-    var bits = blocks[k]
-    while bits != 0 {
-      at = bits.trailing_zeros() * block_size
-      pixels[k][at..at + block_size].fill(colour)
-      bits &= bits - 1
-    }
+    invariant every done in 0..k { is_filled(pixels[done], blocks[done], colour) }
+
+    fill_row(edit pixels[k], blocks[k], colour)
+  }
+}
+
+inline fn fill_row(edit line: Line, blocks: u64, colour: Pixel) {
+  claim is_filled(line, blocks, colour)
+
+  var bits = blocks
+  while bits != 0 {
+    invariant bits & ~blocks == 0 and is_filled(line, blocks & ~bits, colour)
+
+    proof take_lowest(blocks, bits)
+    at = bits.trailing_zeros() * block_size
+    line[at..at + block_size].fill(colour)
+    bits &= bits - 1
   }
 }
 

@@ -402,3 +402,10 @@ internal proof fn has_block(strip: Strip, kind: Kind, row: Int, k: Int) {
   prove is_laid_out(strip.opaque.masks[row], strip.mixed.masks[row], row, strip.repeats.size)
   prove k < 63 and not (has_bit(strip.opaque.masks[row], k) and has_bit(strip.mixed.masks[row], k))
 }
+
+internal proof fn has_no_block(strip: Strip, x: Int, row: Int) {
+  require not (0 <= x < strip_width and 0 <= row < strip.repeats.size)
+    or not (has_bit(strip.opaque.masks[row], x / block_size)
+      or has_bit(strip.mixed.masks[row], x / block_size))
+  claim strip.at(x, row) == Pixel.transparent()
+}

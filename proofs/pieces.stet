@@ -140,3 +140,87 @@ proof fn one_more_block(
 
   prove every x in 0..line_size { (piece.place(x) == place) == (at <= x < at + block_size) }
 }
+
+// A pixel is transparent unless it's in a span, and opaque in one that's copied.
+proof fn pixel_of_piece(piece: Piece, x: Int, y: Int) {
+  spec place = piece.place(block_size + x)
+  spec is_opaque = has_bit(piece.starts(:opaque, y), place)
+  spec is_mixed = has_bit(piece.starts(:mixed, y), place)
+
+  require 0 <= x < tile_width
+
+  claim not (is_opaque and is_mixed)
+  claim if is_opaque { piece.at(x, y).alpha() == 255 }
+  claim if not is_opaque and not is_mixed { piece.at(x, y) == Pixel.transparent() }
+
+  (row, k) = (y - piece.y, place + piece.dropped - piece.skipped)
+  column = x - (piece.skipped - piece.dropped - 1) * block_size - piece.skew
+  unfold piece.at(x, y)
+  unfold piece.starts(:opaque, y)
+  unfold piece.starts(:mixed, y)
+  prove k * block_size <= column < (k + 1) * block_size
+  if 0 <= row < piece.strip.repeats.size {
+    moved_bit(piece, piece.strip.opaque.masks[row], place)
+    moved_bit(piece, piece.strip.mixed.masks[row], place)
+    prove piece.strip.opaque.masks[row] & piece.strip.mixed.masks[row] == 0
+  }
+
+  if is_opaque {
+    has_block(piece.strip, :opaque, row, k)
+  } else if not is_mixed {
+    has_no_block(piece.strip, column, row)
+  }
+}
+
+// A tile's block lies under the piece's block that starts there, and the one that spills into it.
+proof fn place_of_column(piece: Piece, mask: u64, x: Int) {
+  spec place = piece.place(block_size + x)
+
+  require 0 <= x < tile_width
+
+  claim if has_bit(mask, place) { has_column(reached(mask, piece.spill), x) }
+  claim if has_column(covered(mask, piece.spill), x) { has_bit(mask, place) }
+  claim if has_column(mask, x) { has_bit(mask | (mask >> piece.spill), place) }
+
+  block = 1 + x / block_size
+  prove place == block or (place == block - 1 and piece.spill == 1)
+  prove has_bit(mask <<% piece.spill, block) == has_bit(mask, block - piece.spill)
+  prove if piece.spill == 1 {
+    has_bit(mask >> piece.spill, block - 1) == has_bit(mask, block)
+  }
+}
+
+// The piece's blocks on row y that can be seen through the open ones.
+spec fn Piece.seen(self, y: Int, open: u64) -> u64 {
+  (@starts(:opaque, y) | @starts(:mixed, y)) & (open | (open >> @spill))
+}
+
+spec fn Piece.hides(self, y: Int) -> u64 { covered(@starts(:opaque, y), @spill) }
+
+proof fn hidden_is_opaque(piece: Piece, x: Int, y: Int) {
+  require 0 <= x < tile_width
+  claim if has_column(piece.hides(y), x) { piece.at(x, y).alpha() == 255 }
+
+  pixel_of_piece(piece, x, y)
+  place_of_column(piece, piece.starts(:opaque, y), x)
+}
+
+proof fn unseen_is_transparent(piece: Piece, open: u64, x: Int, y: Int) {
+  require 0 <= x < tile_width, has_column(open, x)
+  claim has_bit(piece.seen(y, open), piece.place(block_size + x))
+    or piece.at(x, y) == Pixel.transparent()
+
+  pixel_of_piece(piece, x, y)
+  place_of_column(piece, open, x)
+}
+
+// A strip's empty rows are why a tile needn't meet part of one.
+proof fn misses_tile(piece: Piece, top: Size) {
+  require piece.row_at(top) is none
+  claim every k in 0..tile_height {
+    every x in 0..tile_width { piece.at(x, top + k).alpha() == 0 }
+  } by {
+    prove piece.starts(:opaque, top + k) == 0 and piece.starts(:mixed, top + k) == 0
+    pixel_of_piece(piece, x, top + k)
+  }
+}
