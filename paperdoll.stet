@@ -8,11 +8,14 @@ pub module
 // Neither a bad image nor a far-flung layer should be able to crash a game.
 must only panic explicitly
 
+part proofs/compose
+
 import ./image
-import ./pixel
+import ./pixel { stacked }
+import ./proofs/grid { rows_of_band, row_and_column, row_is_inside, column_of, row_of }
 import ./sprite { tile_height }
 import ./stage
-import ./tile { Piece, Tile, band_height, tile_width }
+import ./tile { Piece, Tile, band_height, pixels_at, tile_width }
 
 pub type Pixel = pixel.Pixel
 pub type Image = image.Image
@@ -28,20 +31,80 @@ pub data Layer { sprite: read Sprite, x: Int = 0, y: Int = 0 }
 // Redraws the whole canvas: the background, and then the layers, of which the first is at the back.
 pub fn compose(edit canvas: Image, layers: [Layer], background: Pixel = Pixel.transparent()) {
   claim never panics
+  claim canvas.width == old canvas.width and canvas.height == old canvas.height
+
+  // Every pixel is the layers' own, blended one at a time from back to front. What the canvas held
+  // plays no part, and nor does any pixel of a layer that's off it.
+  claim every y in 0..canvas.height {
+    every x in 0..canvas.width {
+      canvas.get(x, y) == stacked(layers_at(layers, x, y), background)
+    }
+  }
 
   if canvas.pixels.is_empty() { return }
 
   (width, height) = (canvas.width, canvas.height)
-  for left in 0..width by tile_width {
-    var pieces = List<Piece>()
-    for layer in layers {
-      tile.add_pieces(edit pieces, layer.sprite, layer.x, layer.y, left, height)
-    }
+  for column in 0..width.ceil_div(tile_width) {
+    invariant shows_up_to(canvas.pixels, width, column * tile_width, layers, background)
 
-    canvas.pixels.parallel_chunks(band_height * width, (start, edit band) => {
-      compose_band(edit band, width, left, start / width, pieces, background)
-    })
+    left = column * tile_width
+    pieces = pieces_of(layers, left, height)
+    spec before = canvas.pixels
+    compose_column(edit canvas.pixels, width, left, pieces, background)
+    proof one_more_column(before, canvas.pixels, width, height, left, pieces, layers, background)
   }
+
+  proof shows_all(
+    canvas.pixels,
+    width,
+    height,
+    width.ceil_div(tile_width) * tile_width,
+    layers,
+    background,
+  )
+}
+
+// The pixel that each layer has at the canvas's x and y.
+pub spec fn layers_at(layers: [Layer], x: Int, y: Int) -> [Pixel] {
+  layers.map(layer => layer.sprite.at(x - layer.x, y - layer.y))
+}
+
+// Places the layers on the column of tiles that starts at `left`.
+fn pieces_of(layers: [Layer], left: Size, height: Size) -> List<Piece> {
+  from layers
+  claim depict(result, layers, left, height)
+
+  var pieces = List<Piece>()
+  for at, layer in layers {
+    invariant depict(pieces, layers[..at], left, height)
+
+    spec before = pieces
+    tile.add_pieces(edit pieces, layer.sprite, layer.x, layer.y, left, height)
+    proof one_more_layer(before, pieces, layers[..at], layer, left, height)
+    prove layers[..at + 1] == layers[..at] + [layer]
+  }
+
+  pieces
+}
+
+// Shares the bands of the column of tiles that starts at `left` among the idle cores.
+fn compose_column(
+  edit pixels: [Pixel],
+  width: Size,
+  left: Size,
+  pieces: [Piece],
+  background: Pixel,
+) {
+  require left < width, width <= pixels.size
+  proved require pixels.size % width == 0
+  claim is_composed(old pixels, pixels, pixels.size, width, left, 0, pieces, background)
+
+  pixels.parallel_chunks(band_height * width, (start, edit band) => {
+    invariant is_composed(old pixels, pixels, start, width, left, 0, pieces, background)
+
+    compose_band(edit band, width, left, start / width, pieces, background)
+    proof rows_of_band(start, band.size, width)
+  })
 }
 
 // Draws the part of a band that's in the column of tiles which starts at `left`.
@@ -54,14 +117,41 @@ fn compose_band(
   background: Pixel,
 ) {
   require left < width, top <= Size.max_items()
+  claim is_composed(old band, band, band.size / width * width, width, left, top, pieces, background)
 
   (across, height) = (min(width - left, tile_width), band.size / width)
   var buffer = Tile.new()
   for y in 0..height by tile_height {
+    invariant is_composed(
+      old band,
+      band,
+      min(y, height) * width,
+      width,
+      left,
+      top,
+      pieces,
+      background,
+    )
+
     buffer.draw(pieces, top + y, tile.blocks_within(across, height - y), background)
     for k in 0..min(height - y, tile_height) {
+      invariant is_composed(old band, band, (y + k) * width, width, left, top, pieces, background)
+
       start = (y + k) * width + left
+      spec before = band
       band[start..start + across].copy_from(buffer.line(k)[..across])
+      proof one_more_line(
+        old band,
+        before,
+        band,
+        buffer.line(k),
+        y + k,
+        width,
+        left,
+        top,
+        pieces,
+        background,
+      )
     }
   }
 }

@@ -83,6 +83,8 @@ internal data Spans { masks: List<u64>, starts: List<Size> } where starts.size =
 pub spec fn Sprite.at(self, x: Int, y: Int) -> Pixel {
   opaque
 
+  claim if not (0 <= x < @width and 0 <= y < @height) { result.rgba() == [0, 0, 0, 0] }
+
   if not (0 <= x < @width and 0 <= y < @height) { return Pixel.transparent() }
   strip = @strips[x / strip_width]
   strip.at(x % strip_width, y - strip.top)

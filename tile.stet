@@ -13,8 +13,8 @@ import ./pixel { Pixel, blended, stacked }
 import ./proofs/stacks { stack_joined }
 import ./proofs/ones { count_next, lowest_bit, ones_below, take_lowest }
 import ./sprite {
-  Block, Colours, Kind, Spans, Sprite, Strip, block_size, has_block, has_no_block, opaque_pixel,
-  strip_width, tile_height,
+  Block, Colours, Kind, Spans, Sprite, Strip, block_size, has_block, has_no_block, strip_of_sprite,
+  opaque_pixel, strip_width, tile_height,
 }
 
 internal const tile_width = strip_width
@@ -61,6 +61,29 @@ internal spec fn pixels_at(pieces: [Piece], x: Int, y: Int) -> [Pixel] {
   pieces.map(piece => piece.at(x, y))
 }
 
+// Left of `end`, the pieces are as good as a sprite that's x pixels into their column, at row y.
+internal spec fn are_cut_from(
+  pieces: [Piece],
+  sprite: Sprite,
+  x: Int,
+  y: Int,
+  height: Int,
+  end: Int,
+) -> Bool {
+  every row in 0..height {
+    every column in 0..tile_width {
+      every back: Pixel {
+        stacked(pixels_at(pieces, column, row), back)
+          == if column < min(end, x + sprite.width) {
+            blended(sprite.at(column - x, row - y), back)
+          } else {
+            back
+          }
+      }
+    }
+  }
+}
+
 // Whether a mask of a tile has the block that's x pixels into its line.
 internal spec fn has_column(blocks: u64, x: Int) -> Bool { has_bit(blocks, 1 + x / block_size) }
 
@@ -74,25 +97,57 @@ internal fn add_pieces(
   canvas_height: Size,
 ) {
   from sprite
+  claim (old pieces).is_prefix_of(pieces)
+  claim are_cut_from(pieces[old pieces.size..], sprite, x - left, y, canvas_height, tile_width)
+
+  spec count = pieces.size
+  proof if x <= left - sprite.width
+      or x >= left + tile_width
+      or y <= -sprite.height
+      or y >= canvas_height {
+    is_cut_away(pieces[count..], sprite, x - left, y, canvas_height, tile_width)
+  }
 
   // After these tests, x and y are small enough to add to.
   if x <= left - sprite.width or x >= left + tile_width { return }
   if y <= -sprite.height or y >= canvas_height { return }
 
   first = max(left - x, 0) / strip_width
+  proof is_cut_away(
+    pieces[count..],
+    sprite,
+    x - left,
+    y,
+    canvas_height,
+    x - left + first * strip_width,
+  )
   for k in first..min(first + 2, sprite.strips.size) {
+    invariant (old pieces).is_prefix_of(pieces)
+    invariant are_cut_from(
+      pieces[count..],
+      sprite,
+      x - left,
+      y,
+      canvas_height,
+      x - left + k * strip_width,
+    )
+
     start = x + k * strip_width - left
     if start >= tile_width { break }
 
     (block, skew) = (1 + start.floor_div(block_size), start.floor_mod(block_size))
-    pieces.push(Piece {
+    piece = Piece {
       strip: sprite.strips[k],
       y: y + sprite.strips[k].top,
       dropped: max(-block, 0),
       skipped: max(block, 0),
       skew,
       spill: Int(skew > 0),
-    })
+    }
+
+    proof one_more_strip(pieces[count..], piece, sprite, k, x - left, y, canvas_height)
+    prove (pieces + [piece])[count..] == pieces[count..] + [piece]
+    pieces.push(piece)
   }
 }
 

@@ -224,3 +224,84 @@ proof fn misses_tile(piece: Piece, top: Size) {
     pixel_of_piece(piece, x, top + k)
   }
 }
+
+proof fn is_cut_away(pieces: [Piece], sprite: Sprite, x: Int, y: Int, height: Int, end: Int) {
+  require pieces.size == 0
+  require min(end, x + sprite.width) <= max(x, 0)
+    or x >= tile_width
+    or y <= -sprite.height
+    or y >= height
+  claim are_cut_from(pieces, sprite, x, y, height, end)
+}
+
+proof fn one_more_strip(
+  pieces: [Piece],
+  piece: Piece,
+  sprite: Sprite,
+  k: Int,
+  x: Int,
+  y: Int,
+  height: Int,
+) {
+  require 0 <= k < sprite.strips.size,
+    piece.strip == sprite.strips[k],
+    piece.y == y + piece.strip.top
+  require (piece.skipped - piece.dropped - 1) * block_size + piece.skew == x + k * strip_width
+  require are_cut_from(pieces, sprite, x, y, height, x + k * strip_width)
+  claim are_cut_from(pieces + [piece], sprite, x, y, height, x + (k + 1) * strip_width)
+
+  prove every row in 0..height {
+    every column in 0..tile_width {
+      piece.at(column, row)
+        == if k * strip_width <= column - x < (k + 1) * strip_width {
+          sprite.at(column - x, row - y)
+        } else {
+          Pixel.transparent()
+        }
+    }
+  } by {
+    unfold piece.at(column, row)
+    strip_of_sprite(sprite, k, column - x, row - y)
+  }
+
+  prove every row in 0..height {
+    every column in 0..tile_width {
+      every back: Pixel {
+        stacked(pixels_at(pieces + [piece], column, row), back)
+          == blended(piece.at(column, row), stacked(pixels_at(pieces, column, row), back))
+      }
+    }
+  } by {
+    prove pixels_at(pieces + [piece], column, row)
+      == pixels_at(pieces, column, row) + [piece.at(column, row)]
+  }
+}
+
+// Adding a sprite's pieces blends it over the ones that were there.
+internal proof fn sprite_is_added(
+  pieces: [Piece],
+  count: Int,
+  sprite: Sprite,
+  x: Int,
+  y: Int,
+  height: Int,
+  column: Int,
+  row: Int,
+  back: Pixel,
+) {
+  require 0 <= count <= pieces.size, 0 <= column < tile_width, 0 <= row < height
+  require are_cut_from(pieces[count..], sprite, x, y, height, tile_width)
+  claim stacked(pixels_at(pieces, column, row), back) == blended(
+    sprite.at(column - x, row - y),
+    stacked(pixels_at(pieces[..count], column, row), back),
+  )
+
+  prove pixels_at(pieces, column, row)
+    == pixels_at(pieces[..count], column, row) + pixels_at(pieces[count..], column, row)
+
+  stack_joined(
+    pixels_at(pieces[..count], column, row),
+    pixels_at(pieces[count..], column, row),
+    back,
+  )
+}

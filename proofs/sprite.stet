@@ -409,3 +409,23 @@ internal proof fn has_no_block(strip: Strip, x: Int, row: Int) {
       or has_bit(strip.mixed.masks[row], x / block_size))
   claim strip.at(x, row) == Pixel.transparent()
 }
+
+// A strip has the sprite's pixels in its own columns, and nothing outside them.
+internal proof fn strip_of_sprite(sprite: Sprite, k: Int, x: Int, y: Int) {
+  spec strip = sprite.strips[k]
+
+  require 0 <= k < sprite.strips.size
+
+  claim strip.at(x - k * strip_width, y - strip.top)
+    == if k * strip_width <= x < (k + 1) * strip_width {
+      sprite.at(x, y)
+    } else {
+      Pixel.transparent()
+    }
+
+  unfold sprite.at(x, y)
+  unfold strip.is_within(min(sprite.width - k * strip_width, strip_width), sprite.height)
+  if not (k * strip_width <= x < (k + 1) * strip_width and 0 <= y < sprite.height) {
+    has_no_block(strip, x - k * strip_width, y - strip.top)
+  }
+}
