@@ -1,8 +1,12 @@
 // A frame that remembers its layers, and so redraws only what has changed.
 
-import ./pixel { Pixel }
+part proofs/redrawing
+
+import ./pixel { Pixel, stacked }
+import ./proofs/grid { column_of, row_and_column, row_of, rows_of_band }
+import ./proofs/ones { take_lowest }
 import ./sprite { Sprite, block_size, tile_height }
-import ./tile { Piece, Tile, band_height, tile_width }
+import ./tile { Piece, Tile, band_height, has_column, is_untouched, pixels_at, tile_width }
 
 // A sprite with its top left corner at x and y, which may be anywhere on or off the stage. Unlike a
 // Layer it shares its sprite, so a stage can keep it until the next frame, and can tell at once
@@ -91,26 +95,75 @@ fn add_all(edit pieces: List<Piece>, props: [Prop], left: Size, height: Size) {
 // Shares the rows that have changed among the idle cores.
 fn redraw(edit bytes: [u8], width: Size, height: Size, column: Column, background: Pixel) {
   require column.left < width, bytes.size == 4 * width * height
+  claim column.is_redrawn(old bytes, bytes, bytes.size, width, 0, background)
 
   top = max(column.changed.map(piece => piece.top()).min() else height, 0)
   bottom = min(column.changed.map(piece => piece.bottom()).max() else 0, height)
-  if top >= bottom { return }
+  prove every piece in column.changed {
+    top <= max(piece.top(), 0) and bottom >= min(piece.bottom(), height)
+  }
 
-  edit rows = bytes[4 * width * top..4 * width * bottom]
+  proof other_rows_are_untouched(column, width, height, top, bottom)
+  if top >= bottom {
+    proof skip_lines(column, bytes, bytes, 0, height, width, 0, background)
+    return
+  }
+
+  redraw_rows(edit bytes[4 * width * top..4 * width * bottom], width, top, column, background)
+  proof rows_are_enough(column, old bytes, bytes, width, height, top, bottom, background)
+}
+
+fn redraw_rows(edit rows: [u8], width: Size, top: Size, column: Column, background: Pixel) {
+  require column.left < width, 4 * width <= rows.size, top <= Size.max_items()
+  proved require rows.size % (4 * width) == 0
+  claim column.is_redrawn(old rows, rows, rows.size, width, top, background)
+
   rows.parallel_chunks(4 * width * band_height, (start, edit band) => {
+    invariant column.is_redrawn(old rows, rows, start, width, top, background)
+
     redraw_band(edit band, width, top + start / (4 * width), column, background)
+    proof rows_of_band(start, band.size, 4 * width)
   })
 }
 
 fn redraw_band(edit band: [u8], width: Size, top: Size, column: Column, background: Pixel) {
   require column.left < width, top <= 2 * Size.max_items()
+  claim column.is_redrawn(
+    old band,
+    band,
+    band.size / (4 * width) * (4 * width),
+    width,
+    top,
+    background,
+  )
 
   (across, height) = (min(width - column.left, tile_width), band.size / (4 * width))
   var buffer = Tile.new()
   for y in 0..height by tile_height {
+    invariant column.is_redrawn(
+      old band,
+      band,
+      min(y, height) * (4 * width),
+      width,
+      top,
+      background,
+    )
+
     within = tile.blocks_within(across, height - y)
     stale = tile.visibly_touched(column.changed, column.pieces[column.in_front..], top + y, within)
-    if stale.all(mask => mask == 0) { continue }
+    if stale.all(mask => mask == 0) {
+      proof skip_lines(
+        column,
+        old band,
+        band,
+        y,
+        min(y + tile_height, height),
+        width,
+        top,
+        background,
+      )
+      continue
+    }
 
     for k in 0..tile_height {
       prefetch_blocks(band, 4 * ((y + k) * width + column.left), stale[k] >> 1)
@@ -118,8 +171,23 @@ fn redraw_band(edit band: [u8], width: Size, top: Size, column: Column, backgrou
 
     buffer.draw(column.pieces, top + y, stale, background)
     for k in 0..min(height - y, tile_height) {
+      invariant column.is_redrawn(old band, band, (y + k) * (4 * width), width, top, background)
+
       start = 4 * ((y + k) * width + column.left)
+      spec before = band
       write_blocks(buffer.line(k), stale[k] >> 1, edit band[start..start + 4 * across])
+      proof one_more_line(
+        column,
+        old band,
+        before,
+        band,
+        buffer.line(k),
+        stale[k],
+        y + k,
+        width,
+        top,
+        background,
+      )
     }
   }
 }
@@ -136,16 +204,38 @@ inline fn prefetch_blocks(bytes: [u8], start: Int, blocks: u64) {
 // Writes the bytes of a line's blocks. The last one is cut short at the end of the bytes.
 simd fn write_blocks(line: [Pixel], blocks: u64, edit bytes: [u8]) {
   require bytes.size <= 4 * line.size
+  proved require bytes.size % 4 == 0
+  claim are_written(line, blocks, old bytes, bytes)
 
   var bits = blocks
   while bits != 0 {
+    invariant bits & ~blocks == 0 and are_written(line, blocks & ~bits, old bytes, bytes)
+
+    proof take_lowest(blocks, bits)
     at = bits.trailing_zeros() * block_size
     if 4 * (at + block_size) <= bytes.size {
-      for i in 0..block_size { bytes.store_le32(4 * (at + i), line[at + i].to_word()) }
-    } else {
-      for i in at..bytes.size / 4 { bytes.store_le32(4 * i, line[i].to_word()) }
+      write_pixels(line, at, block_size, edit bytes)
+    } else if at < bytes.size / 4 {
+      write_pixels(line, at, bytes.size / 4 - at, edit bytes)
     }
 
     bits &= bits - 1
+  }
+}
+
+inline fn write_pixels(line: [Pixel], at: Size, count: Size, edit bytes: [u8]) {
+  proved require 4 * (at + count) <= bytes.size <= 4 * line.size
+  claim every j in 0..bytes.size {
+    bytes[j]
+      == if 4 * at <= j < 4 * (at + count) { byte_of(line[j / 4], j % 4) } else { (old bytes)[j] }
+  }
+
+  for i in 0..count {
+    invariant every j in 0..bytes.size {
+      bytes[j]
+        == if 4 * at <= j < 4 * (at + i) { byte_of(line[j / 4], j % 4) } else { (old bytes)[j] }
+    }
+
+    bytes.store_le32(4 * (at + i), line[at + i].to_word())
   }
 }

@@ -7,10 +7,10 @@
 // so bit 0 is the left margin. A sprite's block is always drawn whole, and may spill into a margin,
 // or into a block that a later layer covers or that wasn't asked for. That's how it's clipped.
 
-part proofs/pieces, proofs/visits
+part proofs/pieces, proofs/touches, proofs/visits
 
 import ./pixel { Pixel, blended, stacked }
-import ./proofs/stacks { stack_joined }
+import ./proofs/stacks { are_clear, has_opaque, stack_joined }
 import ./proofs/ones { count_next, lowest_bit, ones_below, take_lowest }
 import ./sprite {
   Block, Colours, Kind, Spans, Sprite, Strip, block_size, has_block, has_no_block, strip_of_sprite,
@@ -194,6 +194,13 @@ internal fn blocks_within(width: Size, height: Size) -> Masks {
   blocks
 }
 
+// No piece touches the pixel, or one in front of them hides it.
+internal spec fn is_untouched(pieces: [Piece], in_front: [Piece], x: Int, y: Int) -> Bool {
+  opaque
+
+  are_clear(pixels_at(pieces, x, y)) or has_opaque(pixels_at(in_front, x, y))
+}
+
 // Returns those of a tile's blocks that a piece touches, and that nothing in front of it hides.
 internal simd fn visibly_touched(
   pieces: [Piece],
@@ -201,8 +208,20 @@ internal simd fn visibly_touched(
   top: Size,
   blocks: Masks,
 ) -> Masks {
+  claim every k in 0..tile_height {
+    every x in 0..tile_width {
+      if has_column(blocks[k], x) and not has_column(result[k], x) {
+        is_untouched(pieces, in_front, x, top + k)
+      }
+    }
+  }
+
   var touched = [u64(0); tile_height], opaque = [u64(0); tile_height], mixed = [u64(0); tile_height]
-  for piece in pieces {
+  for at, piece in pieces {
+    invariant has_touched(pieces[..at], in_front[..0], top, blocks, touched)
+
+    prove pieces[..at + 1] == pieces[..at] + [piece]
+    proof one_more_touch(pieces[..at], piece, in_front[..0], top, blocks, touched)
     row = piece.row_at(top) else continue
     piece.load(:opaque, row, edit opaque)
     piece.load(:mixed, row, edit mixed)
@@ -212,7 +231,11 @@ internal simd fn visibly_touched(
     }
   }
 
-  for piece in in_front {
+  for at, piece in in_front {
+    invariant has_touched(pieces, in_front[..at], top, blocks, touched)
+
+    prove in_front[..at + 1] == in_front[..at] + [piece]
+    proof one_more_cover(pieces, in_front[..at], piece, top, blocks, touched)
     row = piece.row_at(top) else continue
     piece.load(:opaque, row, edit opaque)
     spill = piece.spill
