@@ -1,10 +1,14 @@
 // A frame that remembers its layers, and so redraws only what has changed.
 
-part proofs/redrawing
+part proofs/changes, proofs/redrawing, proofs/showing
 
+import ./image { has_pixel, is_premultiplied }
 import ./pixel { Pixel, stacked }
-import ./proofs/grid { column_of, row_and_column, row_of, rows_of_band }
+import ./proofs/grid { column_of, row_and_column, row_is_inside, row_of, rows_of_band }
 import ./proofs/ones { take_lowest }
+import ./proofs/stacks {
+  alike_stacks, are_clear, clear_stack, is_kept_in, opaque_stack, stack_joined,
+}
 import ./sprite { Sprite, block_size, tile_height }
 import ./tile { Piece, Tile, band_height, has_column, is_untouched, pixels_at, tile_width }
 
@@ -21,29 +25,76 @@ pub type Stage {
   props: List<Prop>,
   bytes: List<u8>,
 } where bytes.size == 4 * width * height
+  claim shows(@bytes, @width, @height, @props, @background)
+
+// The bytes are the props' own pixels, blended one at a time from back to front.
+spec fn shows(bytes: [u8], width: Int, height: Int, props: [Prop], background: Pixel) -> Bool {
+  every y in 0..height {
+    every x in 0..width {
+      has_pixel(bytes, y * width + x, stacked(props_at(props, x, y), background))
+    }
+  }
+}
+
+// The pixel that each prop has at the stage's x and y.
+spec fn props_at(props: [Prop], x: Int, y: Int) -> [Pixel] {
+  props.map(prop => prop.sprite.at(x - prop.x, y - prop.y))
+}
 
 // Makes a stage that shows just its background.
 pub fn Stage.new(width: Size, height: Size, background: Pixel = Pixel.transparent()) -> Stage {
   require width * height <= Size.max_items() / 4
+  claim never panics
+  claim result.width == width and result.height == height
+  claim result.background == background and result.props.is_empty()
 
-  Stage { width, height, background, props: [], bytes: background.rgba().repeat(width * height) }
+  bytes = background.rgba().repeat(width * height)
+  proof shows_background(width, height, background)
+  Stage { width, height, background, props: [], bytes }
 }
 
 // Lends the frame's premultiplied red, green, blue and alpha bytes, without copying them.
-pub fn Stage.rgba(self) -> [u8] { @bytes }
+pub fn Stage.rgba(self) -> [u8] {
+  claim result.size == 4 * @width * @height
+  claim shows(result, @width, @height, @props, @background)
+  claim is_premultiplied(result)
+
+  proof frame_is_premultiplied(@bytes, @width, @height, @props, @background)
+  @bytes
+}
 
 // Shows these props in place of the last ones. The first is at the back.
 pub fn Stage.draw(edit self, props: [Prop]) {
   claim never panics
+  claim @width == old @width and @height == old @height and @background == old @background
+
+  // The last frame plays no part, though only what differs from it is redrawn.
+  claim shows(@rgba(), @width, @height, props, @background)
 
   if @bytes.is_empty() { return }
 
   change = Change.between(@props, props)
-  for left in 0..@width by tile_width {
-    column = Column.new(props, change, left, @height)
+  proof start_changing(@bytes, @width, @height, @props, props, @background)
+  for k in 0..@width.ceil_div(tile_width) {
+    invariant is_changed_up_to(@bytes, @width, k * tile_width, old @props, props, @background)
+
+    column = Column.new(props, change, k * tile_width, @height)
+    spec before = @bytes
     redraw(edit @bytes, @width, @height, column, @background)
+    proof one_more_column(
+      before, @bytes, @width, @height, column, change, @props, props, @background,
+    )
   }
 
+  proof finish_changing(
+    @bytes,
+    @width,
+    @height,
+    @width.ceil_div(tile_width) * tile_width,
+    @props,
+    props,
+    @background,
+  )
   @props = copy props
 }
 
@@ -52,12 +103,14 @@ pub fn Stage.draw(edit self, props: [Prop]) {
 type Change { props: List<Prop>, same_in_front: Size }
 
 fn Change.between(before: [Prop], after: [Prop]) -> Change {
-  claim result.same_in_front <= after.size
+  claim result.is_between(before, after)
 
   same_in_front = after.common_suffix(before).size
   (gone, come) = (before[..before.size - same_in_front], after[..after.size - same_in_front])
   var props = List<Prop>()
   for depth in 0..max(gone.size, come.size) {
+    invariant lists_all(props, gone, come, depth) and lists_all(props, come, gone, depth)
+
     if depth < min(gone.size, come.size) and gone[depth] == come[depth] { continue }
     if depth < gone.size { props.push(gone[depth]) }
     if depth < come.size { props.push(come[depth]) }
@@ -73,22 +126,34 @@ type Column { left: Size, pieces: List<Piece>, in_front: Size, changed: List<Pie
 
 fn Column.new(props: [Prop], change: Change, left: Size, height: Size) -> Column {
   require change.same_in_front <= props.size
+  claim result.left == left and result.is_of(props, change, height)
 
   var pieces = List<Piece>(), changed = List<Piece>()
   pieces.reserve(props.size)
   split = props.size - change.same_in_front
   add_all(edit pieces, props[..split], left, height)
   in_front = pieces.size
+  spec behind = pieces
   add_all(edit pieces, props[split..], left, height)
+  proof depict_both(behind, pieces, props, split, left, height)
   add_all(edit changed, change.props, left, height)
   Column { left, pieces, in_front, changed }
 }
 
 fn add_all(edit pieces: List<Piece>, props: [Prop], left: Size, height: Size) {
   from props
+  claim (old pieces).is_prefix_of(pieces) and depict(pieces[old pieces.size..], props, left, height)
 
-  for prop in props {
+  spec count = pieces.size
+  for at, prop in props {
+    invariant (old pieces).is_prefix_of(pieces)
+      and depict(pieces[count..], props[..at], left, height)
+
+    spec before = pieces
     tile.add_pieces(edit pieces, prop.sprite, prop.x, prop.y, left, height)
+    prove pieces[count..][before.size - count..] == pieces[before.size..]
+    proof one_more_prop(before[count..], pieces[count..], props[..at], prop, left, height)
+    prove props[..at + 1] == props[..at] + [prop]
   }
 }
 

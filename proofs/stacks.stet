@@ -16,3 +16,38 @@ pub proof fn stack_joined(back: [Pixel], front: [Pixel], background: Pixel) {
 
   if front.size > 0 { stack_joined(back, front[..front.size - 1], background) }
 }
+
+// A stack leaves a transparent background transparent just when all of it is.
+pub proof fn clear_stack(fronts: [Pixel]) {
+  decreases fronts.size
+  claim are_clear(fronts) == (stacked(fronts, Pixel.transparent()).alpha() == 0)
+
+  if fronts.size > 0 { clear_stack(fronts[..fronts.size - 1]) }
+}
+
+// One opaque pixel hides the background.
+pub proof fn opaque_stack(fronts: [Pixel], one: Pixel, other: Pixel) {
+  require has_opaque(fronts)
+  decreases fronts.size
+  claim stacked(fronts, one) == stacked(fronts, other)
+
+  if fronts[fronts.size - 1].alpha() != 255 { opaque_stack(fronts[..fronts.size - 1], one, other) }
+}
+
+// Each pixel of `one` that can be seen is in `other` too, at the same depth.
+pub spec fn is_kept_in(one: [Pixel], other: [Pixel]) -> Bool {
+  every depth, front in one {
+    front.alpha() == 0 or (depth < other.size and other[depth] == front)
+  }
+}
+
+pub proof fn alike_stacks(one: [Pixel], other: [Pixel], background: Pixel) {
+  require is_kept_in(one, other), is_kept_in(other, one)
+  decreases one.size + other.size
+  claim stacked(one, background) == stacked(other, background)
+
+  depth = max(one.size, other.size) - 1
+  if depth >= 0 {
+    alike_stacks(one[..min(depth, one.size)], other[..min(depth, other.size)], background)
+  }
+}

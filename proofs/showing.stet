@@ -1,0 +1,191 @@
+// How far a stage has got from one frame to the next, for the proofs of stage.stet.
+
+part of stage
+
+// Byte number `at` of a frame's row y.
+spec fn frame_byte(props: [Prop], background: Pixel, at: Int, y: Int) -> u8 {
+  opaque
+
+  byte_of(stacked(props_at(props, at / 4, y), background), at % 4)
+}
+
+// The stage's columns before `end` show the new props, and the others still show the last ones.
+spec fn is_changed_up_to(
+  bytes: [u8],
+  width: Int,
+  end: Int,
+  last: [Prop],
+  props: [Prop],
+  background: Pixel,
+) -> Bool {
+  width > 0 and every j in 0..bytes.size {
+    (at, y) = (column_of(j, 4 * width), row_of(j, 4 * width))
+    bytes[j]
+      == if at < 4 * end {
+        frame_byte(props, background, at, y)
+      } else {
+        frame_byte(last, background, at, y)
+      }
+  }
+}
+
+proof fn start_changing(
+  bytes: [u8],
+  width: Int,
+  height: Int,
+  last: [Prop],
+  props: [Prop],
+  background: Pixel,
+) {
+  require width > 0, bytes.size == 4 * width * height, shows(bytes, width, height, last, background)
+  claim is_changed_up_to(bytes, width, 0, last, props, background)
+
+  prove every j in 0..bytes.size {
+    bytes[j] == frame_byte(last, background, column_of(j, 4 * width), row_of(j, 4 * width))
+  } by {
+    (at, y) = (column_of(j, 4 * width), row_of(j, 4 * width))
+    row_is_inside(j, 4 * width, height)
+    unfold column_of(j, 4 * width)
+    unfold row_of(j, 4 * width)
+    unfold frame_byte(last, background, at, y)
+    prove j == 4 * (y * width + at / 4) + at % 4
+    prove has_pixel(bytes, y * width + at / 4, stacked(props_at(last, at / 4, y), background))
+  }
+}
+
+proof fn byte_is_changed(
+  column: Column,
+  change: Change,
+  last: [Prop],
+  props: [Prop],
+  height: Int,
+  at: Int,
+  y: Int,
+  before: u8,
+  after: u8,
+  background: Pixel,
+) {
+  require at >= 0, 0 <= y < height, column.allows(at, y, before, after, background)
+  require change.is_between(last, props), column.is_of(props, change, height)
+  require at < 4 * column.left or before == frame_byte(last, background, at, y)
+  claim after
+    == if 4 * column.left <= at < 4 * (column.left + tile_width) {
+      frame_byte(props, background, at, y)
+    } else {
+      before
+    }
+
+  x = at / 4 - column.left
+  unfold column.allows(at, y, before, after, background)
+  if 0 <= x < tile_width {
+    unfold frame_byte(last, background, at, y)
+    unfold frame_byte(props, background, at, y)
+    depict_pixel(column.pieces, props, column.left, height, x, y, background)
+    if is_untouched(column.changed, column.pieces[column.in_front..], x, y) {
+      untouched_is_same(column, change, last, props, height, x, y, background)
+    }
+  }
+}
+
+proof fn one_more_column(
+  before: [u8],
+  after: [u8],
+  width: Int,
+  height: Int,
+  column: Column,
+  change: Change,
+  last: [Prop],
+  props: [Prop],
+  background: Pixel,
+) {
+  require after.size == 4 * width * height
+  require change.is_between(last, props), column.is_of(props, change, height)
+  require is_changed_up_to(before, width, column.left, last, props, background)
+  require column.is_redrawn(before, after, after.size, width, 0, background)
+  claim is_changed_up_to(after, width, column.left + tile_width, last, props, background)
+
+  prove every j in 0..after.size {
+    (at, y) = (column_of(j, 4 * width), row_of(j, 4 * width))
+    after[j]
+      == if 4 * column.left <= at < 4 * (column.left + tile_width) {
+        frame_byte(props, background, at, y)
+      } else {
+        before[j]
+      }
+  } by {
+    row_is_inside(j, 4 * width, height)
+    byte_is_changed(
+      column,
+      change,
+      last,
+      props,
+      height,
+      column_of(j, 4 * width),
+      row_of(j, 4 * width),
+      before[j],
+      after[j],
+      background,
+    )
+  }
+}
+
+proof fn finish_changing(
+  bytes: [u8],
+  width: Int,
+  height: Int,
+  end: Int,
+  last: [Prop],
+  props: [Prop],
+  background: Pixel,
+) {
+  require bytes.size == 4 * width * height, end >= width
+  require is_changed_up_to(bytes, width, end, last, props, background)
+  claim every y in 0..height {
+    every x in 0..width {
+      has_pixel(bytes, y * width + x, stacked(props_at(props, x, y), background))
+    }
+  } by {
+    row_and_column(y, 4 * width)
+    prove (y + 1) * width <= height * width
+    prove every channel in 0..4 {
+      bytes[4 * (y * width + x) + channel]
+        == byte_of(stacked(props_at(props, x, y), background), channel)
+    } by {
+      unfold frame_byte(props, background, 4 * x + channel, y)
+    }
+  }
+}
+
+proof fn repeated_pixel(pixel: Pixel, count: Int) {
+  require count >= 0
+  decreases count
+  claim every i in 0..count { has_pixel(pixel.rgba().repeat(count), i, pixel) }
+
+  if count > 0 { repeated_pixel(pixel, count - 1) }
+}
+
+proof fn shows_background(width: Size, height: Size, background: Pixel) {
+  claim every y in 0..height {
+    every x in 0..width {
+      has_pixel(background.rgba().repeat(width * height), y * width + x, background)
+    }
+  } by {
+    repeated_pixel(background, width * height)
+    prove (y + 1) * width <= height * width
+  }
+}
+
+proof fn frame_is_premultiplied(
+  bytes: [u8],
+  width: Size,
+  height: Size,
+  props: [Prop],
+  background: Pixel,
+) {
+  require bytes.size == 4 * width * height, shows(bytes, width, height, props, background)
+  claim every i in 0..bytes.size / 4 { image.is_valid_at(bytes, i) } by {
+    (x, y) = (i % width, i / width)
+    prove y < height and i == y * width + x
+    prove has_pixel(bytes, y * width + x, stacked(props_at(props, x, y), background))
+  }
+}
