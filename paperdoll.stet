@@ -12,7 +12,7 @@ part proofs/compose
 
 import ./image
 import ./pixel { stacked }
-import ./proofs/grid { rows_of_band, row_and_column, row_is_inside, column_of, row_of }
+import ./proofs/grid { column_of, row_of, rows_of_band }
 import ./sprite { tile_height }
 import ./stage
 import ./tile { Piece, Tile, band_height, pixels_at, tile_width }
@@ -45,6 +45,7 @@ pub fn compose(edit canvas: Image, layers: [Layer], background: Pixel = Pixel.tr
 
   (width, height) = (canvas.width, canvas.height)
   for column in 0..width.ceil_div(tile_width) {
+    // The columns of tiles to the left are finished.
     invariant shows_up_to(canvas.pixels, width, column * tile_width, layers, background)
 
     left = column * tile_width
@@ -76,12 +77,9 @@ fn pieces_of(layers: [Layer], left: Size, height: Size) -> List<Piece> {
 
   var pieces = List<Piece>()
   for at, layer in layers {
-    invariant depict(pieces, layers[..at], left, height)
-
     spec before = pieces
     tile.add_pieces(edit pieces, layer.sprite, layer.x, layer.y, left, height)
     proof one_more_layer(before, pieces, layers[..at], layer, left, height)
-    prove layers[..at + 1] == layers[..at] + [layer]
   }
 
   pieces
@@ -122,21 +120,8 @@ fn compose_band(
   (across, height) = (min(width - left, tile_width), band.size / width)
   var buffer = Tile.new()
   for y in 0..height by tile_height {
-    invariant is_composed(
-      old band,
-      band,
-      min(y, height) * width,
-      width,
-      left,
-      top,
-      pieces,
-      background,
-    )
-
     buffer.draw(pieces, top + y, tile.blocks_within(across, height - y), background)
     for k in 0..min(height - y, tile_height) {
-      invariant is_composed(old band, band, (y + k) * width, width, left, top, pieces, background)
-
       start = (y + k) * width + left
       spec before = band
       band[start..start + across].copy_from(buffer.line(k)[..across])

@@ -253,18 +253,11 @@ fn index(source: Source, width: Size, height: Size) -> (Sprite, Bool) {
       is_valid = is_valid and rows.all(row => row.is_valid)
       strip = Strip.new(window, rows)
       proof cut_from_window(strip, window)
-      proof if is_valid { rows_are_valid(window, rows) }
       strips.push(strip)
     }
   }
 
   sprite = Sprite { width, height, strips }
-  prove every y in 0..height {
-    every x in 0..width { sprite.at(x, y) == source.at(y * width + x) }
-  } by {
-    sprite_shows(sprite, source, x, y)
-  }
-
   proof if is_valid { all_are_valid(source, width, height) }
   (sprite, is_valid)
 }
@@ -296,11 +289,7 @@ fn Window.scan(self) -> List<Row> {
   claim every y, row in result { @is_scanned(y, row) }
 
   var rows = List.filled(@height, Row {})
-  rows.parallel_chunks(batch_height, (first, edit batch) => {
-    invariant every y in 0..min(first, rows.size) { @is_scanned(y, rows[y]) }
-
-    @scan_batch(first, edit batch)
-  })
+  rows.parallel_chunks(batch_height, (first, edit batch) => @scan_batch(first, edit batch))
 
   rows
 }
@@ -312,12 +301,10 @@ fn Window.scan_batch(self, first: Size, edit batch: [Row]) {
   var line = [Pixel.transparent(); 64 * block_size]
   for y in 0..batch.size {
     invariant every x in @width..64 * block_size { line[x] == Pixel.transparent() }
-    invariant every done in 0..y { @is_scanned(first + done, batch[done]) }
 
     is_valid = @fetch(first + y, 0, @width, edit line)
     prove line == @line(first + y)
     batch[y] = Row { ..Row.of(line, @width.ceil_div(block_size)), is_valid }
-    prove @is_scanned(first + y, batch[y])
   }
 }
 
@@ -389,12 +376,6 @@ fn Strip.new(window: Window, rows: [Row]) -> Strip {
   }
 
   strip = Strip { top, opaque, colours, mixed, pixels, repeats }
-  prove every y in 0..window.height {
-    if not (top <= y < bottom) { window.has_masks(y, 0, 0, 0) }
-  } by {
-    masks_of_row(window, y, rows[y])
-  }
-
   proof strip_shows(strip, window)
   strip
 }
@@ -405,11 +386,6 @@ fn Spans.new(take masks: List<u64>, repeats: [u64]) -> Spans {
 
   var starts = List<Size>.filled(masks.size + 1, 0)
   for y, mask in masks {
-    invariant starts[0] == 0 and starts[y] <= 64 * y
-    invariant every row in 0..y {
-      starts[row + 1] == starts[row] + (masks[row] & ~repeats[row]).count_ones()
-    }
-
     starts[y + 1] = starts[y] + (mask & ~repeats[y]).count_ones()
   }
 
@@ -582,12 +558,6 @@ simd fn colours_of(block: Block) -> Colours {
 
   var colours = [u8(0); 3 * block_size]
   for i in 0..block_size {
-    invariant every done in 0..i {
-      colours[3 * done] == block[done].red()
-        and colours[3 * done + 1] == block[done].green()
-        and colours[3 * done + 2] == block[done].blue()
-    }
-
     colours[3 * i] = block[i].red()
     colours[3 * i + 1] = block[i].green()
     colours[3 * i + 2] = block[i].blue()

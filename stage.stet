@@ -4,7 +4,7 @@ part proofs/changes, proofs/redrawing, proofs/showing
 
 import ./image { has_pixel, is_premultiplied }
 import ./pixel { Pixel, stacked }
-import ./proofs/grid { column_of, row_and_column, row_is_inside, row_of, rows_of_band }
+import ./proofs/grid { column_of, row_and_column, row_of, rows_of_band }
 import ./proofs/ones { take_lowest }
 import ./proofs/stacks {
   alike_stacks, are_clear, clear_stack, is_kept_in, opaque_stack, stack_joined,
@@ -74,7 +74,6 @@ pub fn Stage.draw(edit self, props: [Prop]) {
   if @bytes.is_empty() { return }
 
   change = Change.between(@props, props)
-  proof start_changing(@bytes, @width, @height, @props, props, @background)
   for k in 0..@width.ceil_div(tile_width) {
     invariant is_changed_up_to(@bytes, @width, k * tile_width, old @props, props, @background)
 
@@ -146,14 +145,9 @@ fn add_all(edit pieces: List<Piece>, props: [Prop], left: Size, height: Size) {
 
   spec count = pieces.size
   for at, prop in props {
-    invariant (old pieces).is_prefix_of(pieces)
-      and depict(pieces[count..], props[..at], left, height)
-
     spec before = pieces
     tile.add_pieces(edit pieces, prop.sprite, prop.x, prop.y, left, height)
-    prove pieces[count..][before.size - count..] == pieces[before.size..]
     proof one_more_prop(before[count..], pieces[count..], props[..at], prop, left, height)
-    prove props[..at + 1] == props[..at] + [prop]
   }
 }
 
@@ -164,10 +158,6 @@ fn redraw(edit bytes: [u8], width: Size, height: Size, column: Column, backgroun
 
   top = max(column.changed.map(piece => piece.top()).min() else height, 0)
   bottom = min(column.changed.map(piece => piece.bottom()).max() else 0, height)
-  prove every piece in column.changed {
-    top <= max(piece.top(), 0) and bottom >= min(piece.bottom(), height)
-  }
-
   proof other_rows_are_untouched(column, width, height, top, bottom)
   if top >= bottom {
     proof skip_lines(column, bytes, bytes, 0, height, width, 0, background)
@@ -274,8 +264,6 @@ simd fn write_blocks(line: [Pixel], blocks: u64, edit bytes: [u8]) {
 
   var bits = blocks
   while bits != 0 {
-    invariant bits & ~blocks == 0 and are_written(line, blocks & ~bits, old bytes, bytes)
-
     proof take_lowest(blocks, bits)
     at = bits.trailing_zeros() * block_size
     if 4 * (at + block_size) <= bytes.size {
@@ -295,12 +283,5 @@ inline fn write_pixels(line: [Pixel], at: Size, count: Size, edit bytes: [u8]) {
       == if 4 * at <= j < 4 * (at + count) { byte_of(line[j / 4], j % 4) } else { (old bytes)[j] }
   }
 
-  for i in 0..count {
-    invariant every j in 0..bytes.size {
-      bytes[j]
-        == if 4 * at <= j < 4 * (at + i) { byte_of(line[j / 4], j % 4) } else { (old bytes)[j] }
-    }
-
-    bytes.store_le32(4 * (at + i), line[at + i].to_word())
-  }
+  for i in 0..count { bytes.store_le32(4 * (at + i), line[at + i].to_word()) }
 }

@@ -10,11 +10,11 @@
 part proofs/pieces, proofs/touches, proofs/visits
 
 import ./pixel { Pixel, blended, stacked }
+import ./proofs/ones { count_next, ones_below, take_lowest }
 import ./proofs/stacks { are_clear, has_opaque, stack_joined }
-import ./proofs/ones { count_next, lowest_bit, ones_below, take_lowest }
 import ./sprite {
-  Block, Colours, Kind, Spans, Sprite, Strip, block_size, has_block, has_no_block, strip_of_sprite,
-  opaque_pixel, strip_width, tile_height,
+  Block, Colours, Kind, Sprite, Strip, block_size, has_block, strip_of_sprite, opaque_pixel,
+  strip_width, tile_height,
 }
 
 internal const tile_width = strip_width
@@ -101,12 +101,6 @@ internal fn add_pieces(
   claim are_cut_from(pieces[old pieces.size..], sprite, x - left, y, canvas_height, tile_width)
 
   spec count = pieces.size
-  proof if x <= left - sprite.width
-      or x >= left + tile_width
-      or y <= -sprite.height
-      or y >= canvas_height {
-    is_cut_away(pieces[count..], sprite, x - left, y, canvas_height, tile_width)
-  }
 
   // After these tests, x and y are small enough to add to.
   if x <= left - sprite.width or x >= left + tile_width { return }
@@ -218,9 +212,6 @@ internal simd fn visibly_touched(
 
   var touched = [u64(0); tile_height], opaque = [u64(0); tile_height], mixed = [u64(0); tile_height]
   for at, piece in pieces {
-    invariant has_touched(pieces[..at], in_front[..0], top, blocks, touched)
-
-    prove pieces[..at + 1] == pieces[..at] + [piece]
     proof one_more_touch(pieces[..at], piece, in_front[..0], top, blocks, touched)
     row = piece.row_at(top) else continue
     piece.load(:opaque, row, edit opaque)
@@ -234,7 +225,6 @@ internal simd fn visibly_touched(
   for at, piece in in_front {
     invariant has_touched(pieces, in_front[..at], top, blocks, touched)
 
-    prove in_front[..at + 1] == in_front[..at] + [piece]
     proof one_more_cover(pieces, in_front[..at], piece, top, blocks, touched)
     row = piece.row_at(top) else continue
     piece.load(:opaque, row, edit opaque)
@@ -294,7 +284,6 @@ internal fn Tile.draw(edit self, pieces: [Piece], top: Size, blocks: Masks, back
       copied,
       @pixels,
     )
-    prove visits[..at + 1][..at] == visits[..at]
   }
 }
 
@@ -305,11 +294,11 @@ simd fn find_visible(pieces: [Piece], top: Size, blocks: Masks, edit visits: Lis
   claim are_found(pieces, top, blocks, visits, result)
 
   var open = blocks, opaque = [u64(0); tile_height], mixed = [u64(0); tile_height]
-  proof none_are_found(top, blocks, pieces[pieces.size..], visits)
   for at, piece in reverse pieces {
+    // The visits so far draw all that the pieces so far would. Behind a block that's no longer
+    // open, nothing matters.
     invariant are_found(pieces[at..], top, blocks, visits, open)
 
-    prove pieces[at..] == [piece] + pieces[at + 1..]
     proof if piece.row_at(top) is none {
       misses_tile(piece, top)
       pass_over(piece, pieces[at + 1..], top, blocks, visits, open)
@@ -328,14 +317,11 @@ simd fn find_visible(pieces: [Piece], top: Size, blocks: Masks, edit visits: Lis
     spec was_open = open
     for k in 0..tile_height { open[k] &= ~covered(opaque[k], spill) }
     for k in 0..tile_height { any_seen |= seen[k] }
-    prove every k in 0..tile_height { seen[k] == piece.seen(top + k, was_open[k]) }
-    prove every k in 0..tile_height { open[k] == was_open[k] & ~piece.hides(top + k) }
     if any_seen != 0 {
       visit = Visit { piece, row, blocks: seen }
       proof one_more_visit(visit, pieces[at + 1..], top, blocks, visits, was_open, open)
       visits.push(visit)
     } else {
-      prove every k in 0..tile_height { seen[k] == 0 }
       proof nothing_seen(piece, top, was_open, open)
       proof pass_over(piece, pieces[at + 1..], top, blocks, visits, open)
     }
@@ -347,11 +333,7 @@ simd fn find_visible(pieces: [Piece], top: Size, blocks: Masks, edit visits: Lis
 simd fn fill(edit pixels: Lines, blocks: Masks, colour: Pixel) {
   claim every k in 0..tile_height { is_filled(pixels[k], blocks[k], colour) }
 
-  for k in 0..tile_height {
-    invariant every done in 0..k { is_filled(pixels[done], blocks[done], colour) }
-
-    fill_row(edit pixels[k], blocks[k], colour)
-  }
+  for k in 0..tile_height { fill_row(edit pixels[k], blocks[k], colour) }
 }
 
 inline fn fill_row(edit line: Line, blocks: u64, colour: Pixel) {
@@ -359,9 +341,6 @@ inline fn fill_row(edit line: Line, blocks: u64, colour: Pixel) {
 
   var bits = blocks
   while bits != 0 {
-    invariant bits & ~blocks == 0 and is_filled(line, blocks & ~bits, colour)
-
-    proof take_lowest(blocks, bits)
     at = bits.trailing_zeros() * block_size
     line[at..at + block_size].fill(colour)
     bits &= bits - 1
@@ -384,20 +363,7 @@ simd fn blend_mixed(edit pixels: Lines, visit: Visit) {
 inline fn Visit.draw(self, kind: Kind, edit pixels: Lines) {
   claim @has_drawn(kind, old pixels, pixels)
 
-  for k in 0..tile_height {
-    invariant every done in 0..k {
-      @piece.has_drawn(
-        @piece.y + @row + done,
-        @visible(kind, done),
-        (old pixels)[done],
-        pixels[done],
-      )
-    }
-
-    invariant every later in k..tile_height { pixels[later] == (old pixels)[later] }
-
-    @piece.draw_row(kind, @row + k, @blocks[k], edit pixels[k])
-  }
+  for k in 0..tile_height { @piece.draw_row(kind, @row + k, @blocks[k], edit pixels[k]) }
 }
 
 inline fn Piece.draw_row(self, kind: Kind, row: Size, blocks: u64, edit line: Line) {
@@ -415,7 +381,6 @@ inline fn Piece.draw_row(self, kind: Kind, row: Size, blocks: u64, edit line: Li
   moved = @moved(kept)
   var bits = visible
   while bits != 0 {
-    invariant bits & ~visible == 0
     invariant @has_drawn(@y + row, visible & ~bits, old line, line)
 
     place = bits.trailing_zeros()

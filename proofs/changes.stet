@@ -104,8 +104,6 @@ proof fn depict_pixel(
 ) {
   require depict(pieces, props, left, height), 0 <= x < tile_width, 0 <= y < height
   claim stacked(pixels_at(pieces, x, y), back) == stacked(props_at(props, left + x, y), back)
-
-  unfold depict(pieces, props, left, height)
 }
 
 proof fn depict_both(
@@ -132,26 +130,12 @@ proof fn depict_both(
     prove pixels_at(pieces, x, y) == pixels_at(behind, x, y) + pixels_at(in_front, x, y)
     stack_joined(pixels_at(behind, x, y), pixels_at(in_front, x, y), back)
     split_props(props, split, left + x, y, back)
-    depict_pixel(behind, props[..split], left, height, x, y, back)
-    depict_pixel(
-      in_front,
-      props[split..],
-      left,
-      height,
-      x,
-      y,
-      stacked(pixels_at(behind, x, y), back),
-    )
   }
 }
 
 proof fn unlisted_are_kept(listed: [Prop], one: [Prop], other: [Prop], x: Int, y: Int) {
   require lists_all(listed, one, other, one.size), are_clear(props_at(listed, x, y))
   claim is_kept_in(props_at(one, x, y), props_at(other, x, y))
-
-  prove every i, prop in listed { prop.sprite.at(x - prop.x, y - prop.y).alpha() == 0 } by {
-    prove props_at(listed, x, y)[i].alpha() == 0
-  }
 }
 
 // Either the props that changed are all transparent at the pixel, and the others are stacked as
@@ -179,13 +163,16 @@ proof fn untouched_is_same(
     (stacked(props_at(gone, at, y), background), stacked(props_at(come, at, y), background))
   split_props(before, gone.size, at, y, background)
   split_props(after, come.size, at, y, background)
-  prove props_at(before[gone.size..], at, y) == props_at(after[come.size..], at, y)
-  unfold is_untouched(column.changed, in_front, x, y)
   if are_clear(pixels_at(column.changed, x, y)) {
     clear_stack(pixels_at(column.changed, x, y))
-    depict_pixel(column.changed, change.props, column.left, height, x, y, Pixel.transparent())
+
+    // The changed pieces are clear here, so the props that they were cut from are too.
     clear_stack(props_at(change.props, at, y))
+
+    // So nothing that can be seen has gone...
     unlisted_are_kept(change.props, gone, come, at, y)
+
+    // ...and nothing that can be seen has come.
     unlisted_are_kept(change.props, come, gone, at, y)
     alike_stacks(props_at(gone, at, y), props_at(come, at, y), background)
   } else {

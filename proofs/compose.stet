@@ -108,8 +108,6 @@ proof fn one_more_line(
   }
 
   claim is_composed(first, after, (row + 1) * width, width, left, top, pieces, background)
-
-  row_and_column(row, width)
 }
 
 // The canvas's columns before `end` are right.
@@ -141,11 +139,6 @@ proof fn one_more_column(
   require shows_up_to(before, width, left, layers, background)
   require is_composed(before, after, after.size, width, left, 0, pieces, background)
   claim shows_up_to(after, width, left + tile_width, layers, background)
-
-  unfold depict(pieces, layers, left, height)
-  prove every i in 0..after.size { row_of(i, width) < height } by {
-    row_is_inside(i, width, height)
-  }
 }
 
 proof fn shows_all(
@@ -163,7 +156,5 @@ proof fn shows_all(
     every x in 0..width {
       pixels[y * width + x] == stacked(layers_at(layers, x, y), background)
     }
-  } by {
-    row_and_column(y, width)
   }
 }

@@ -31,14 +31,5 @@ pub proof fn rows_of_band(start: Int, size: Int, width: Int) {
   claim every i in start..start + size {
     row_of(i, width) == start / width + row_of(i - start, width)
       and column_of(i, width) == column_of(i - start, width)
-  } by {
-    row_and_column(start / width + (i - start) / width, width)
-    unfold row_of(i - start, width)
-    unfold column_of(i - start, width)
   }
-}
-
-pub proof fn row_is_inside(i: Int, width: Int, height: Int) {
-  require width > 0, 0 <= i < width * height
-  claim row_of(i, width) < height
 }

@@ -14,9 +14,6 @@ pub spec fn ones_below(mask: u64, n: Int) -> Int {
 pub proof fn count_next(mask: u64, n: Int) {
   require 0 <= n < 64
   claim ones_below(mask, n + 1) == ones_below(mask, n) + Int(has_bit(mask, n))
-
-  unfold ones_below(mask, n)
-  unfold ones_below(mask, n + 1)
 }
 
 pub proof fn count_grows(mask: u64, m: Int, n: Int) {

@@ -64,13 +64,7 @@ proof fn counted_by_masks(mask: u64, dropped: Shift, moved: u64, bits: u64) {
   claim (moved & (bits ^ (bits - 1))).count_ones() == ones_below(moved, bits.trailing_zeros() + 1)
 
   place = bits.trailing_zeros()
-  unfold ones_below(mask, dropped)
-  unfold ones_below(moved, place + 1)
-  if place < 63 {
-    prove bits ^ (bits - 1) == (u64(1) << (place + 1)) - 1
-  } else {
-    prove moved & (bits ^ (bits - 1)) == moved
-  }
+  if place < 63 { prove bits ^ (bits - 1) == (u64(1) << (place + 1)) - 1 }
 }
 
 // The block that draw_row counts its way to was kept, and has the piece's pixels.
@@ -102,15 +96,10 @@ proof fn block_is_kept(piece: Piece, kind: Kind, row: Size, bits: u64, number: I
 
   place = bits.trailing_zeros()
   k = place + piece.dropped - piece.skipped
-  unfold piece.starts(kind, piece.y + row)
   moved_bit(piece, spans.masks[row], place)
   moved_count(piece, kept, place + 1)
   counted_by_masks(kept, piece.dropped, piece.moved(kept), bits)
-  prove number == spans.number(piece.strip.repeats, row, k)
   has_block(piece.strip, kind, row, k)
-  prove every x in at..at + block_size {
-    piece.at(x - block_size, piece.y + row) == piece.strip.at(k * block_size + x - at, row)
-  }
 }
 
 proof fn one_more_block(
@@ -137,8 +126,6 @@ proof fn one_more_block(
   }
 
   claim piece.has_drawn(y, more, first, after)
-
-  prove every x in 0..line_size { (piece.place(x) == place) == (at <= x < at + block_size) }
 }
 
 // A pixel is transparent unless it's in a span, and opaque in one that's copied.
@@ -154,22 +141,12 @@ proof fn pixel_of_piece(piece: Piece, x: Int, y: Int) {
   claim if not is_opaque and not is_mixed { piece.at(x, y) == Pixel.transparent() }
 
   (row, k) = (y - piece.y, place + piece.dropped - piece.skipped)
-  column = x - (piece.skipped - piece.dropped - 1) * block_size - piece.skew
-  unfold piece.at(x, y)
-  unfold piece.starts(:opaque, y)
-  unfold piece.starts(:mixed, y)
-  prove k * block_size <= column < (k + 1) * block_size
   if 0 <= row < piece.strip.repeats.size {
-    moved_bit(piece, piece.strip.opaque.masks[row], place)
     moved_bit(piece, piece.strip.mixed.masks[row], place)
     prove piece.strip.opaque.masks[row] & piece.strip.mixed.masks[row] == 0
   }
 
-  if is_opaque {
-    has_block(piece.strip, :opaque, row, k)
-  } else if not is_mixed {
-    has_no_block(piece.strip, column, row)
-  }
+  if is_opaque { has_block(piece.strip, :opaque, row, k) }
 }
 
 // A tile's block lies under the piece's block that starts there, and the one that spills into it.
@@ -181,13 +158,6 @@ proof fn place_of_column(piece: Piece, mask: u64, x: Int) {
   claim if has_bit(mask, place) { has_column(reached(mask, piece.spill), x) }
   claim if has_column(covered(mask, piece.spill), x) { has_bit(mask, place) }
   claim if has_column(mask, x) { has_bit(mask | (mask >> piece.spill), place) }
-
-  block = 1 + x / block_size
-  prove place == block or (place == block - 1 and piece.spill == 1)
-  prove has_bit(mask <<% piece.spill, block) == has_bit(mask, block - piece.spill)
-  prove if piece.spill == 1 {
-    has_bit(mask >> piece.spill, block - 1) == has_bit(mask, block)
-  }
 }
 
 // The piece's blocks on row y that can be seen through the open ones.
@@ -202,16 +172,12 @@ proof fn hidden_is_opaque(piece: Piece, x: Int, y: Int) {
   claim if has_column(piece.hides(y), x) { piece.at(x, y).alpha() == 255 }
 
   pixel_of_piece(piece, x, y)
-  place_of_column(piece, piece.starts(:opaque, y), x)
 }
 
 proof fn unseen_is_transparent(piece: Piece, open: u64, x: Int, y: Int) {
   require 0 <= x < tile_width, has_column(open, x)
   claim has_bit(piece.seen(y, open), piece.place(block_size + x))
     or piece.at(x, y) == Pixel.transparent()
-
-  pixel_of_piece(piece, x, y)
-  place_of_column(piece, open, x)
 }
 
 // A strip's empty rows are why a tile needn't meet part of one.
@@ -260,7 +226,6 @@ proof fn one_more_strip(
         }
     }
   } by {
-    unfold piece.at(column, row)
     strip_of_sprite(sprite, k, column - x, row - y)
   }
 

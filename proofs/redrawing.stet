@@ -49,31 +49,6 @@ spec fn Column.is_redrawn(
   }
 }
 
-proof fn one_more_byte(
-  column: Column,
-  line: [Pixel],
-  stale: u64,
-  at: Int,
-  y: Int,
-  before: u8,
-  after: u8,
-  background: Pixel,
-) {
-  spec x = at / 4 - column.left
-
-  require line.size == tile_width
-  require if not (0 <= x < tile_width) {
-    after == before
-  } else if has_column(stale, x) {
-    after == byte_of(line[x], at % 4)
-      and line[x] == stacked(pixels_at(column.pieces, x, y), background)
-  } else {
-    after == before and is_untouched(column.changed, column.pieces[column.in_front..], x, y)
-  }
-
-  claim column.allows(at, y, before, after, background)
-}
-
 proof fn one_more_line(
   column: Column,
   first: [u8],
@@ -115,17 +90,6 @@ proof fn one_more_line(
 
   row_and_column(row, 4 * width)
   prove every k in 0..63 { has_bit(stale >> 1, k) == has_bit(stale, k + 1) }
-  prove every j in row * (4 * width)..min((row + 1) * (4 * width), after.size) {
-    column.allows(j - row * (4 * width), top + row, before[j], after[j], background)
-  } by {
-    at = j - row * (4 * width)
-    if start <= j < start + 4 * across {
-      prove (j - start) / 4 == at / 4 - column.left and (j - start) % 4 == at % 4
-      prove after[start..start + 4 * across][j - start] == after[j]
-    }
-
-    one_more_byte(column, line, stale, at, top + row, before[j], after[j], background)
-  }
 }
 
 // Nothing that has changed can be seen on row y.
@@ -133,11 +97,6 @@ spec fn Column.is_settled(self, width: Int, y: Int) -> Bool {
   every x in 0..min(width - @left, tile_width) {
     is_untouched(@changed, @pieces[@in_front..], x, y)
   }
-}
-
-proof fn byte_is_settled(column: Column, width: Int, at: Int, y: Int, byte: u8, background: Pixel) {
-  require 0 <= at < 4 * width, column.is_settled(width, y)
-  claim column.allows(at, y, byte, byte, background)
 }
 
 proof fn skip_lines(
@@ -154,26 +113,6 @@ proof fn skip_lines(
     column.is_redrawn(first, bytes, row * (4 * width), width, top, background)
   require every y in row..end { column.is_settled(width, top + y) }
   claim column.is_redrawn(first, bytes, end * (4 * width), width, top, background)
-
-  prove every j in row * (4 * width)..min(end * (4 * width), bytes.size) {
-    column.allows(
-      column_of(j, 4 * width),
-      top + row_of(j, 4 * width),
-      bytes[j],
-      bytes[j],
-      background,
-    )
-  } by {
-    prove row <= row_of(j, 4 * width) < end
-    byte_is_settled(
-      column,
-      width,
-      column_of(j, 4 * width),
-      top + row_of(j, 4 * width),
-      bytes[j],
-      background,
-    )
-  }
 }
 
 proof fn other_rows_are_untouched(column: Column, width: Int, height: Int, top: Int, bottom: Int) {
@@ -224,15 +163,4 @@ proof fn rows_are_enough(
 
   rows_of_band(start, end - start, 4 * width)
   prove start / (4 * width) == top
-  prove every j in 0..after.size {
-    column.allows(column_of(j, 4 * width), row_of(j, 4 * width), before[j], after[j], background)
-  } by {
-    if start <= j < end {
-      prove after[start..end][j - start] == after[j] and before[start..end][j - start] == before[j]
-    } else {
-      y = row_of(j, 4 * width)
-      prove y < height and not (top <= y < bottom)
-      byte_is_settled(column, width, column_of(j, 4 * width), y, after[j], background)
-    }
-  }
 }

@@ -29,30 +29,6 @@ spec fn is_changed_up_to(
   }
 }
 
-proof fn start_changing(
-  bytes: [u8],
-  width: Int,
-  height: Int,
-  last: [Prop],
-  props: [Prop],
-  background: Pixel,
-) {
-  require width > 0, bytes.size == 4 * width * height, shows(bytes, width, height, last, background)
-  claim is_changed_up_to(bytes, width, 0, last, props, background)
-
-  prove every j in 0..bytes.size {
-    bytes[j] == frame_byte(last, background, column_of(j, 4 * width), row_of(j, 4 * width))
-  } by {
-    (at, y) = (column_of(j, 4 * width), row_of(j, 4 * width))
-    row_is_inside(j, 4 * width, height)
-    unfold column_of(j, 4 * width)
-    unfold row_of(j, 4 * width)
-    unfold frame_byte(last, background, at, y)
-    prove j == 4 * (y * width + at / 4) + at % 4
-    prove has_pixel(bytes, y * width + at / 4, stacked(props_at(last, at / 4, y), background))
-  }
-}
-
 proof fn byte_is_changed(
   column: Column,
   change: Change,
@@ -76,14 +52,8 @@ proof fn byte_is_changed(
     }
 
   x = at / 4 - column.left
-  unfold column.allows(at, y, before, after, background)
-  if 0 <= x < tile_width {
-    unfold frame_byte(last, background, at, y)
-    unfold frame_byte(props, background, at, y)
-    depict_pixel(column.pieces, props, column.left, height, x, y, background)
-    if is_untouched(column.changed, column.pieces[column.in_front..], x, y) {
-      untouched_is_same(column, change, last, props, height, x, y, background)
-    }
+  if 0 <= x < tile_width and is_untouched(column.changed, column.pieces[column.in_front..], x, y) {
+    untouched_is_same(column, change, last, props, height, x, y, background)
   }
 }
 
@@ -113,7 +83,6 @@ proof fn one_more_column(
         before[j]
       }
   } by {
-    row_is_inside(j, 4 * width, height)
     byte_is_changed(
       column,
       change,
@@ -146,13 +115,6 @@ proof fn finish_changing(
     }
   } by {
     row_and_column(y, 4 * width)
-    prove (y + 1) * width <= height * width
-    prove every channel in 0..4 {
-      bytes[4 * (y * width + x) + channel]
-        == byte_of(stacked(props_at(props, x, y), background), channel)
-    } by {
-      unfold frame_byte(props, background, 4 * x + channel, y)
-    }
   }
 }
 
@@ -171,7 +133,6 @@ proof fn shows_background(width: Size, height: Size, background: Pixel) {
     }
   } by {
     repeated_pixel(background, width * height)
-    prove (y + 1) * width <= height * width
   }
 }
 
@@ -185,7 +146,6 @@ proof fn frame_is_premultiplied(
   require bytes.size == 4 * width * height, shows(bytes, width, height, props, background)
   claim every i in 0..bytes.size / 4 { image.is_valid_at(bytes, i) } by {
     (x, y) = (i % width, i / width)
-    prove y < height and i == y * width + x
     prove has_pixel(bytes, y * width + x, stacked(props_at(props, x, y), background))
   }
 }

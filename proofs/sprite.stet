@@ -158,24 +158,13 @@ proof fn repeat_is_alike(window: Window, y: Int, k: Int) {
   claim window.block(y, k) == window.block(y, k - 1)
   claim is_opaque_block(window.line(y), k) == is_opaque_block(window.line(y), k - 1)
   claim is_empty_block(window.line(y), k) == is_empty_block(window.line(y), k - 1)
-
-  line = window.line(y)
-  unfold is_repeated_block(line, k)
-  prove every x in (k - 1) * block_size..k * block_size { line[x] == line[x + block_size] }
-  prove every i in 0..block_size { window.block(y, k)[i] == window.block(y, k - 1)[i] } by {
-    prove line[k * block_size + i] == line[(k - 1) * block_size + i]
-  }
 }
 
 proof fn masks_of_row(window: Window, y: Int, row: Row) {
   require if 0 <= y < window.height { window.is_scanned(y, row) } else { row == Row {} }
   claim window.has_masks(y, row.opaque, row.mixed, row.repeats)
 
-  line = window.line(y)
-  count = window.width.ceil_div(block_size)
   if 0 <= y < window.height {
-    prove row.describes(line, count)
-    prove every k in count..64 { is_empty_block(line, k) }
     prove every k in 0..64 {
       if has_bit(row.repeats, k) {
         has_bit(row.opaque, k) == has_bit(row.opaque, k - 1)
@@ -185,12 +174,7 @@ proof fn masks_of_row(window: Window, y: Int, row: Row) {
     } by {
       repeat_is_alike(window, y, k)
     }
-  } else {
-    prove every k in 0..64 { is_empty_block(line, k) }
   }
-
-  prove window.has_repeats(y, row.opaque, row.repeats)
-  prove window.has_repeats(y, row.mixed, row.repeats)
 }
 
 proof fn spans_of_rows(window: Window, top: Int, opaque: Spans, mixed: Spans, repeats: [u64]) {
@@ -232,14 +216,6 @@ proof fn repeat_is_kept<T: Plain>(
 proof fn masks_are_laid_out(window: Window, y: Int, opaque: u64, mixed: u64, repeats: u64) {
   require window.has_masks(y, opaque, mixed, repeats)
   claim opaque & mixed == 0 and not has_bit(opaque | mixed, 63)
-
-  unfold window.has_masks(y, opaque, mixed, repeats)
-  prove not has_bit(opaque, 63) and not has_bit(mixed, 63)
-  if opaque & mixed != 0 {
-    lowest_bit(opaque & mixed)
-    k = (opaque & mixed).trailing_zeros()
-    prove has_bit(opaque, k) and has_bit(mixed, k)
-  }
 }
 
 spec fn Strip.shows(self, window: Window) -> Bool {
@@ -275,14 +251,7 @@ proof fn pixel_is_kept(strip: Strip, window: Window, x: Int, row: Int) {
   unfold strip.at(x, row)
   unfold window.has_masks(y, strip.opaque.masks[row], strip.mixed.masks[row], strip.repeats[row])
   prove window.block(y, k)[i] == window.at(x, y) and window.line(y)[x] == window.at(x, y)
-  if has_bit(strip.opaque.masks[row], k) {
-    prove is_opaque_block(window.line(y), k)
-    prove window.line(y)[x].alpha() == 255
-    prove opaque_pixel(colours_of(window.block(y, k)), i) == window.at(x, y)
-  } else if not has_bit(strip.mixed.masks[row], k) {
-    prove is_empty_block(window.line(y), k)
-    prove window.line(y)[x] == Pixel.transparent()
-  }
+  if has_bit(strip.opaque.masks[row], k) { prove is_opaque_block(window.line(y), k) }
 }
 
 proof fn empty_row(window: Window, x: Int, y: Int) {
@@ -290,8 +259,6 @@ proof fn empty_row(window: Window, x: Int, y: Int) {
   claim window.at(x, y) == Pixel.transparent()
 
   prove not has_bit(0, x / block_size)
-  prove is_empty_block(window.line(y), x / block_size)
-  prove window.line(y)[x] == Pixel.transparent()
 }
 
 proof fn strip_shows(strip: Strip, window: Window) {
@@ -333,19 +300,6 @@ proof fn cut_from_window(strip: Strip, window: Window) {
   claim strip.is_cut_from(window.source, window.image_width, window.height, window.left)
 }
 
-proof fn sprite_shows(sprite: Sprite, source: Source, x: Int, y: Int) {
-  require 0 <= x < sprite.width, 0 <= y < sprite.height
-  require every j, strip in sprite.strips {
-    strip.is_cut_from(source, sprite.width, sprite.height, j * strip_width)
-  }
-
-  claim sprite.at(x, y) == source.at(y * sprite.width + x)
-
-  j = x / strip_width
-  unfold sprite.at(x, y)
-  unfold sprite.strips[j].is_cut_from(source, sprite.width, sprite.height, j * strip_width)
-}
-
 spec fn Source.is_valid_at(self, width: Int, x: Int, y: Int) -> Bool {
   opaque
 
@@ -356,19 +310,6 @@ spec fn Source.is_valid_at(self, width: Int, x: Int, y: Int) -> Bool {
 spec fn Source.is_valid_up_to(self, width: Int, height: Int, end: Int) -> Bool {
   every y in 0..height {
     every x in 0..end { @is_valid_at(width, x, y) }
-  }
-}
-
-proof fn rows_are_valid(window: Window, rows: [Row]) {
-  require rows.size == window.height,
-    every y, row in rows { window.is_scanned(y, row) and row.is_valid }
-  claim every y in 0..window.height {
-    every x in window.left..window.left + window.width {
-      window.source.is_valid_at(window.image_width, x, y)
-    }
-  } by {
-    unfold window.is_scanned(y, rows[y])
-    prove window.source.is_valid(y * window.image_width + window.left + (x - window.left))
   }
 }
 
@@ -399,15 +340,7 @@ internal proof fn has_block(strip: Strip, kind: Kind, row: Int, k: Int) {
     }
   }
 
-  prove is_laid_out(strip.opaque.masks[row], strip.mixed.masks[row], row, strip.repeats.size)
   prove k < 63 and not (has_bit(strip.opaque.masks[row], k) and has_bit(strip.mixed.masks[row], k))
-}
-
-internal proof fn has_no_block(strip: Strip, x: Int, row: Int) {
-  require not (0 <= x < strip_width and 0 <= row < strip.repeats.size)
-    or not (has_bit(strip.opaque.masks[row], x / block_size)
-      or has_bit(strip.mixed.masks[row], x / block_size))
-  claim strip.at(x, row) == Pixel.transparent()
 }
 
 // A strip has the sprite's pixels in its own columns, and nothing outside them.
@@ -423,9 +356,5 @@ internal proof fn strip_of_sprite(sprite: Sprite, k: Int, x: Int, y: Int) {
       Pixel.transparent()
     }
 
-  unfold sprite.at(x, y)
   unfold strip.is_within(min(sprite.width - k * strip_width, strip_width), sprite.height)
-  if not (k * strip_width <= x < (k + 1) * strip_width and 0 <= y < sprite.height) {
-    has_no_block(strip, x - k * strip_width, y - strip.top)
-  }
 }

@@ -32,9 +32,7 @@ spec fn Piece.touches(self, y: Int) -> u64 {
 
 proof fn has_no_starts(piece: Piece, top: Size) {
   require piece.row_at(top) is none
-  claim every k in 0..tile_height { piece.touches(top + k) == 0 and piece.hides(top + k) == 0 } by {
-    prove piece.starts(:opaque, top + k) == 0 and piece.starts(:mixed, top + k) == 0
-  }
+  claim every k in 0..tile_height { piece.touches(top + k) == 0 and piece.hides(top + k) == 0 }
 }
 
 proof fn touch_pixel(pieces: [Piece], piece: Piece, in_front: [Piece], x: Int, y: Int) {
@@ -43,7 +41,6 @@ proof fn touch_pixel(pieces: [Piece], piece: Piece, in_front: [Piece], x: Int, y
     not has_column(piece.touches(y), x)
   claim is_untouched(pieces + [piece], in_front, x, y)
 
-  pixel_of_piece(piece, x, y)
   place_of_column(piece, piece.starts(:opaque, y) | piece.starts(:mixed, y), x)
   prove piece.at(x, y).alpha() == 0
   prove pixels_at(pieces + [piece], x, y) == pixels_at(pieces, x, y) + [piece.at(x, y)]
@@ -91,7 +88,6 @@ proof fn cover_pixel(pieces: [Piece], in_front: [Piece], piece: Piece, x: Int, y
 
   hidden_is_opaque(piece, x, y)
   prove pixels_at(in_front + [piece], x, y) == pixels_at(in_front, x, y) + [piece.at(x, y)]
-  prove pixels_at(in_front + [piece], x, y)[in_front.size] == piece.at(x, y)
 }
 
 proof fn one_more_cover(
@@ -124,8 +120,6 @@ proof fn one_more_cover(
 
   claim if piece.row_at(top) is none {
     has_touched(pieces, in_front + [piece], top, blocks, touched)
-  } by {
-    has_no_starts(piece, top)
   }
 }
 

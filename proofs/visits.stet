@@ -62,15 +62,6 @@ spec fn are_found(pieces: [Piece], top: Int, blocks: Masks, visits: [Visit], ope
   }
 }
 
-proof fn none_are_found(top: Int, blocks: Masks, pieces: [Piece], visits: [Visit]) {
-  require pieces.size == 0, visits.size == 0
-  claim are_found(pieces, top, blocks, visits, blocks)
-
-  prove every k in 0..tile_height {
-    every x in 0..tile_width { is_found(pieces, top, visits, true, x, k) }
-  }
-}
-
 proof fn stack_behind(piece: Piece, in_front: [Piece], x: Int, y: Int) {
   claim every behind: Pixel {
     stacked(pixels_at([piece] + in_front, x, y), behind)
@@ -94,7 +85,6 @@ proof fn pass_over_pixel(
   require not is_open or piece.at(x, top + k).alpha() == 0
   claim is_found([piece] + in_front, top, visits, is_open, x, k)
 
-  unfold is_found(in_front, top, visits, is_open, x, k)
   stack_behind(piece, in_front, x, top + k)
 }
 
@@ -116,7 +106,6 @@ proof fn pass_over(
 
   claim are_found([piece] + in_front, top, blocks, visits, open)
 
-  unfold are_found(in_front, top, blocks, visits, open)
   prove every k in 0..tile_height {
     every x in 0..tile_width {
       if has_column(blocks[k], x) {
@@ -158,7 +147,6 @@ proof fn visit_pixel(
   require is_open == was_open or (was_open and visit.piece.at(x, top + k).alpha() == 255)
   claim is_found([visit.piece] + in_front, top, visits + [visit], is_open, x, k)
 
-  unfold is_found(in_front, top, visits, was_open, x, k)
   stack_behind(visit.piece, in_front, x, top + k)
   prove every held: Pixel {
     painted(visits + [visit], x, k, held) == painted(visits, x, k, blended(visit.at(x, k), held))
@@ -182,7 +170,6 @@ proof fn one_more_visit(
 
   claim are_found([visit.piece] + in_front, top, blocks, visits + [visit], open)
 
-  unfold are_found(in_front, top, blocks, visits, was_open)
   prove every k in 0..tile_height {
     every x in 0..tile_width {
       if has_column(blocks[k], x) {
@@ -190,7 +177,6 @@ proof fn one_more_visit(
       }
     }
   } by {
-    unfold visit.at(x, k)
     hidden_is_opaque(visit.piece, x, top + k)
     if has_column(was_open[k], x) { unseen_is_transparent(visit.piece, was_open[k], x, top + k) }
     visit_pixel(
@@ -238,7 +224,6 @@ proof fn start_drawing(
   require every k in 0..tile_height { is_filled(pixels[k], bare[k], background) }
   claim will_show(pieces, top, blocks, background, visits, pixels)
 
-  unfold are_found(pieces, top, blocks, visits, bare)
   prove every k in 0..tile_height {
     every x in 0..tile_width {
       if has_column(blocks[k], x) {
@@ -261,7 +246,6 @@ proof fn visit_is_drawn(visit: Visit, before: Lines, copied: Lines, after: Lines
   pixel_of_piece(visit.piece, x, y)
   unfold visit.at(x, k)
   unfold visit.piece.has_drawn(y, visit.visible(:opaque, k), before[k], copied[k])
-  unfold visit.piece.has_drawn(y, visit.visible(:mixed, k), copied[k], after[k])
 }
 
 proof fn one_visit_less(
