@@ -56,17 +56,30 @@ That loads 120 garments of 1000 × 1000 pixels, and plays 10,000 frames of thirt
 Those garments have a grain. In plain colours they take 34 MB. A stage gains nothing when every layer moves, and the worst scene, of thirty veils as large as the canvas, takes about 4 ms a frame on four cores (bench/main.stet). Even a tiny frame takes 0.2 µs.
 
 ## What's proved
+These hold for any sizes, pixels and positions.
+
+- **Every pixel of a frame is the plain blend:** the background, and then each layer's own pixel at that point, one at a time from back to front. That's so of `compose`, whatever the canvas held, and of a stage, whatever it showed before. So a stage redraws all that has changed, and nothing that's off the canvas wraps round onto it.
 - Blending two pixels gives, in each channel, exactly what true rounded division would. Nothing carries into the next channel, and the result is never more transparent than the back pixel. `from_straight` rounds exactly too.
-- No Pixel, in any Image or Sprite, has a colour above its alpha.
-- A transparent pixel leaves what's behind it as it was, and an opaque one replaces it, so skipping and copying them is exact.
-- `Image.from_rgba` accepts exactly the bytes that have the right length and are validly premultiplied, and `to_rgba` gives those bytes back.
-- Indexing and drawing never overflow or go out of range, for any sizes and positions, apart from the two counts of blocks below.
+- A sprite has exactly the pixels of the image or the bytes that it was made from, however its spans, repeated blocks and three-byte pixels keep them. It's transparent all round.
+- No Pixel has a colour above its alpha, and nor do the bytes that a stage lends.
+- `Sprite.from_rgba` and `Image.from_rgba` accept exactly the bytes that have the right length and are validly premultiplied. Otherwise they report the wrong size, or else the first bad pixel. `to_rgba` gives an image's bytes back.
+- `Image.new` is transparent, and a new stage shows just its background. `Image.get` gives the pixel at x and y, and none just when that's outside the image.
+- `compose`, `stage.draw`, `Sprite.new`, both `from_rgba`s and `Image.get` never panic.
+
+The claims are at the top of each function. They speak of `stacked` (pixel.stet), which is the plain blend, and of `Sprite.at`, which reads one pixel back out of the spans. The lemmas are in proofs/.
+
+## Where the proofs stop
+- They're about the source. They trust the compiler, with its vector code, and the standard library, and that work shared among the cores has a plain loop's result.
+- They say nothing of time or memory: a claim is about a call that returns.
+- That `Image.filled_by` puts each pixel at the x and y that it asked for is proved only for the functions that this repository passes to it.
+- Nothing is proved of what the demo paints or saves, or of the text of a `BadImage`.
 
 ## What's only tested
-That a whole frame is right is only tested: finding the spans, clipping them, what's hidden, the order of the layers, what a stage has to redraw, and writing out its bytes. Frames are compared with test/plain.stet, which blends one channel at a time, on random scenes with layers over every edge, and on random sessions of moves, swaps and changes of order. That `Sprite.from_rgba` refuses what `Image.from_rgba` does is only tested too.
+That the shortcuts are taken is only tested: that empty, opaque and repeated blocks are kept as such, that what's hidden isn't drawn, and that a stage leaves alone what can't be seen to change. Without them the frames would still be right, but slow.
+
+The compiled code's frames are compared with test/plain.stet, which blends one channel at a time, and shares no code with the package. That's done on random scenes with layers over every edge, and on random sessions of moves, swaps and changes of order, up to three columns of tiles wide and three bands high. test/optimized.sh runs the same tests on optimized code.
 
 test/full_size.sh compares the optimized build, with and without AVX-512: for every colour, alpha and backdrop value, and for a few frames each of the doll, the thirty veils and the session. It checks that a stage and `compose` agree on every byte of the session's first 2,000 frames. It also fails if 300 frames of the doll or the veils take over 30 s.
 
-That `compose` and `stage.draw` never panic is only tested. Two counts are checked on every call, and would panic if the package had them wrong: that indexing made room for each block of a sprite, and that drawing asks only for blocks that were kept.
-
-Three mistakes of a caller's are checked at run time, and panic: asking for an image of more than 2^48 pixels or a stage of more than 2^46, and changing the length of `image.pixels`.
+## What's checked at run time
+Three mistakes of a caller's panic: asking for an image of more than 2^48 pixels or a stage of more than 2^46, and changing the length of `image.pixels`.
