@@ -15,8 +15,9 @@ stet new game tool empty
 cd game
 stet add ../paperdoll games/paperdoll
 
+# It calls every public function, so add any new one here.
 cat > src/main.stet <<'GAME'
-import games/paperdoll { Pixel }
+import games/paperdoll { Image, Layer, Pixel, Prop, Sprite, Stage }
 
 fn veiled(veil: Pixel, face: Pixel) -> Pixel {
   claim result.alpha() >= face.alpha()
@@ -24,7 +25,49 @@ fn veiled(veil: Pixel, face: Pixel) -> Pixel {
   veil.over(face)
 }
 
-fn main() { _ = veiled(Pixel.transparent(), Pixel.transparent()) }
+fn last_byte(bytes: [u8], x: Int, y: Int) -> u8 {
+  claim never panics
+  claim terminates
+
+  hat = Frozen.of(Sprite.from_rgba(1, 1, bytes))
+  var stage = Stage.new(2, 2, Pixel.from_straight(1, 2, 3))
+  stage.draw([Prop { sprite: hat, x, y }])
+  stage.rgba()[15]
+}
+
+fn picture(bytes: [u8], paper: Pixel) -> Image {
+  claim never panics
+  claim terminates
+  claim if succeeds { result.to_rgba().size == 8 and result.get(1, 0) == paper }
+
+  hat = Sprite.new(Image.from_rgba(1, 1, bytes))
+  var canvas = Image.new(2, 1)
+  paperdoll.compose(edit canvas, [Layer { sprite: hat }], paper)
+  canvas
+}
+
+// The package can only prove filled_by for its own closures, so these two are a game's.
+fn stripe(ink: Pixel) -> Image {
+  claim result.get(1, 0) == ink
+
+  Image.filled_by(2, 1, (x, _) => if x == 1 { ink } else { Pixel.transparent() })
+}
+
+fn fade() -> Image {
+  claim result.width == 2
+
+  var alpha: u8 = 255
+  Image.filled_by(2, 1, (_, _) => {
+    alpha /= 2
+    Pixel.from_straight(0, 0, 0, alpha)
+  })
+}
+
+fn main() {
+  ink = Pixel.of(1, 1, 1, 1) else return
+  bytes = veiled(ink, ink).rgba()
+  _ = (last_byte(bytes, 0, 0), picture(bytes, ink), stripe(ink), fade())
+}
 GAME
 
 stet prove --fresh
