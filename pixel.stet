@@ -70,8 +70,23 @@ pub inline fn Pixel.over(self, back: Pixel) -> Pixel {
   claim result.alpha() >= back.alpha()
 
   // A channel is at most alpha, and gains at most 255 - alpha, so none of the four sums carries.
-  // The claims show that, and `+%` keeps an overflow test out of the callers' vector loops.
-  Pixel { word: @word +% scale(back.word, 255 - (@word >> 24)) }
+  Pixel { word: add_bytes(@word, scale(back.word, 255 - (@word >> 24))) }
+}
+
+// Adds each of a word's four bytes to another's. None of the sums may carry. Written inside
+// `over`, this makes a proof so long that a game can't repeat it (test/importer.sh).
+inline fn add_bytes(a: u32, b: u32) -> u32 {
+  proved require Int(u8.wrap(a)) + u8.wrap(b) <= 255
+  proved require Int(u8.wrap(a >> 8)) + u8.wrap(b >> 8) <= 255
+  proved require Int(u8.wrap(a >> 16)) + u8.wrap(b >> 16) <= 255
+  proved require (a >> 24) + (b >> 24) <= 255
+  claim u8.wrap(result) == u8.wrap(a) + u8.wrap(b)
+  claim u8.wrap(result >> 8) == u8.wrap(a >> 8) + u8.wrap(b >> 8)
+  claim u8.wrap(result >> 16) == u8.wrap(a >> 16) + u8.wrap(b >> 16)
+  claim result >> 24 == (a >> 24) + (b >> 24)
+
+  // `+%` keeps an overflow test out of the callers' vector loops.
+  a +% b
 }
 
 fn pack(red: u8, green: u8, blue: u8, alpha: u8) -> u32 {
