@@ -3,6 +3,7 @@
 # proofs/found, and with less help than the package's own proof gets. So this proves a game.
 set -e
 
+readme=$PWD/README.md
 work=$(mktemp -d)
 trap 'rm -rf "$work"' EXIT
 
@@ -14,6 +15,13 @@ cd "$work"
 stet new game tool empty
 cd game
 stet add ../paperdoll games/paperdoll
+
+# A game may ask that nothing in it can panic. README.md's example has to pass that.
+{
+  echo 'must not panic'
+  sed -n '/^import games/,/^}/p' "$readme"
+} > src/main.stet
+stet prove --fresh
 
 # It calls every public function, so add any new one here.
 cat > src/main.stet <<'GAME'
