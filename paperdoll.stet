@@ -6,7 +6,7 @@
 pub module
 
 // Neither a bad image nor a far-flung layer should be able to crash a game.
-must only panic explicitly
+must not panic
 
 part proofs/compose
 

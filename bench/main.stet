@@ -16,7 +16,7 @@ data TooSlow { scene: Text, milliseconds: Int }
 fn main() {
   check_every_blend()
   check_scene("the doll", wardrobe.paint_all(image => image))
-  check_scene("thirty veils", List.filled_by(30, veil))
+  check_scene("thirty veils", List.filled_by(30, number => veil(u8(number))))
   check_session()
 }
 
@@ -39,14 +39,9 @@ fn check_every_blend() {
 }
 
 // A layer with nothing to skip or copy, which is the most work that one can be.
-fn veil(number: Int) -> Image {
+fn veil(number: u8) -> Image {
   Image.filled_by(side, side, (x, y) => {
-    Pixel.from_straight(
-      u8.wrap(x),
-      u8.wrap(y),
-      u8.wrap(number * 37),
-      u8(1 + (x + 3 * y + number) % 60),
-    )
+    Pixel.from_straight(u8.wrap(x), u8.wrap(y), number *% 37, u8(1 + (x + 3 * y + number) % 60))
   })
 }
 

@@ -25,6 +25,8 @@ stet prove --fresh
 
 # It calls every public function, so add any new one here.
 cat > src/main.stet <<'GAME'
+must not panic
+
 import games/paperdoll { Image, Layer, Pixel, Prop, Sprite, Stage }
 
 fn veiled(veil: Pixel, face: Pixel) -> Pixel {
