@@ -172,11 +172,20 @@ type Window { source: Source, image_width: Size, height: Size, left: Size, width
     and left + width <= image_width
     and source.size() == image_width * height
 
-// One row of a window, with transparent pixels after its end.
+// One row of a window, with padding after its end.
 type Line = [Pixel; 64 * block_size]
+
+// A `proved require` may name this, but mustn't reach a call of one of our ordinary functions. An
+// importer would have to assume that the call returns, and couldn't say `must not panic`.
+const padding = Pixel.transparent()
+
 type BlockNumber = Int where 0 <= it < 64
 
 type Row { opaque: u64 = 0, mixed: u64 = 0, repeats: u64 = 0, is_valid: Bool = true }
+
+// What was found in each of a window's rows.
+type Scan { window: Window, rows: List<Row> } where rows.size == window.height
+  claim every y, row in @rows { @window.is_scanned(y, row) }
 
 // Indexing is shared among the idle cores in batches of this many rows.
 const batch_height = 32
@@ -249,9 +258,9 @@ fn index(source: Source, width: Size, height: Size) -> (Sprite, Bool) {
         width: min(width - left, strip_width),
       }
 
-      rows = window.scan()
-      is_valid = is_valid and rows.all(row => row.is_valid)
-      strip = Strip.new(window, rows)
+      scan = window.scan()
+      is_valid = is_valid and scan.rows.all(row => row.is_valid)
+      strip = Strip.new(scan)
       proof cut_from_window(strip, window)
       strips.push(strip)
     }
@@ -284,23 +293,22 @@ fn Window.fetch(self, y: Size, start: Size, end: Size, edit line: Line) -> Bool 
   }
 }
 
-fn Window.scan(self) -> List<Row> {
-  claim result.size == @height
-  claim every y, row in result { @is_scanned(y, row) }
+fn Window.scan(self) -> Scan {
+  claim identical(result.window, self)
 
   var rows = List.filled(@height, Row {})
   rows.parallel_chunks(batch_height, (first, edit batch) => @scan_batch(first, edit batch))
 
-  rows
+  Scan { window: self, rows }
 }
 
 fn Window.scan_batch(self, first: Size, edit batch: [Row]) {
   require first + batch.size <= @height
   claim every y, row in batch { @is_scanned(first + y, row) }
 
-  var line = [Pixel.transparent(); 64 * block_size]
+  var line = [padding; 64 * block_size]
   for y in 0..batch.size {
-    invariant every x in @width..64 * block_size { line[x] == Pixel.transparent() }
+    invariant every x in @width..64 * block_size { line[x] == padding }
 
     is_valid = @fetch(first + y, 0, @width, edit line)
     prove line == @line(first + y)
@@ -349,11 +357,10 @@ inline fn is_repeat(line: Line, k: BlockNumber) -> Bool {
   bitmask_x16(i => block[i].to_word() != before[i].to_word()) == 0
 }
 
-fn Strip.new(window: Window, rows: [Row]) -> Strip {
-  require rows.size == window.height
-  proved require every y, row in rows { window.is_scanned(y, row) }
-  claim result.is_within(window.width, window.height) and result.shows(window)
+fn Strip.new(scan: Scan) -> Strip {
+  claim result.is_within(scan.window.width, scan.window.height) and result.shows(scan.window)
 
+  Scan { window, rows } = scan
   top = (rows.find_where(row => row != Row {}) else 0) - (tile_height - 1)
   bottom = (rows.find_last_where(row => row != Row {}) else 0) + tile_height
   padded = List.filled_by(bottom - top, y => rows.get(top + y) else Row {})
@@ -404,11 +411,11 @@ inline fn Window.keep<T: Plain>(
 ) -> List<T> {
   require repeats.size == spans.masks.size
   proved require spans.counts(repeats) and spans.is_within(top, @width, @height)
-  proved require every row, mask in spans.masks { @has_repeats(top + row, mask, repeats[row]) }
-  claim spans.are_kept(repeats, result.size)
+  spec are_repeats = every row, mask in spans.masks { @has_repeats(top + row, mask, repeats[row]) }
+  claim if are_repeats { spans.are_kept(repeats, result.size) }
   claim every row, mask in spans.masks {
     every k in 0..64 {
-      if has_bit(mask, k) {
+      if are_repeats and has_bit(mask, k) {
         result.get(spans.number(repeats, row, k)) == store(@block(top + row, k))
       }
     }
@@ -438,7 +445,7 @@ inline fn Window.keep<T: Plain>(
 
   prove every row, mask in spans.masks {
     every k in 0..64 {
-      if has_bit(mask, k) {
+      if are_repeats and has_bit(mask, k) {
         kept.get(spans.number(repeats, row, k)) == store(@block(top + row, k))
       }
     }
@@ -473,10 +480,10 @@ fn Window.keep_batch<T: Plain>(
   }
 
   proof starts_grow(spans, repeats)
-  var line = [Pixel.transparent(); 64 * block_size]
+  var line = [padding; 64 * block_size]
   base = spans.starts[first]
   for row in first..end {
-    invariant every x in @width..64 * block_size { line[x] == Pixel.transparent() }
+    invariant every x in @width..64 * block_size { line[x] == padding }
     invariant every done in first..row {
       @is_kept(
         top + done,
@@ -504,8 +511,8 @@ inline fn Window.keep_row<T: Plain>(
   store: pure fn(Block) -> T,
 ) {
   proved require y < @height, blocks.size == mask.count_ones(), mask != 0, fits(mask, @width)
-  proved require every x in @width..64 * block_size { line[x] == Pixel.transparent() }
-  claim every x in @width..64 * block_size { line[x] == Pixel.transparent() }
+  proved require every x in @width..64 * block_size { line[x] == padding }
+  claim every x in @width..64 * block_size { line[x] == padding }
   claim @is_kept(y, mask, blocks, 0, store)
 
   proof lowest_bit(mask)

@@ -48,8 +48,13 @@ pub fn Stage.new(width: Size, height: Size, background: Pixel = Pixel.transparen
   claim result.width == width and result.height == height
   claim result.background == background and result.props.is_empty()
 
-  bytes = background.rgba().repeat(width * height)
-  proof shows_background(width, height, background)
+  var bytes = List.filled(4 * width * height, u8(0))
+  for i in 0..width * height {
+    invariant every done in 0..i { has_pixel(bytes, done, background) }
+
+    bytes.store_le32(4 * i, background.to_word())
+  }
+
   Stage { width, height, background, props: [], bytes }
 }
 

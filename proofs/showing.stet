@@ -118,24 +118,6 @@ proof fn finish_changing(
   }
 }
 
-proof fn repeated_pixel(pixel: Pixel, count: Int) {
-  require count >= 0
-  decreases count
-  claim every i in 0..count { has_pixel(pixel.rgba().repeat(count), i, pixel) }
-
-  if count > 0 { repeated_pixel(pixel, count - 1) }
-}
-
-proof fn shows_background(width: Size, height: Size, background: Pixel) {
-  claim every y in 0..height {
-    every x in 0..width {
-      has_pixel(background.rgba().repeat(width * height), y * width + x, background)
-    }
-  } by {
-    repeated_pixel(background, width * height)
-  }
-}
-
 proof fn frame_is_premultiplied(
   bytes: [u8],
   width: Size,
