@@ -70,6 +70,45 @@ test "only what can be seen to change is redrawn" {
   expect stage.rgba().chunks(4 * 16).map(block => block[0]) == [7, 0, 7, 7]
 }
 
+test "a drag redraws only the blocks near what was dragged, in its own rows" (seed: Int) {
+  var rng = random.new(seed)
+  (width, height) = random_size(edit rng)
+  sheets = List.filled_by(1 + rng.below(5), _ => random_sheet(edit rng, width, height))
+  var props = sheets.map(sheet => Prop {
+    sprite: Frozen.of(Sprite.from_rgba(sheet.width, sheet.height, sheet.rgba)),
+    x: sheet.x,
+    y: sheet.y,
+  })
+
+  var stage = Stage.new(width, height)
+  stage.draw(props)
+
+  // No pixel that's drawn can be this one, which has a colour above its alpha.
+  mark: [u8; 4] = [7, 7, 7, 0]
+  stage.bytes = mark.repeat(width * height)
+  depth = rng.below(props.size)
+  sheet = sheets[depth]
+  props[depth].x += rng.between(-20, 20)
+  props[depth].y += rng.between(-2, 2)
+  stage.draw(props)
+
+  // A pixel's block of the sprite may lie across two of the stage's.
+  garment = Image.from_rgba(sheet.width, sheet.height, sheet.rgba)
+  places = [(sheet.x, sheet.y), (props[depth].x, props[depth].y)]
+  for i, found in stage.rgba().chunks(4).list() {
+    (x, y) = (i % width, i / width)
+    expect found == mark or places.any(((left, top)) => has_ink_near(garment, x - left, y - top))
+  }
+}
+
+fn has_ink_near(garment: Image, x: Int, y: Int) -> Bool {
+  for near in x - 2 * (block_size - 1)..=x + 2 * (block_size - 1) {
+    if garment.get(near, y) is some(pixel) and pixel.alpha() > 0 { return true }
+  }
+
+  false
+}
+
 // Makes one of the changes that a player can. A sheet is worn with the sprite that was made of it.
 fn change(edit rng: random.Rng, edit worn: List<(plain.Sheet, Frozen<Sprite>)>, stage: Stage) {
   depth = rng.below(worn.size + 1)
