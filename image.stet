@@ -52,6 +52,9 @@ pub fn Image.from_rgba(width: Size, height: Size, bytes: [u8]) -> Image fails Ba
   claim if succeeds { result.width == width and result.height == height }
   claim if succeeds { are_bytes_of(bytes, result.pixels) }
 
+  // The slow way is only for finding a fault, and can't hide a slip in the fast one.
+  claim if succeeds { read_slowly never called }
+
   if not is_right_size(width, height, bytes) { fail :wrong_size }
 
   var pixels = List.filled(bytes.size / 4, Pixel.transparent())
@@ -59,6 +62,10 @@ pub fn Image.from_rgba(width: Size, height: Size, bytes: [u8]) -> Image fails Ba
   parallel.each_index(is_valid.size, k => {
     invariant every i in 0..min(k * chunk_size, pixels.size) {
       if is_valid[i / chunk_size] { pixels[i].to_word() == bytes.load_le32(4 * i) }
+    }
+
+    invariant if is_premultiplied(bytes) {
+      every done in 0..k { is_valid[done] }
     }
 
     edit chunk = pixels.chunk_up_to(k, chunk_size)
@@ -78,9 +85,7 @@ internal fn is_right_size(width: Size, height: Size, bytes: [u8]) -> Bool {
 internal simd fn read_pixels(bytes: [u8], edit pixels: [Pixel]) -> Bool {
   require bytes.size == 4 * pixels.size
   claim every i, pixel in pixels { pixel == pixel_of(bytes, i) }
-  claim if result {
-    every i, pixel in pixels { pixel.to_word() == bytes.load_le32(4 * i) }
-  }
+  claim result == every i, pixel in pixels { pixel.to_word() == bytes.load_le32(4 * i) }
 
   var lost: u32 = 0
   for i in 0..pixels.size {

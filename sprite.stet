@@ -213,6 +213,9 @@ pub fn Sprite.from_rgba(width: Size, height: Size, bytes: [u8]) -> Sprite fails 
     }
   }
 
+  // Valid bytes are indexed once, and Image can't hide a slip that calls them invalid.
+  claim if succeeds { Image.from_rgba never called }
+
   if not is_right_size(width, height, bytes) { fail :wrong_size }
 
   // A later strip may have an earlier fault, so Image is left to say where the first one is.
@@ -229,9 +232,7 @@ fn index(source: Source, width: Size, height: Size) -> (Sprite, Bool) {
     every x in 0..width { result.0.at(x, y) == source.at(y * width + x) }
   }
 
-  claim if result.1 {
-    every i in 0..source.size() { source.is_valid(i) }
-  }
+  claim result.1 == every i in 0..source.size() { source.is_valid(i) }
 
   var strips = List<Strip>(), is_valid = true
   if height > 0 {
@@ -245,9 +246,7 @@ fn index(source: Source, width: Size, height: Size) -> (Sprite, Bool) {
         strip.is_cut_from(source, width, height, j * strip_width)
       }
 
-      invariant if is_valid {
-        source.is_valid_up_to(width, height, min(k * strip_width, width))
-      }
+      invariant is_valid == source.is_valid_up_to(width, height, min(k * strip_width, width))
 
       left = k * strip_width
       window = Window {
@@ -278,9 +277,7 @@ fn Window.fetch(self, y: Size, start: Size, end: Size, edit line: Line) -> Bool 
     line[x] == if start <= x < end { @at(x, y) } else { (old line)[x] }
   }
 
-  claim if result {
-    every x in start..end { @source.is_valid(y * @image_width + @left + x) }
-  }
+  claim result == every x in start..end { @source.is_valid(y * @image_width + @left + x) }
 
   first = y * @image_width + @left
   match @source {
@@ -351,7 +348,7 @@ inline fn is_empty(line: Line, k: BlockNumber) -> Bool {
 }
 
 inline fn is_repeat(line: Line, k: BlockNumber) -> Bool {
-  claim if result and k > 0 { is_repeated_block(line, k) }
+  claim if k > 0 { result == is_repeated_block(line, k) }
 
   (before, block) = (line.chunk(max(k - 1, 0), block_size), line.chunk(k, block_size))
   bitmask_x16(i => block[i].to_word() != before[i].to_word()) == 0

@@ -36,8 +36,7 @@ spec fn Window.is_scanned(self, y: Int, row: Row) -> Bool {
   opaque
 
   row.describes(@line(y), @width.ceil_div(block_size))
-    and (not row.is_valid
-      or every x in 0..@width { @source.is_valid(y * @image_width + @left + x) })
+    and row.is_valid == every x in 0..@width { @source.is_valid(y * @image_width + @left + x) }
 }
 
 spec fn is_opaque_block(line: [Pixel], k: Int) -> Bool {
