@@ -55,6 +55,8 @@ That loads 120 garments of 1000 × 1000 pixels, and plays 10,000 frames of thirt
 
 Those garments have a grain. In plain colours they take 34 MB. A stage gains nothing when every layer moves, and the worst scene, of thirty veils as large as the canvas, takes about 4 ms a frame on four cores (bench/main.stet). Even a tiny frame takes 0.2 µs.
 
+Each row has a fixed cost, so a million pixels are slower in a very narrow shape. Thirty veils of 16 × 62,500 take 33 ms a frame, and thirty of 1 × 1,000,000 take 0.4 s a frame and 3 GB.
+
 ## What's proved
 These hold for any sizes, pixels and positions.
 
@@ -62,16 +64,18 @@ These hold for any sizes, pixels and positions.
 - Blending two pixels gives, in each channel, exactly what true rounded division would. Nothing carries into the next channel, and the result is never more transparent than the back pixel. `from_straight` rounds exactly too.
 - A sprite has exactly the pixels of the image or the bytes that it was made from, however its spans, repeated blocks and three-byte pixels keep them. It's transparent all round.
 - No Pixel has a colour above its alpha, and nor do the bytes that a stage lends.
-- `Sprite.from_rgba` and `Image.from_rgba` accept exactly the bytes that have the right length and are validly premultiplied. Otherwise they report the wrong size, or else the first bad pixel. `to_rgba` gives an image's bytes back.
+- `Sprite.from_rgba` and `Image.from_rgba` accept exactly the bytes that have the right length and are validly premultiplied. Otherwise they report the wrong size, or else the first bad pixel. Valid bytes never take the slow path that looks for it. `to_rgba` gives an image's bytes back.
 - `Image.new` is transparent, and a new stage shows just its background. `Image.get` gives the pixel at x and y, and none just when that's outside the image.
-- `compose`, `stage.draw`, `Sprite.new`, both `from_rgba`s and `Image.get` never panic.
+- Nothing in the package panics, apart from the caller's mistakes that are listed below. A game that uses it can say `must not panic`.
 
 The claims are at the top of each function. They speak of `stacked` (pixel.stet), which is the plain blend, and of `Sprite.at`, which reads one pixel back out of the spans. The lemmas are in proofs/.
+
+A game proves again whichever claims it relies on, which takes up to a minute the first time. test/importer.sh does that for a game that calls every function.
 
 ## Where the proofs stop
 - They're about the source. They trust the compiler, with its vector code, and the standard library, and that work shared among the cores has a plain loop's result.
 - They say nothing of time or memory: a claim is about a call that returns.
-- That `Image.filled_by` puts each pixel at the x and y that it asked for is proved only for the functions that this repository passes to it.
+- That `Image.filled_by` puts each pixel at the x and y that it asked for is proved only for the functions that this repository passes to it. A game that relies on it proves it for its own.
 - Nothing is proved of what the demo paints or saves, or of the text of a `BadImage`.
 
 ## What's only tested
@@ -82,4 +86,7 @@ The compiled code's frames are compared with test/plain.stet, which blends one c
 test/full_size.sh compares the optimized build, with and without AVX-512: for every colour, alpha and backdrop value, and for a few frames each of the doll, the thirty veils and the session. It checks that a stage and `compose` agree on every byte of the session's first 2,000 frames. It also fails if 300 frames of the doll or the veils take over 30 s.
 
 ## What's checked at run time
-Three mistakes of a caller's panic: asking for an image of more than 2^48 pixels or a stage of more than 2^46, and changing the length of `image.pixels`.
+These mistakes of a caller's panic:
+- Passing a width or a height that's negative or above 2^56. Check one that comes from a file with `Size.of`.
+- Asking for an image of more than 2^48 pixels, or a stage of more than 2^46. Far smaller ones run out of memory.
+- Changing the length of `image.pixels`.
