@@ -142,7 +142,6 @@ proof fn pixel_of_piece(piece: Piece, x: Int, y: Int) {
 
   (row, k) = (y - piece.y, place + piece.dropped - piece.skipped)
   if 0 <= row < piece.strip.repeats.size {
-    moved_bit(piece, piece.strip.mixed.masks[row], place)
     prove piece.strip.opaque.masks[row] & piece.strip.mixed.masks[row] == 0
   }
 
@@ -226,6 +225,7 @@ proof fn one_more_strip(
         }
     }
   } by {
+    // The strip has the sprite's pixels in its own columns, and no others.
     strip_of_sprite(sprite, k, column - x, row - y)
   }
 

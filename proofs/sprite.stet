@@ -247,8 +247,6 @@ proof fn pixel_is_kept(strip: Strip, window: Window, x: Int, row: Int) {
   claim strip.at(x, row) == window.at(x, strip.top + row)
 
   (y, k, i) = (strip.top + row, x / block_size, x % block_size)
-  unfold strip.at(x, row)
-  unfold window.has_masks(y, strip.opaque.masks[row], strip.mixed.masks[row], strip.repeats[row])
   prove window.block(y, k)[i] == window.at(x, y) and window.line(y)[x] == window.at(x, y)
   if has_bit(strip.opaque.masks[row], k) { prove is_opaque_block(window.line(y), k) }
 }

@@ -232,7 +232,6 @@ proof fn start_drawing(
       }
     }
   } by {
-    prove if has_column(bare[k], x) { pixels[k][block_size + x] == background }
     unfold is_found(pieces, top, visits, has_column(bare[k], x), x, k)
   }
 }
