@@ -1,7 +1,8 @@
 // Stacks the layers of a paper doll, as premultiplied-alpha images with eight bits per channel.
 //
 // Index each garment once, as a Sprite. Then draw each frame on a Stage, with a Prop that says
-// where each one is. For a single picture, `compose` draws Layers on an Image.
+// where each one is, and what Look it has. For a single picture, `compose` draws Layers on an
+// Image.
 
 pub module
 
@@ -11,6 +12,7 @@ must not panic
 part proofs/compose
 
 import ./image
+import ./look
 import ./pixel { stacked }
 import ./proofs/grid { column_of, row_of, rows_of_band }
 import ./sprite { tile_height }
@@ -21,20 +23,21 @@ pub type Pixel = pixel.Pixel
 pub type Image = image.Image
 pub type BadImage = image.BadImage
 pub type Sprite = sprite.Sprite
+pub type Look = look.Look
 pub type Prop = stage.Prop
 pub type Stage = stage.Stage
 
 // A sprite with its top left corner at x and y, which may be anywhere on or off the canvas. A layer
 // borrows its sprite, so it costs nothing to make new ones for each frame.
-pub data Layer { sprite: read Sprite, x: Int = 0, y: Int = 0 }
+pub data Layer { sprite: read Sprite, x: Int = 0, y: Int = 0, look: Look = Look {} }
 
 // Redraws the whole canvas: the background, and then the layers, of which the first is at the back.
 pub fn compose(edit canvas: Image, layers: [Layer], background: Pixel = Pixel.transparent()) {
   claim never panics
   claim canvas.width == old canvas.width and canvas.height == old canvas.height
 
-  // Every pixel is the layers' own, blended one at a time from back to front. What the canvas held
-  // plays no part, and nor does any pixel of a layer that's off it.
+  // Every pixel is the layers' own, each in its look, blended one at a time from back to front.
+  // What the canvas held plays no part, and nor does any pixel of a layer that's off it.
   claim every y in 0..canvas.height {
     every x in 0..canvas.width {
       canvas.get(x, y) == stacked(layers_at(layers, x, y), background)
@@ -67,7 +70,7 @@ pub fn compose(edit canvas: Image, layers: [Layer], background: Pixel = Pixel.tr
 
 // The pixel that each layer has at the canvas's x and y.
 pub spec fn layers_at(layers: [Layer], x: Int, y: Int) -> [Pixel] {
-  layers.map(layer => layer.sprite.at(x - layer.x, y - layer.y))
+  layers.map(layer => layer.look.at(layer.sprite, x - layer.x, y - layer.y))
 }
 
 // Places the layers on the column of tiles that starts at `left`.
@@ -78,7 +81,7 @@ fn pieces_of(layers: [Layer], left: Size, height: Size) -> List<Piece> {
   var pieces = List<Piece>()
   for at, layer in layers {
     spec before = pieces
-    tile.add_pieces(edit pieces, layer.sprite, layer.x, layer.y, left, height)
+    tile.add_pieces(edit pieces, layer.sprite, layer.look, layer.x, layer.y, left, height)
     proof one_more_layer(before, pieces, layers[..at], layer, left, height)
   }
 

@@ -1,5 +1,5 @@
 import random
-import ./scenes { random_large_size, random_rgba, random_sheet, random_size }
+import ./scenes { look_of, random_large_size, random_rgba, random_sheet, random_size }
 import ./test/plain
 
 const red = Pixel.from_straight(255, 0, 0)
@@ -118,7 +118,7 @@ fn check_frames(edit rng: random.Rng, width: Size, height: Size) {
       sheets.map(sheet => Sprite.new(Image.from_rgba(sheet.width, sheet.height, sheet.rgba)))
     var layers = List<Layer>()
     for i, sheet in sheets {
-      layers.push(Layer { sprite: sprites[i], x: sheet.x, y: sheet.y })
+      layers.push(Layer { sprite: sprites[i], x: sheet.x, y: sheet.y, look: look_of(sheet) })
     }
 
     background = random_rgba(edit rng, rng.below(256))

@@ -1,6 +1,7 @@
 // Random scenes, for comparing frames with the plain version's.
 
 import random
+import ./look { Look }
 import ./test/plain
 import ./tile { band_height, tile_width }
 
@@ -44,5 +45,24 @@ pub fn random_sheet(edit rng: random.Rng, canvas_width: Size, canvas_height: Siz
   rgba.truncate(4 * width * height)
   x = rng.below(canvas_width + width + 3) - width - 1
   y = rng.below(canvas_height + height + 3) - height - 1
-  plain.Sheet { width, height, rgba, x, y }
+  plain.Sheet { width, height, rgba, x, y, look: random_look(edit rng) }
+}
+
+// Each part is left out more often than not, so about a third of these are no look at all.
+pub fn random_look(edit rng: random.Rng) -> plain.Look {
+  var look = plain.Look {}
+  if rng.below(3) == 0 {
+    look.dye = [random_level(edit rng), random_level(edit rng), random_level(edit rng)]
+  }
+
+  if rng.below(4) == 0 { look.opacity = random_level(edit rng) }
+  look
+}
+
+fn random_level(edit rng: random.Rng) -> u8 {
+  if rng.below(2) == 0 { u8(rng.below(256)) } else { [u8(0), 1, 254, 255][rng.below(4)] }
+}
+
+pub fn look_of(sheet: plain.Sheet) -> Look {
+  Look { dye: sheet.look.dye, opacity: sheet.look.opacity }
 }

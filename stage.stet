@@ -3,6 +3,7 @@
 part proofs/changes, proofs/redrawing, proofs/showing
 
 import ./image { has_pixel, is_premultiplied }
+import ./look { Look }
 import ./pixel { Pixel, stacked }
 import ./proofs/grid { column_of, row_and_column, row_of, rows_of_band }
 import ./proofs/ones { take_lowest }
@@ -15,7 +16,7 @@ import ./tile { Piece, Tile, band_height, has_column, is_untouched, pixels_at, t
 // A sprite with its top left corner at x and y, which may be anywhere on or off the stage. Unlike a
 // Layer it shares its sprite, so a stage can keep it until the next frame, and can tell at once
 // that it's the same one.
-pub data Prop { sprite: Frozen<Sprite>, x: Int = 0, y: Int = 0 }
+pub data Prop { sprite: Frozen<Sprite>, x: Int = 0, y: Int = 0, look: Look = Look {} }
 
 // The bytes are always those of `props` over the background. Nothing else can change them.
 pub type Stage {
@@ -27,7 +28,7 @@ pub type Stage {
 } where bytes.size == 4 * width * height
   claim shows(@bytes, @width, @height, @props, @background)
 
-// The bytes are the props' own pixels, blended one at a time from back to front.
+// The bytes are the props' own pixels, each in its look, blended one at a time from back to front.
 spec fn shows(bytes: [u8], width: Int, height: Int, props: [Prop], background: Pixel) -> Bool {
   every y in 0..height {
     every x in 0..width {
@@ -38,7 +39,7 @@ spec fn shows(bytes: [u8], width: Int, height: Int, props: [Prop], background: P
 
 // The pixel that each prop has at the stage's x and y.
 spec fn props_at(props: [Prop], x: Int, y: Int) -> [Pixel] {
-  props.map(prop => prop.sprite.at(x - prop.x, y - prop.y))
+  props.map(prop => prop.look.at(prop.sprite, x - prop.x, y - prop.y))
 }
 
 // Makes a stage that shows just its background.
@@ -151,7 +152,7 @@ fn add_all(edit pieces: List<Piece>, props: [Prop], left: Size, height: Size) {
   spec count = pieces.size
   for at, prop in props {
     spec before = pieces
-    tile.add_pieces(edit pieces, prop.sprite, prop.x, prop.y, left, height)
+    tile.add_pieces(edit pieces, prop.sprite, prop.look, prop.x, prop.y, left, height)
     proof one_more_prop(before[count..], pieces[count..], props[..at], prop, left, height)
   }
 }

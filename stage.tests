@@ -1,6 +1,6 @@
 import random
 import ./image { Image }
-import ./scenes { random_large_size, random_rgba, random_sheet, random_size }
+import ./scenes { look_of, random_large_size, random_look, random_rgba, random_sheet, random_size }
 import ./test/plain
 
 const red = Pixel.from_straight(255, 0, 0)
@@ -119,7 +119,7 @@ fn change(edit rng: random.Rng, edit worn: List<(plain.Sheet, Frozen<Sprite>)>, 
     return
   }
 
-  match rng.below(7) {
+  match rng.below(10) {
     0 => worn.remove(depth)
     1 => worn.swap(depth, rng.below(worn.size))
     2 => worn[depth] = copy worn[rng.below(worn.size)]
@@ -127,6 +127,9 @@ fn change(edit rng: random.Rng, edit worn: List<(plain.Sheet, Frozen<Sprite>)>, 
       worn[depth].0.x = rng.below(stage.width) - worn[depth].0.width / 2
       worn[depth].0.y = rng.below(stage.height) - worn[depth].0.height / 2
     }
+    4 => worn[depth].0.look = random_look(edit rng)
+    5 => worn[depth].0.look.dye[rng.below(3)] = u8(rng.below(256))
+    6 => worn[depth].0.look.opacity = [u8(0), 128, 254, 255][rng.below(4)]
     else => {
       worn[depth].0.x += rng.between(-20, 20)
       worn[depth].0.y += rng.between(-2, 2)
@@ -156,7 +159,13 @@ fn check_session(edit rng: random.Rng, width: Size, height: Size) {
       change(edit rng, edit worn, stage)
     }
 
-    stage.draw(worn.map(((sheet, sprite)) => Prop { sprite, x: sheet.x, y: sheet.y }))
+    stage.draw(worn.map(((sheet, sprite)) => Prop {
+      sprite,
+      x: sheet.x,
+      y: sheet.y,
+      look: look_of(sheet),
+    }))
+
     expect stage.rgba() == plain.compose(width, height, background, worn.map(pair => pair.0))
   }
 }

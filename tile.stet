@@ -9,6 +9,7 @@
 
 part proofs/pieces, proofs/touches, proofs/visits
 
+import ./look { Look, white }
 import ./pixel { Pixel, blended, stacked }
 import ./proofs/ones { count_next, ones_below, take_lowest }
 import ./proofs/stacks { are_clear, has_opaque, stack_joined }
@@ -36,6 +37,7 @@ type Position = Int where -(1 << 58) <= it <= 1 << 58
 // A strip of a sprite, placed on one column of tiles.
 internal type Piece {
   strip: read Strip,
+  look: Look,
 
   // The canvas's row at which the strip starts.
   y: Position,
@@ -54,7 +56,7 @@ internal type Piece {
 internal spec fn Piece.at(self, x: Int, y: Int) -> Pixel {
   opaque
 
-  @strip.at(x - (@skipped - @dropped - 1) * block_size - @skew, y - @y)
+  @look.tinted(@strip.at(x - (@skipped - @dropped - 1) * block_size - @skew, y - @y))
 }
 
 internal spec fn pixels_at(pieces: [Piece], x: Int, y: Int) -> [Pixel] {
@@ -91,6 +93,7 @@ internal spec fn has_column(blocks: u64, x: Int) -> Bool { has_bit(blocks, 1 + x
 internal fn add_pieces(
   edit pieces: List<Piece>,
   sprite: Sprite,
+  look: Look,
   x: Int,
   y: Int,
   left: Size,
@@ -101,6 +104,8 @@ internal fn add_pieces(
   claim are_cut_from(pieces[old pieces.size..], sprite, x - left, y, canvas_height, tile_width)
 
   spec count = pieces.size
+
+  if look.opacity == 0 { return }
 
   // After these tests, x and y are small enough to add to.
   if x <= left - sprite.width or x >= left + tile_width { return }
@@ -132,6 +137,7 @@ internal fn add_pieces(
     (block, skew) = (1 + start.floor_div(block_size), start.floor_mod(block_size))
     piece = Piece {
       strip: sprite.strips[k],
+      look,
       y: y + sprite.strips[k].top,
       dropped: max(-block, 0),
       skipped: max(block, 0),
@@ -154,6 +160,9 @@ inline fn Piece.row_at(self, tile_top: Size) -> Size? {
   row = tile_top - @y
   if 0 <= row <= @strip.opaque.masks.size - tile_height { row } else { none }
 }
+
+// Whether the strip's opaque blocks hide what's behind them. They don't once they're faded at all.
+inline fn Piece.is_solid(self) -> Bool { @look.opacity == 255 }
 
 // Moves a mask of the strip's blocks to the tile's blocks in which they start.
 inline fn Piece.moved(self, mask: u64) -> u64 { (mask >> @dropped) <<% @skipped }
@@ -227,6 +236,8 @@ internal simd fn visibly_touched(
 
     proof one_more_cover(pieces, in_front[..at], piece, top, blocks, touched)
     row = piece.row_at(top) else continue
+    if not piece.is_solid() { continue }
+
     piece.load(:opaque, row, edit opaque)
     spill = piece.spill
     for k in 0..tile_height { touched[k] &= ~covered(opaque[k], spill) }
@@ -271,9 +282,10 @@ internal fn Tile.draw(edit self, pieces: [Piece], top: Size, blocks: Masks, back
     invariant will_show(pieces, top, blocks, background, visits[..at], @pixels)
 
     spec undrawn = @pixels
-    copy_opaque(edit @pixels, visit)
+    is_plain = visit.piece.look == Look {}
+    if is_plain { copy_opaque(edit @pixels, visit) } else { opaque_in_look(edit @pixels, visit) }
     spec copied = @pixels
-    blend_mixed(edit @pixels, visit)
+    if is_plain { blend_mixed(edit @pixels, visit) } else { mixed_in_look(edit @pixels, visit) }
     proof one_visit_less(
       pieces,
       top,
@@ -315,7 +327,10 @@ simd fn find_visible(pieces: [Piece], top: Size, blocks: Masks, edit visits: Lis
     }
 
     spec was_open = open
-    for k in 0..tile_height { open[k] &= ~covered(opaque[k], spill) }
+    if piece.is_solid() {
+      for k in 0..tile_height { open[k] &= ~covered(opaque[k], spill) }
+    }
+
     for k in 0..tile_height { any_seen |= seen[k] }
     if any_seen != 0 {
       visit = Visit { piece, row, blocks: seen }
@@ -348,26 +363,51 @@ inline fn fill_row(edit line: Line, blocks: u64, colour: Pixel) {
 }
 
 simd fn copy_opaque(edit pixels: Lines, visit: Visit) {
+  proved require visit.piece.look == Look {}
   claim visit.has_drawn(:opaque, old pixels, pixels)
 
-  visit.draw(:opaque, edit pixels)
+  visit.draw(:opaque, true, edit pixels)
 }
 
 simd fn blend_mixed(edit pixels: Lines, visit: Visit) {
+  proved require visit.piece.look == Look {}
   claim visit.has_drawn(:mixed, old pixels, pixels)
 
-  visit.draw(:mixed, edit pixels)
+  visit.draw(:mixed, true, edit pixels)
 }
 
-// Draws the blocks of one kind that can be seen. It's inline, so that the kind is a constant.
-inline fn Visit.draw(self, kind: Kind, edit pixels: Lines) {
+simd fn opaque_in_look(edit pixels: Lines, visit: Visit) {
+  claim visit.has_drawn(:opaque, old pixels, pixels)
+
+  visit.draw(:opaque, false, edit pixels)
+}
+
+simd fn mixed_in_look(edit pixels: Lines, visit: Visit) {
+  claim visit.has_drawn(:mixed, old pixels, pixels)
+
+  visit.draw(:mixed, false, edit pixels)
+}
+
+// Draws the blocks of one kind that can be seen. It's inline, so that `kind` and `is_plain` are
+// constants, and a piece with no look pays nothing for them.
+inline fn Visit.draw(self, kind: Kind, is_plain: Bool, edit pixels: Lines) {
+  proved require not is_plain or @piece.look == Look {}
   claim @has_drawn(kind, old pixels, pixels)
 
-  for k in 0..tile_height { @piece.draw_row(kind, @row + k, @blocks[k], edit pixels[k]) }
+  for k in 0..tile_height {
+    @piece.draw_row(kind, is_plain, @row + k, @blocks[k], edit pixels[k])
+  }
 }
 
-inline fn Piece.draw_row(self, kind: Kind, row: Size, blocks: u64, edit line: Line) {
-  proved require row < @strip.repeats.size
+inline fn Piece.draw_row(
+  self,
+  kind: Kind,
+  is_plain: Bool,
+  row: Size,
+  blocks: u64,
+  edit line: Line,
+) {
+  proved require row < @strip.repeats.size, not is_plain or @look == Look {}
   claim @has_drawn(@y + row, blocks & @starts(kind, @y + row), old line, line)
 
   spans = @strip.spans(kind)
@@ -379,6 +419,7 @@ inline fn Piece.draw_row(self, kind: Kind, row: Size, blocks: u64, edit line: Li
   kept = spans.masks[row] & ~@strip.repeats[row]
   before = spans.starts[row] + (kept & ((u64(1) << @dropped) - 1)).count_ones() - 1
   moved = @moved(kept)
+  (look, is_solid) = (@look, @is_solid())
   var bits = visible
   while bits != 0 {
     invariant @has_drawn(@y + row, visible & ~bits, old line, line)
@@ -393,8 +434,10 @@ inline fn Piece.draw_row(self, kind: Kind, row: Size, blocks: u64, edit line: Li
 
     spec undrawn = line
     match kind {
-      :opaque => copy_block(@strip.colours[number], at, edit line)
-      :mixed => blend_block(@strip.pixels[number], at, edit line)
+      :opaque if is_plain => copy_block(@strip.colours[number], at, edit line)
+      :mixed if is_plain => blend_block(@strip.pixels[number], at, edit line)
+      :opaque => draw_in_look(unpacked(@strip.colours[number]), look, is_solid, at, edit line)
+      :mixed => draw_in_look(@strip.pixels[number], look, false, at, edit line)
     }
 
     proof one_more_block(
@@ -451,4 +494,35 @@ inline fn blend_block(block: Block, at: Size, edit line: Line) {
 
     line[at + i] = front[i].over(line[at + i])
   }
+}
+
+inline fn unpacked(colours: Colours) -> Block {
+  var bytes = [u8(0); 64], block = [Pixel.transparent(); block_size]
+  for i in 0..3 * block_size { bytes[i] = colours[i] }
+  for i in 0..block_size {
+    block[i] = Pixel.opaque(bytes[3 * i], bytes[3 * i + 1], bytes[3 * i + 2])
+  }
+
+  block
+}
+
+// The look is applied on the way to the line, so nothing is kept for it.
+inline fn draw_in_look(block: Block, look: Look, is_solid: Bool, at: Size, edit line: Line) {
+  proved require at + block_size <= line_size
+
+  var front = [Pixel.transparent(); block_size]
+  for i in 0..block_size { front[i] = block[i] }
+  if look.dye != white {
+    for i in 0..block_size { front[i] = front[i].dyed(look.dye) }
+  }
+
+  if look.opacity != 255 {
+    for i in 0..block_size { front[i] = front[i].faded(look.opacity) }
+  }
+
+  if not is_solid {
+    for i in 0..block_size { front[i] = front[i].over(line[at + i]) }
+  }
+
+  line[at..at + block_size].copy_from(front)
 }

@@ -3,11 +3,14 @@
 // can't share a mistake.
 
 // Premultiplied red, green, blue and alpha bytes, with their top left corner at x and y.
-pub data Sheet { width: Int, height: Int, rgba: List<u8>, x: Int, y: Int }
+pub data Sheet { width: Int, height: Int, rgba: List<u8>, x: Int, y: Int, look: Look = Look {} }
+
+pub data Look { dye: [u8; 3] = [255, 255, 255], opacity: u8 = 255 }
 
 pub fn compose(width: Int, height: Int, background: [u8; 4], sheets: [Sheet]) -> List<u8> {
   var canvas = background.repeat(width * height)
   for sheet in sheets {
+    rgba = reworked(sheet)
     for row in 0..sheet.height {
       for column in 0..sheet.width {
         x = i128(sheet.x) + column
@@ -16,9 +19,9 @@ pub fn compose(width: Int, height: Int, background: [u8; 4], sheets: [Sheet]) ->
 
         source = 4 * (row * sheet.width + column)
         target = 4 * (Int(y) * width + Int(x))
-        alpha = sheet.rgba[source + 3]
+        alpha = rgba[source + 3]
         for k in 0..4 {
-          canvas[target + k] = blend(sheet.rgba[source + k], alpha, canvas[target + k])
+          canvas[target + k] = blend(rgba[source + k], alpha, canvas[target + k])
         }
       }
     }
@@ -27,8 +30,28 @@ pub fn compose(width: Int, height: Int, background: [u8; 4], sheets: [Sheet]) ->
   canvas
 }
 
+// Makes a copy of a sheet's bytes that has its look.
+pub fn reworked(sheet: Sheet) -> List<u8> {
+  var rgba = copy sheet.rgba
+  for i in 0..sheet.width * sheet.height {
+    for k in 0..3 {
+      rgba[4 * i + k] = multiply(rgba[4 * i + k], sheet.look.dye[k])
+    }
+
+    for k in 0..4 {
+      rgba[4 * i + k] = multiply(rgba[4 * i + k], sheet.look.opacity)
+    }
+  }
+
+  rgba
+}
+
 pub fn blend(front: u8, front_alpha: u8, back: u8) -> u8 {
-  product = Int(back) * (255 - Int(front_alpha))
+  front + multiply(back, 255 - front_alpha)
+}
+
+fn multiply(channel: u8, factor: u8) -> u8 {
+  product = Int(channel) * Int(factor)
   is_nearer_above = 2 * (product % 255) > 255
-  u8(Int(front) + product / 255 + Int(is_nearer_above))
+  u8(product / 255 + Int(is_nearer_above))
 }
