@@ -6,11 +6,14 @@ import ./sprite { Sprite }
 internal const white: [u8; 3] = [255, 255, 255]
 
 // Each colour of a pixel is multiplied by the dye's red, green or blue, and then all four channels
-// by the opacity. Each product is divided by 255 and rounded. The sprite itself is never altered.
-pub data Look { dye: [u8; 3] = white, opacity: u8 = 255 }
+// by the opacity. Each product is divided by 255 and rounded. Mirroring flips the whole image from
+// left to right, within the same rectangle. The sprite itself is never altered.
+pub data Look { dye: [u8; 3] = white, opacity: u8 = 255, is_mirrored: Bool = false }
 
 // The pixel at x and y of a copy of the sprite that has this look.
-pub spec fn Look.at(self, sprite: Sprite, x: Int, y: Int) -> Pixel { @tinted(sprite.at(x, y)) }
+pub spec fn Look.at(self, sprite: Sprite, x: Int, y: Int) -> Pixel {
+  @tinted(sprite.at(if @is_mirrored { sprite.width - 1 - x } else { x }, y))
+}
 
 // What the dye and the opacity make of a pixel. The claims of `dyed` and `faded` give each channel.
 pub spec fn Look.tinted(self, pixel: Pixel) -> Pixel {

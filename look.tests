@@ -1,12 +1,17 @@
 import ./image { Image }
 import ./paperdoll { Layer, compose }
 import ./stage { Prop, Stage }
+import ./tile { tile_width }
 
 type Rgba = [u8; 4]
 
 const red: Rgba = [255, 0, 0, 255]
+const green: Rgba = [0, 255, 0, 255]
 const blue: Rgba = [0, 0, 255, 255]
+const paper: Rgba = [255, 255, 255, 255]
 const clear: Rgba = [0, 0, 0, 0]
+
+const mirrored = Look { is_mirrored: true }
 
 fn garment(width: Size, pixels: [Rgba]) -> Frozen<Sprite> {
   Frozen.of(Sprite.from_rgba(width, pixels.size / width, pixels.flat_map(pixel => pixel)))
@@ -41,7 +46,6 @@ test "the dye is rounded first, and then the opacity" {
   sprite = garment(1, [[150, 100, 50, 200]])
   dyed = Look { dye: [230, 120, 40] }
   faded = Look { ..dyed, opacity: 180 }
-  paper: Rgba = [255, 255, 255, 255]
   var stage = stage_of(1, 1), on_paper = stage_of(1, 1, paper)
   check(edit stage, [Prop { sprite, look: dyed }], [[135, 47, 8, 200]])
 
@@ -71,4 +75,79 @@ test "a change behind a faded garment is drawn" {
   check(edit stage, [screen], List.filled(64, [254, 0, 0, 254]))
   behind = Prop { sprite: garment(64, List.filled(64, blue)) }
   check(edit stage, [behind, screen], List.filled(64, [254, 0, 1, 255]))
+}
+
+test "mirroring flips the empty margins too, and comes before clipping" {
+  sprite = garment(3, [red, green, clear])
+  var stage = stage_of(3, 1)
+  for (x, expected) in [
+    (0, [clear, green, red]),
+    (-1, [green, red, clear]),
+    (Int.min_value(), [clear, clear, clear]),
+    (1, [clear, clear, green]),
+    (Int.max_value(), [clear, clear, clear]),
+  ] {
+    check(edit stage, [Prop { sprite, x, look: mirrored }], expected)
+  }
+}
+
+// An opaque row whose pixels say which column they're from.
+fn ruler(width: Size) -> List<Rgba> {
+  List.filled_by(width, c => [u8(c % 256), u8(c / 256), 0, 255])
+}
+
+test "a garment that's wider than a strip is mirrored as a whole" {
+  pixels = ruler(1030)
+  var stage = stage_of(1030, 1)
+  prop = Prop { sprite: garment(1030, pixels), x: -3, look: mirrored }
+  check(edit stage, [prop], pixels.reversed()[3..] + [clear, clear, clear])
+  expect [0, 18, 19, 1026].flat_map(x => copy stage.rgba()[4 * x..4 * x + 4])
+    == [2, 4, 0, 255, 240, 3, 0, 255, 239, 3, 0, 255, 0, 0, 0, 255]
+}
+
+test "a mirrored garment is whole, however its strips lie on the columns of tiles" {
+  width = each(1, 16, tile_width - 1, tile_width, tile_width + 1, 2 * tile_width + 5)
+  pixels = ruler(width)
+  (sprite, flipped) = (garment(width, pixels), pixels.reversed())
+  var stage = stage_of(2 * tile_width + 3, 1)
+  for x in [
+    -width,
+    1 - width,
+    -tile_width,
+    -17,
+    0,
+    1,
+    tile_width - 1,
+    tile_width,
+    2 * tile_width + 2,
+  ] {
+    expected = List.filled_by(stage.width, at => flipped.get(at - x) else clear)
+    check(edit stage, [Prop { sprite, x, look: mirrored }], expected)
+  }
+}
+
+test "each change of look is shown, though nothing moves" {
+  sprite = garment(2, [paper, clear])
+  dyed = Look { dye: [255, 0, 0] }
+  faded = Look { ..dyed, opacity: 128 }
+  purple: Rgba = [128, 0, 127, 255]
+  var stage = stage_of(2, 1, blue)
+  for (look, expected) in [
+    (Look {}, [paper, blue]),
+    (dyed, [red, blue]),
+    (faded, [purple, blue]),
+    (Look { ..faded, is_mirrored: true }, [blue, purple]),
+    (Look { ..faded, is_mirrored: true, opacity: 0 }, [blue, blue]),
+    (Look {}, [paper, blue]),
+  ] {
+    check(edit stage, [Prop { sprite, look }], expected, blue)
+  }
+}
+
+test "one garment may be placed twice, with a look for each" {
+  sprite = garment(2, [paper, [100, 100, 100, 100]])
+  behind = Prop { sprite, look: Look { dye: [255, 0, 0] } }
+  in_front = Prop { sprite, x: 1, look: Look { dye: [0, 0, 255], is_mirrored: true } }
+  var stage = stage_of(3, 1)
+  check(edit stage, [behind, in_front], [red, [61, 0, 100, 161], blue])
 }

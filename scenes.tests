@@ -50,7 +50,7 @@ pub fn random_sheet(edit rng: random.Rng, canvas_width: Size, canvas_height: Siz
 
 // Each part is left out more often than not, so about a third of these are no look at all.
 pub fn random_look(edit rng: random.Rng) -> plain.Look {
-  var look = plain.Look {}
+  var look = plain.Look { is_mirrored: rng.below(3) == 0 }
   if rng.below(3) == 0 {
     look.dye = [random_level(edit rng), random_level(edit rng), random_level(edit rng)]
   }
@@ -64,5 +64,5 @@ fn random_level(edit rng: random.Rng) -> u8 {
 }
 
 pub fn look_of(sheet: plain.Sheet) -> Look {
-  Look { dye: sheet.look.dye, opacity: sheet.look.opacity }
+  Look { dye: sheet.look.dye, opacity: sheet.look.opacity, is_mirrored: sheet.look.is_mirrored }
 }

@@ -70,6 +70,29 @@ test "only what can be seen to change is redrawn" {
   expect stage.rgba().chunks(4 * 16).map(block => block[0]) == [7, 0, 7, 7]
 }
 
+test "a new look redraws only where its garment was or is, and the same look nothing" {
+  hat = Frozen.of(Sprite.new(Image.filled_by(48, 1, (x, _) => if x < 16 {
+    red
+  } else {
+    Pixel.transparent()
+  })))
+
+  (look, expected) = each(
+    (Look { dye: [9, 9, 9] }, [7, 7, 7, 7]),
+    (Look { dye: [8, 9, 9] }, [8, 7, 7, 7]),
+    (Look { opacity: 5 }, [5, 7, 7, 7]),
+    (Look { is_mirrored: true }, [0, 7, 255, 7]),
+  )
+
+  var stage = Stage.new(64, 1)
+  stage.draw([Prop { sprite: hat, look: Look { dye: [9, 9, 9] } }])
+
+  // What's redrawn loses this mark.
+  stage.bytes = List.filled(4 * 64, u8(7))
+  stage.draw([Prop { sprite: hat, look }])
+  expect stage.rgba().chunks(4 * 16).map(block => Int(block[0])) == expected
+}
+
 test "a drag redraws only the blocks near what was dragged, in its own rows" (seed: Int) {
   var rng = random.new(seed)
   (width, height) = random_size(edit rng)
@@ -119,7 +142,7 @@ fn change(edit rng: random.Rng, edit worn: List<(plain.Sheet, Frozen<Sprite>)>, 
     return
   }
 
-  match rng.below(10) {
+  match rng.below(11) {
     0 => worn.remove(depth)
     1 => worn.swap(depth, rng.below(worn.size))
     2 => worn[depth] = copy worn[rng.below(worn.size)]
@@ -130,6 +153,7 @@ fn change(edit rng: random.Rng, edit worn: List<(plain.Sheet, Frozen<Sprite>)>, 
     4 => worn[depth].0.look = random_look(edit rng)
     5 => worn[depth].0.look.dye[rng.below(3)] = u8(rng.below(256))
     6 => worn[depth].0.look.opacity = [u8(0), 128, 254, 255][rng.below(4)]
+    7 => worn[depth].0.look.is_mirrored = not worn[depth].0.look.is_mirrored
     else => {
       worn[depth].0.x += rng.between(-20, 20)
       worn[depth].0.y += rng.between(-2, 2)

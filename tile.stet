@@ -42,7 +42,8 @@ internal type Piece {
   // The canvas's row at which the strip starts.
   y: Position,
 
-  // The strip's block n starts `skew` pixels into the tile's block n - dropped + skipped.
+  // The strip's block n starts `skew` pixels into the tile's block n - dropped + skipped. If it's
+  // mirrored, its blocks are counted from its right.
   dropped: Shift,
   skipped: Shift,
   skew: Int where 0 <= it < block_size,
@@ -56,7 +57,8 @@ internal type Piece {
 internal spec fn Piece.at(self, x: Int, y: Int) -> Pixel {
   opaque
 
-  @look.tinted(@strip.at(x - (@skipped - @dropped - 1) * block_size - @skew, y - @y))
+  column = x - (@skipped - @dropped - 1) * block_size - @skew
+  @look.tinted(@strip.at(if @look.is_mirrored { strip_width - 1 - column } else { column }, y - @y))
 }
 
 internal spec fn pixels_at(pieces: [Piece], x: Int, y: Int) -> [Pixel] {
@@ -111,7 +113,9 @@ internal fn add_pieces(
   if x <= left - sprite.width or x >= left + tile_width { return }
   if y <= -sprite.height or y >= canvas_height { return }
 
-  first = max(left - x, 0) / strip_width
+  // A strip is mirrored whole, so the unused part of the last one then hangs out on the left.
+  origin = if look.is_mirrored { x + sprite.width - sprite.strips.size * strip_width } else { x }
+  first = max(left - origin, 0) / strip_width
   proof is_cut_away(
     pieces[count..],
     sprite,
@@ -131,14 +135,15 @@ internal fn add_pieces(
       x - left + k * strip_width,
     )
 
-    start = x + k * strip_width - left
+    start = origin + k * strip_width - left
     if start >= tile_width { break }
 
+    strip = sprite.strips[if look.is_mirrored { sprite.strips.size - 1 - k } else { k }]
     (block, skew) = (1 + start.floor_div(block_size), start.floor_mod(block_size))
     piece = Piece {
-      strip: sprite.strips[k],
+      strip,
       look,
-      y: y + sprite.strips[k].top,
+      y: y + strip.top,
       dropped: max(-block, 0),
       skipped: max(block, 0),
       skew,
@@ -164,7 +169,10 @@ inline fn Piece.row_at(self, tile_top: Size) -> Size? {
 // Whether the strip's opaque blocks hide what's behind them. They don't once they're faded at all.
 inline fn Piece.is_solid(self) -> Bool { @look.opacity == 255 }
 
-// Moves a mask of the strip's blocks to the tile's blocks in which they start.
+// Flips a mask of a strip's blocks from left to right. The spare bit stays at the top.
+inline fn flipped(mask: u64) -> u64 { mask.reverse_bits() >> 1 }
+
+// Moves a mask of the strip's blocks, flipped if need be, to the tile's blocks in which they start.
 inline fn Piece.moved(self, mask: u64) -> u64 { (mask >> @dropped) <<% @skipped }
 
 // Sets each bit for a block of the tile in which one of the spans' blocks starts.
@@ -175,6 +183,10 @@ inline fn Piece.load(self, kind: Kind, row: Size, edit moved: Masks) {
   masks = @strip.spans(kind).masks[row..row + tile_height]
   (dropped, skipped) = (@dropped, @skipped)
   for k in 0..tile_height { moved[k] = masks[k] }
+  if @look.is_mirrored {
+    for k in 0..tile_height { moved[k] = flipped(moved[k]) }
+  }
+
   for k in 0..tile_height { moved[k] = (moved[k] >> dropped) <<% skipped }
 }
 
@@ -411,14 +423,14 @@ inline fn Piece.draw_row(
   claim @has_drawn(@y + row, blocks & @starts(kind, @y + row), old line, line)
 
   spans = @strip.spans(kind)
-  visible = blocks & @moved(spans.masks[row])
+  (mask, is_mirrored) = (spans.masks[row], not is_plain and @look.is_mirrored)
+  visible = blocks & @moved(if is_mirrored { flipped(mask) } else { mask })
   prove visible == blocks & @starts(kind, @y + row)
   if visible == 0 { return }
 
   // A block's pixels are the last that were kept, up to and including its own place.
-  kept = spans.masks[row] & ~@strip.repeats[row]
-  before = spans.starts[row] + (kept & ((u64(1) << @dropped) - 1)).count_ones() - 1
-  moved = @moved(kept)
+  (kept, before) = (mask & ~@strip.repeats[row], spans.starts[row] - 1)
+  shift = @dropped - @skipped
   (look, is_solid) = (@look, @is_solid())
   var bits = visible
   while bits != 0 {
@@ -426,7 +438,8 @@ inline fn Piece.draw_row(
 
     place = bits.trailing_zeros()
     at = place * block_size + @skew
-    number = before + (moved & (bits ^ (bits - 1))).count_ones()
+    k = if is_mirrored { 62 - (place + shift) } else { place + shift }
+    number = before + (kept <<% (63 - k)).count_ones()
     proof {
       take_lowest(visible, bits)
       block_is_kept(self, kind, row, bits, number)
@@ -511,7 +524,12 @@ inline fn draw_in_look(block: Block, look: Look, is_solid: Bool, at: Size, edit 
   proved require at + block_size <= line_size
 
   var front = [Pixel.transparent(); block_size]
-  for i in 0..block_size { front[i] = block[i] }
+  if look.is_mirrored {
+    for i in 0..block_size { front[i] = block[block_size - 1 - i] }
+  } else {
+    for i in 0..block_size { front[i] = block[i] }
+  }
+
   if look.dye != white {
     for i in 0..block_size { front[i] = front[i].dyed(look.dye) }
   }

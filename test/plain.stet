@@ -5,7 +5,7 @@
 // Premultiplied red, green, blue and alpha bytes, with their top left corner at x and y.
 pub data Sheet { width: Int, height: Int, rgba: List<u8>, x: Int, y: Int, look: Look = Look {} }
 
-pub data Look { dye: [u8; 3] = [255, 255, 255], opacity: u8 = 255 }
+pub data Look { dye: [u8; 3] = [255, 255, 255], opacity: u8 = 255, is_mirrored: Bool = false }
 
 pub fn compose(width: Int, height: Int, background: [u8; 4], sheets: [Sheet]) -> List<u8> {
   var canvas = background.repeat(width * height)
@@ -33,6 +33,14 @@ pub fn compose(width: Int, height: Int, background: [u8; 4], sheets: [Sheet]) ->
 // Makes a copy of a sheet's bytes that has its look.
 pub fn reworked(sheet: Sheet) -> List<u8> {
   var rgba = copy sheet.rgba
+  for i in 0..sheet.width * sheet.height {
+    (row, column) = (i / sheet.width, i % sheet.width)
+    shown_at = if sheet.look.is_mirrored { sheet.width - 1 - column } else { column }
+    for k in 0..4 {
+      rgba[4 * (row * sheet.width + shown_at) + k] = sheet.rgba[4 * i + k]
+    }
+  }
+
   for i in 0..sheet.width * sheet.height {
     for k in 0..3 {
       rgba[4 * i + k] = multiply(rgba[4 * i + k], sheet.look.dye[k])
