@@ -1,6 +1,7 @@
 // A long session of a dressing game: its wardrobe, and what the player does in each frame.
 
 import math { tau }
+import paperdoll { Look }
 import random
 
 pub const side = 1000
@@ -78,14 +79,18 @@ fn alpha_of(kind: Kind, depth: F64, x: Int, y: Int) -> u8 {
 }
 
 // A garment of the wardrobe, and how far it has been dragged from its place on the doll.
-pub data Worn { garment: Size, x: Int = 0, y: Int = 0 }
+pub data Worn { garment: Size, x: Int = 0, y: Int = 0, look: Look = Look {} }
 
-pub type Player { pub readonly outfit: List<Worn>, rng: random.Rng, dragged: Size = 1 }
+// With `looks`, every garment is dyed and mirrored, and the dragged one is faded. With `picker`,
+// nothing moves, and the garment that would be dragged has a new dye in every frame.
+pub type Mode = plain | looks | picker
 
-pub fn Player.new() -> Player {
+pub type Player { pub readonly outfit: List<Worn>, mode: Mode, rng: random.Rng, dragged: Size = 1 }
+
+pub fn Player.new(mode: Mode = :plain) -> Player {
   var rng = random.new(1)
   outfit = List.filled_by(layer_count, depth => Worn { garment: pick(edit rng, depth) })
-  Player { outfit, rng }
+  Player { outfit, mode, rng }
 }
 
 fn pick(edit rng: random.Rng, depth: Size) -> Size {
@@ -96,8 +101,7 @@ fn pick(edit rng: random.Rng, depth: Size) -> Size {
   }
 }
 
-// Makes the player's move for one frame. A dragged garment leaves the doll, goes round the canvas
-// with half of it over each edge, and comes back.
+// Makes the player's move for one frame.
 pub fn Player.play(edit self, frame: Size) {
   if frame % frames_per_swap == 0 {
     depth = @rng.below(layer_count)
@@ -106,6 +110,28 @@ pub fn Player.play(edit self, frame: Size) {
 
   if frame % frames_per_drag == 0 { @dragged = @rng.between(1, layer_count - 1) }
 
+  match @mode {
+    :plain => @drag(frame)
+    :looks => {
+      @drag(frame)
+      for depth, edit worn in @outfit {
+        opacity: u8 = if depth == @dragged { 160 } else { 255 }
+        worn.look = Look { dye: dye_of(worn.garment), opacity, is_mirrored: true }
+      }
+    }
+    :picker => @outfit[@dragged].look.dye = dye_of(frame)
+  }
+}
+
+// No two of any two million numbers in a row get the same dye, and none gets a 255.
+fn dye_of(number: Size) -> [u8; 3] {
+  mixed = number % 0x20_0000 * 0x3b_5d27
+  [u8(127 + mixed % 128), u8(127 + (mixed >> 7) % 128), u8(127 + (mixed >> 14) % 128)]
+}
+
+// A dragged garment leaves the doll, goes round the canvas with half of it over each edge, and
+// comes back.
+fn Player.drag(edit self, frame: Size) {
   edit worn = @outfit[@dragged]
   home = cut_of(worn.garment)
   progress = F64(frame % frames_per_drag + 1) / F64(frames_per_drag)

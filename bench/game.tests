@@ -17,3 +17,25 @@ test "a drag takes a garment's middle to all four edges, and then home" {
   expect middles.any(((_, y)) => y < 5) and middles.any(((_, y)) => y > side - 5)
   expect player.outfit.all(worn => worn.x == 0 and worn.y == 0)
 }
+
+test "with looks, the drags are the same, every garment is dyed and mirrored, and one is faded" {
+  var plain = Player.new(), player = Player.new(:looks)
+  for frame in 0..2 * frames_per_drag {
+    plain.play(frame)
+    player.play(frame)
+    expect player.outfit.map(worn => Worn { ..worn, look: Look {} }) == plain.outfit
+    for depth, worn in player.outfit {
+      expect worn.look.is_mirrored and not worn.look.dye.has(255)
+      expect (worn.look.opacity < 255) == (depth == player.dragged)
+    }
+  }
+}
+
+test "with the picker, nothing moves, and each frame has a dye that's new" {
+  var player = Player.new(:picker), dyes = Set<[u8; 3]>()
+  for frame in 0..2 * frames_per_drag {
+    player.play(frame)
+    dyes.add(player.outfit[player.dragged].look.dye)
+    expect dyes.size == frame + 1 and player.outfit.all(worn => worn.x == 0 and worn.y == 0)
+  }
+}

@@ -1,9 +1,9 @@
 // Checks the built code, with its real vector instructions, at the size that the spec speaks of.
 
-import paperdoll { Image, Layer, Pixel, Prop, Sprite, Stage }
+import paperdoll { Image, Layer, Look, Pixel, Prop, Sprite, Stage }
 import ../demo/wardrobe { side }
 import ../test/plain
-import ./game { Player }
+import ./game { Mode, Player }
 
 const frames = 300
 
@@ -15,9 +15,10 @@ data TooSlow { scene: Text, milliseconds: Int }
 
 fn main() {
   check_every_blend()
+  check_every_tint()
   check_scene("the doll", wardrobe.paint_all(image => image))
   check_scene("thirty veils", List.filled_by(30, number => veil(u8(number))))
-  check_session()
+  for mode in Mode.all { check_session(mode) }
 }
 
 // Blends every valid colour and alpha over every value of a channel, in each colour's place.
@@ -35,6 +36,32 @@ fn check_every_blend() {
     layers = [Layer { sprite: sprites[0] }, Layer { sprite: sprites[1] }]
     paperdoll.compose(edit canvas, layers)
     compare("alpha {alpha}", canvas, [copy back, front], layers)
+  }
+}
+
+// Dyes and fades every value of each channel by every factor, in opaque blocks and in mixed ones.
+fn check_every_tint() {
+  cloth = Image.filled_by(256, 2, (x, y) => {
+    if y == 0 {
+      Pixel.from_straight(u8(x), u8(255 - x), u8(x) *% 3)
+    } else {
+      Pixel.from_straight(255, 255, 255, u8(x))
+    }
+  })
+
+  sprite = Sprite.new(cloth)
+  var canvas = Image.new(256, 2)
+  for factor in 0..=255 {
+    dye = [u8(factor), u8(255 - factor), u8(factor) *% 7]
+    for look in [
+      Look { dye },
+      Look { opacity: u8(factor) },
+      Look { dye, opacity: dye[2], is_mirrored: true },
+    ] {
+      layers = [Layer { sprite, look }]
+      paperdoll.compose(edit canvas, layers)
+      compare("{look}", canvas, [copy cloth], layers)
+    }
   }
 }
 
@@ -67,31 +94,39 @@ fn check_scene(scene: Str, images: [Image]) {
 
 // Plays the start of the long session on a stage, and compares a frame now and then. What a stage
 // draws wrongly stays wrong, so these also show a slip in an earlier frame.
-fn check_session() {
+fn check_session(mode: Mode) {
   var rgba = List.filled(4 * side * side, u8(0))
   garments = List.filled_by(game.garment_count, garment => {
     game.paint(garment, edit rgba)
     Frozen.of(Sprite.from_rgba(side, side, rgba))
   })
 
-  var player = Player.new(), stage = Stage.new(side, side)
+  var player = Player.new(mode), stage = Stage.new(side, side)
   for frame in 0..frames {
     player.play(frame)
     stage.draw(player.outfit.map(worn => Prop {
       sprite: garments[worn.garment],
       x: worn.x,
       y: worn.y,
+      look: worn.look,
     }))
 
     if frame % 100 != 60 { continue }
 
     sheets = player.outfit.map(worn => {
       game.paint(worn.garment, edit rgba)
-      plain.Sheet { width: side, height: side, rgba, x: worn.x, y: worn.y }
+      plain.Sheet {
+        width: side,
+        height: side,
+        rgba,
+        x: worn.x,
+        y: worn.y,
+        look: plain_look(worn.look),
+      }
     })
 
     if stage.rgba() != plain.compose(side, side, [0, 0, 0, 0], sheets) {
-      fail Mismatch { scene: "the session, frame {frame}" }
+      fail Mismatch { scene: "the {mode.name} session, frame {frame}" }
     }
   }
 }
@@ -103,8 +138,13 @@ fn compare(scene: Str, canvas: Image, images: [Image], layers: [Layer]) {
     rgba: images[i].to_rgba(),
     x: layers[i].x,
     y: layers[i].y,
+    look: plain_look(layers[i].look),
   })
 
   expected = plain.compose(canvas.width, canvas.height, [0, 0, 0, 0], sheets)
   if canvas.to_rgba() != expected { fail Mismatch { scene } }
+}
+
+fn plain_look(look: Look) -> plain.Look {
+  plain.Look { dye: look.dye, opacity: look.opacity, is_mirrored: look.is_mirrored }
 }

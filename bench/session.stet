@@ -1,27 +1,29 @@
 // Times a long session of a dressing game. Painting the wardrobe isn't counted.
 //
-//     session FRAMES [compose] [check]
+//     session FRAMES [looks | picker] [compose] [check]
 //
 // With `compose`, each frame is drawn whole on an Image, and not on a Stage. With `check`, the
-// digest covers every byte of every frame, and otherwise only a few.
+// digest covers every byte of every frame, and otherwise only a few. game.stet says what `looks`
+// and `picker` do.
 
 import paperdoll { Image, Layer, Prop, Sprite, Stage }
 import xxh
-import ./game { Player, side }
+import ./game { Mode, Player, side }
 
 data BadArguments {}
 
 fn main() {
   args = Env.args()
   frames = args.first()?.to_int() else fail BadArguments {}
+  mode = Mode.all.first_where(mode => args.any(arg => arg == mode.name)) else :plain
   is_checked = args.any(arg => arg == "check")
 
   (wardrobe, loading) = load_wardrobe()
   start = Clock.monotonic()
   digest = if args.any(arg => arg == "compose") {
-    play_by_composing(wardrobe, frames, is_checked)
+    play_by_composing(wardrobe, mode, frames, is_checked)
   } else {
-    play_on_stage(wardrobe, frames, is_checked)
+    play_on_stage(wardrobe, mode, frames, is_checked)
   }
 
   drawing = Clock.monotonic() - start
@@ -41,14 +43,15 @@ fn load_wardrobe() -> (List<Frozen<Sprite>>, Duration) {
   (wardrobe, loading)
 }
 
-fn play_on_stage(wardrobe: [Frozen<Sprite>], frames: Int, is_checked: Bool) -> u64 {
-  var player = Player.new(), stage = Stage.new(side, side), digest: u64 = 0
+fn play_on_stage(wardrobe: [Frozen<Sprite>], mode: Mode, frames: Int, is_checked: Bool) -> u64 {
+  var player = Player.new(mode), stage = Stage.new(side, side), digest: u64 = 0
   for frame in 0..frames {
     player.play(frame)
     stage.draw(player.outfit.map(worn => Prop {
       sprite: wardrobe[worn.garment],
       x: worn.x,
       y: worn.y,
+      look: worn.look,
     }))
 
     digest = show(stage.rgba(), digest, is_checked)
@@ -57,13 +60,13 @@ fn play_on_stage(wardrobe: [Frozen<Sprite>], frames: Int, is_checked: Bool) -> u
   digest
 }
 
-fn play_by_composing(wardrobe: [Frozen<Sprite>], frames: Int, is_checked: Bool) -> u64 {
-  var player = Player.new(), canvas = Image.new(side, side), digest: u64 = 0
+fn play_by_composing(wardrobe: [Frozen<Sprite>], mode: Mode, frames: Int, is_checked: Bool) -> u64 {
+  var player = Player.new(mode), canvas = Image.new(side, side), digest: u64 = 0
   for frame in 0..frames {
     player.play(frame)
     var layers = List<Layer>()
     for worn in player.outfit {
-      layers.push(Layer { sprite: wardrobe[worn.garment], x: worn.x, y: worn.y })
+      layers.push(Layer { sprite: wardrobe[worn.garment], x: worn.x, y: worn.y, look: worn.look })
     }
 
     paperdoll.compose(edit canvas, layers)

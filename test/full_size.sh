@@ -13,9 +13,11 @@ cd tmp/full_size
 ./bench_narrow
 
 # A stage's frames are the ones that compose draws whole, byte for byte.
-on_stage=$(./session 2000 check)
-composed=$(./session 2000 compose check)
-test "$on_stage" = "$composed"
+for mode in plain looks; do
+  on_stage=$(./session 2000 $mode check)
+  composed=$(./session 2000 $mode compose check)
+  test "$on_stage" = "$composed"
+done
 
 rm -f doll.bmp
 ./demo
