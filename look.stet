@@ -3,7 +3,7 @@
 import ./pixel { Pixel }
 import ./sprite { Sprite }
 
-internal const white: [u8; 3] = [255, 255, 255]
+const white: [u8; 3] = [255, 255, 255]
 
 // Each colour of a pixel is multiplied by the dye's red, green or blue, and then all four channels
 // by the opacity. Each product is divided by 255 and rounded. Mirroring flips the whole image from
@@ -15,7 +15,7 @@ pub spec fn Look.at(self, sprite: Sprite, x: Int, y: Int) -> Pixel {
   @tinted(sprite.at(if @is_mirrored { sprite.width - 1 - x } else { x }, y))
 }
 
-// What the dye and the opacity make of a pixel. The claims of `dyed` and `faded` give each channel.
+// What the dye and the opacity make of a pixel.
 pub spec fn Look.tinted(self, pixel: Pixel) -> Pixel {
   opaque
 
@@ -23,5 +23,5 @@ pub spec fn Look.tinted(self, pixel: Pixel) -> Pixel {
   claim if @opacity == 255 { result.alpha() == pixel.alpha() }
   claim if @opacity == 0 or pixel.alpha() == 0 { result == Pixel.transparent() }
 
-  pixel.dyed(@dye).faded(@opacity)
+  pixel.times(Pixel.opaque(@dye[0], @dye[1], @dye[2])).times(Pixel.white(@opacity))
 }

@@ -32,10 +32,21 @@ internal inline fn Pixel.opaque(red: u8, green: u8, blue: u8) -> Pixel {
   Pixel { word: pack(red, green, blue, 0) | 0xff00_0000 }
 }
 
+// White at this opacity, which has the same value in all four channels.
+internal inline fn Pixel.white(opacity: u8) -> Pixel { Pixel { word: u32(opacity) * 0x0101_0101 } }
+
 // The same as `of`, for four bytes that were loaded together. It suits a vector loop.
 internal inline fn Pixel.of_word(word: u32) -> Pixel? {
   brightest = max(word & 0xff, max((word >> 8) & 0xff, (word >> 16) & 0xff))
   if brightest > word >> 24 { none } else { Pixel { word } }
+}
+
+internal inline fn Pixel.of_valid_word(word: u32) -> Pixel {
+  proved require word & 0xff <= word >> 24
+  proved require (word >> 8) & 0xff <= word >> 24
+  proved require (word >> 16) & 0xff <= word >> 24
+
+  Pixel { word }
 }
 
 // Takes a colour as a paint program or a PNG gives it, and multiplies it by its alpha.
@@ -73,26 +84,6 @@ pub inline fn Pixel.over(self, back: Pixel) -> Pixel {
   Pixel { word: add_bytes(@word, scale(back.word, 255 - (@word >> 24))) }
 }
 
-// Multiplies each colour by the dye's red, green or blue, over 255.
-internal inline fn Pixel.dyed(self, dye: [u8; 3]) -> Pixel {
-  claim result.red() == scaled(@red(), dye[0])
-  claim result.green() == scaled(@green(), dye[1])
-  claim result.blue() == scaled(@blue(), dye[2])
-  claim result.alpha() == @alpha()
-
-  Pixel { word: scale_colours(@word, dye[0], dye[1], dye[2]) }
-}
-
-// Multiplies all four channels by opacity / 255.
-internal inline fn Pixel.faded(self, opacity: u8) -> Pixel {
-  claim result.red() == scaled(@red(), opacity)
-  claim result.green() == scaled(@green(), opacity)
-  claim result.blue() == scaled(@blue(), opacity)
-  claim result.alpha() == scaled(@alpha(), opacity)
-
-  Pixel { word: scale(@word, opacity) }
-}
-
 // Adds each of a word's four bytes to another's. None of the sums may carry. Written inside
 // `over`, this makes a proof so long that a game can't repeat it (test/importer.sh).
 inline fn add_bytes(a: u32, b: u32) -> u32 {
@@ -125,18 +116,6 @@ inline fn scale(word: u32, factor: Factor) -> u32 {
 
   // The two share no bits, but `|` compiles to byte shuffles, which are slower.
   (red_blue >> 8) +% green_alpha
-}
-
-// Multiplies each of a word's three low bytes by a factor of its own, over 255.
-inline fn scale_colours(word: u32, red: Factor, green: Factor, blue: Factor) -> u32 {
-  claim u8.wrap(result) == scaled(u8.wrap(word), red)
-  claim u8.wrap(result >> 8) == scaled(u8.wrap(word >> 8), green)
-  claim u8.wrap(result >> 16) == scaled(u8.wrap(word >> 16), blue)
-  claim result >> 24 == word >> 24
-
-  red_blue = divide_pair((word & 0xff) * red + (word & 0xff_0000) * blue)
-  just_green = divide_pair(((word >> 8) & 0xff) * green)
-  (red_blue >> 8) +% just_green +% (word & 0xff00_0000)
 }
 
 // Scales two channels with one multiplication. Each result is a byte higher than its channel was.
@@ -190,7 +169,21 @@ pub spec fn blended(front: Pixel, back: Pixel) -> Pixel {
   front.over(back)
 }
 
-spec fn scaled(channel: Int, factor: Int) -> Int { rounded(channel * factor) }
+// Multiplies each channel by the same channel of `factor`, over 255.
+internal spec fn Pixel.times(self, factor: Pixel) -> Pixel {
+  opaque
+
+  Pixel {
+    word: pack(
+      u8(scaled(@red(), factor.red())),
+      u8(scaled(@green(), factor.green())),
+      u8(scaled(@blue(), factor.blue())),
+      u8(scaled(@alpha(), factor.alpha())),
+    ),
+  }
+}
+
+internal spec fn scaled(channel: Int, factor: Int) -> Int { rounded(channel * factor) }
 
 // The whole number nearest to product / 255. There are no ties, since 255 is odd.
 spec fn rounded(product: Int) -> Int { (2 * product + 255) / 510 }

@@ -28,19 +28,3 @@ test "white over white fills every channel, and carries into none" {
 test "a word is read as its four bytes would be" (red: u8, green: u8, blue: u8, alpha: u8) {
   expect Pixel.of_word(pack(red, green, blue, alpha)) == Pixel.of(red, green, blue, alpha)
 }
-
-test "a dye scales each colour by its own value, and leaves the alpha" {
-  cloth = try Pixel.of(150, 100, 50, 200)
-
-  // These are 135.29, 47.06 and 7.84.
-  expect cloth.dyed([230, 120, 40]).rgba() == [135, 47, 8, 200]
-  expect cloth.dyed([255, 255, 255]) == cloth
-}
-
-test "an opacity scales all four channels" {
-  cloth = try Pixel.of(135, 47, 8, 200)
-
-  // These are 95.29, 33.18, 5.65 and 141.18.
-  expect cloth.faded(180).rgba() == [95, 33, 6, 141]
-  expect cloth.faded(255) == cloth and cloth.faded(0) == Pixel.transparent()
-}

@@ -9,7 +9,8 @@
 
 part proofs/pieces, proofs/touches, proofs/visits
 
-import ./look { Look, white }
+import ./channels { Channels }
+import ./look { Look }
 import ./pixel { Pixel, blended, stacked }
 import ./proofs/ones { count_next, ones_below, take_lowest }
 import ./proofs/stacks { are_clear, has_opaque, stack_joined }
@@ -38,6 +39,7 @@ type Position = Int where -(1 << 58) <= it <= 1 << 58
 internal type Piece {
   strip: read Strip,
   look: Look,
+  is_plain: Bool,
 
   // The canvas's row at which the strip starts.
   y: Position,
@@ -52,6 +54,7 @@ internal type Piece {
   spill: Shift,
 }
   claim @spill == Int(@skew > 0) and (@dropped == 0 or @skipped == 0)
+  claim @is_plain == (@look == Look {})
 
 // The pixel that a piece has x pixels into its column of tiles, on the canvas's row y.
 internal spec fn Piece.at(self, x: Int, y: Int) -> Pixel {
@@ -143,6 +146,7 @@ internal fn add_pieces(
     piece = Piece {
       strip,
       look,
+      is_plain: look == Look {},
       y: y + strip.top,
       dropped: max(-block, 0),
       skipped: max(block, 0),
@@ -294,7 +298,7 @@ internal fn Tile.draw(edit self, pieces: [Piece], top: Size, blocks: Masks, back
     invariant will_show(pieces, top, blocks, background, visits[..at], @pixels)
 
     spec undrawn = @pixels
-    is_plain = visit.piece.look == Look {}
+    is_plain = visit.piece.is_plain
     if is_plain { copy_opaque(edit @pixels, visit) } else { opaque_in_look(edit @pixels, visit) }
     spec copied = @pixels
     if is_plain { blend_mixed(edit @pixels, visit) } else { mixed_in_look(edit @pixels, visit) }
@@ -375,14 +379,14 @@ inline fn fill_row(edit line: Line, blocks: u64, colour: Pixel) {
 }
 
 simd fn copy_opaque(edit pixels: Lines, visit: Visit) {
-  proved require visit.piece.look == Look {}
+  proved require visit.piece.is_plain
   claim visit.has_drawn(:opaque, old pixels, pixels)
 
   visit.draw(:opaque, true, edit pixels)
 }
 
 simd fn blend_mixed(edit pixels: Lines, visit: Visit) {
-  proved require visit.piece.look == Look {}
+  proved require visit.piece.is_plain
   claim visit.has_drawn(:mixed, old pixels, pixels)
 
   visit.draw(:mixed, true, edit pixels)
@@ -403,7 +407,7 @@ simd fn mixed_in_look(edit pixels: Lines, visit: Visit) {
 // Draws the blocks of one kind that can be seen. It's inline, so that `kind` and `is_plain` are
 // constants, and a piece with no look pays nothing for them.
 inline fn Visit.draw(self, kind: Kind, is_plain: Bool, edit pixels: Lines) {
-  proved require not is_plain or @piece.look == Look {}
+  proved require not is_plain or @piece.is_plain
   claim @has_drawn(kind, old pixels, pixels)
 
   for k in 0..tile_height {
@@ -419,7 +423,7 @@ inline fn Piece.draw_row(
   blocks: u64,
   edit line: Line,
 ) {
-  proved require row < @strip.repeats.size, not is_plain or @look == Look {}
+  proved require row < @strip.repeats.size, not is_plain or @is_plain
   claim @has_drawn(@y + row, blocks & @starts(kind, @y + row), old line, line)
 
   spans = @strip.spans(kind)
@@ -429,17 +433,22 @@ inline fn Piece.draw_row(
   if visible == 0 { return }
 
   // A block's pixels are the last that were kept, up to and including its own place.
-  (kept, before) = (mask & ~@strip.repeats[row], spans.starts[row] - 1)
-  shift = @dropped - @skipped
-  (look, is_solid) = (@look, @is_solid())
+  (kept, start) = (mask & ~@strip.repeats[row], spans.starts[row])
+  before = start + (kept & ((u64(1) << @dropped) - 1)).count_ones() - 1
+  (moved, turn) = (@moved(kept), 1 + @dropped - @skipped)
+  look = @look
   var bits = visible
   while bits != 0 {
     invariant @has_drawn(@y + row, visible & ~bits, old line, line)
 
     place = bits.trailing_zeros()
     at = place * block_size + @skew
-    k = if is_mirrored { 62 - (place + shift) } else { place + shift }
-    number = before + (kept <<% (63 - k)).count_ones()
+    number = if is_mirrored {
+      start + (kept <<% (place + turn)).count_ones() - 1
+    } else {
+      before + (moved & (bits ^ (bits - 1))).count_ones()
+    }
+
     proof {
       take_lowest(visible, bits)
       block_is_kept(self, kind, row, bits, number)
@@ -449,8 +458,16 @@ inline fn Piece.draw_row(
     match kind {
       :opaque if is_plain => copy_block(@strip.colours[number], at, edit line)
       :mixed if is_plain => blend_block(@strip.pixels[number], at, edit line)
-      :opaque => draw_in_look(unpacked(@strip.colours[number]), look, is_solid, at, edit line)
-      :mixed => draw_in_look(@strip.pixels[number], look, false, at, edit line)
+      :opaque => {
+        colours = @strip.colours[number]
+        colours[..].prefetch(3 * prefetch_distance)
+        draw_in_look(Channels.of_colours(colours, is_mirrored), look, true, at, edit line)
+      }
+      :mixed => {
+        block = @strip.pixels[number][..]
+        block.prefetch(prefetch_distance)
+        draw_in_look(Channels.of_pixels(block, is_mirrored), look, false, at, edit line)
+      }
     }
 
     proof one_more_block(
@@ -509,38 +526,13 @@ inline fn blend_block(block: Block, at: Size, edit line: Line) {
   }
 }
 
-inline fn unpacked(colours: Colours) -> Block {
-  var bytes = [u8(0); 64], block = [Pixel.transparent(); block_size]
-  for i in 0..3 * block_size { bytes[i] = colours[i] }
-  for i in 0..block_size {
-    block[i] = Pixel.opaque(bytes[3 * i], bytes[3 * i + 1], bytes[3 * i + 2])
-  }
-
-  block
-}
-
-// The look is applied on the way to the line, so nothing is kept for it.
-inline fn draw_in_look(block: Block, look: Look, is_solid: Bool, at: Size, edit line: Line) {
+// The look is applied on the way to the line, so nothing is kept for it. The block has been
+// mirrored already.
+inline fn draw_in_look(block: Channels, look: Look, is_opaque: Bool, at: Size, edit line: Line) {
   proved require at + block_size <= line_size
 
-  var front = [Pixel.transparent(); block_size]
-  if look.is_mirrored {
-    for i in 0..block_size { front[i] = block[block_size - 1 - i] }
-  } else {
-    for i in 0..block_size { front[i] = block[i] }
-  }
-
-  if look.dye != white {
-    for i in 0..block_size { front[i] = front[i].dyed(look.dye) }
-  }
-
-  if look.opacity != 255 {
-    for i in 0..block_size { front[i] = front[i].faded(look.opacity) }
-  }
-
-  if not is_solid {
-    for i in 0..block_size { front[i] = front[i].over(line[at + i]) }
-  }
-
-  line[at..at + block_size].copy_from(front)
+  var front = block.times(Pixel.opaque(look.dye[0], look.dye[1], look.dye[2]))
+  if look.opacity != 255 { front = front.times(Pixel.white(look.opacity)) }
+  if look.opacity != 255 or not is_opaque { front = front.over(line[at..at + block_size]) }
+  front.store(edit line[at..at + block_size])
 }
