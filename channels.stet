@@ -14,25 +14,94 @@ type Lanes = [u16; 2 * block_size]
 // Pixel i has lanes 2 * i and 2 * i + 1 of each.
 internal type Channels { red_blue: Lanes, green_alpha: Lanes }
 
+// Whether pixel number i is this one.
+internal spec fn Channels.has(self, i: Int, pixel: Pixel) -> Bool {
+  0 <= i < block_size
+    and @red_blue[2 * i] == pixel.red()
+    and @green_alpha[2 * i] == pixel.green()
+    and @red_blue[2 * i + 1] == pixel.blue()
+    and @green_alpha[2 * i + 1] == pixel.alpha()
+}
+
+// Pixel number i. It's transparent if its lanes aren't a valid pixel's.
+internal spec fn Channels.at(self, i: Int) -> Pixel {
+  opaque
+
+  require 0 <= i < block_size
+
+  Pixel.of(
+    u8.wrap(@red_blue[2 * i]),
+    u8.wrap(@green_alpha[2 * i]),
+    u8.wrap(@red_blue[2 * i + 1]),
+    u8.wrap(@green_alpha[2 * i + 1]),
+  ) else Pixel.transparent()
+}
+
+internal spec fn Channels.is_valid(self) -> Bool {
+  opaque
+
+  every i in 0..block_size { @has(i, @at(i)) }
+}
+
+// Where a block's pixel number i comes from.
+internal spec fn source_of(i: Int, is_mirrored: Bool) -> Int {
+  if is_mirrored { block_size - 1 - i } else { i }
+}
+
+proof fn has_just(channels: Channels, i: Int, pixel: Pixel) {
+  require channels.has(i, pixel)
+  claim channels.at(i) == pixel
+}
+
 internal inline fn Channels.of_pixels(pixels: [Pixel], is_mirrored: Bool) -> Channels {
   proved require pixels.size == block_size
+  claim result.is_valid()
+  claim every i in 0..block_size { result.at(i) == pixels[source_of(i, is_mirrored)] }
 
   var words = [u32(0); block_size]
   for i in 0..block_size { words[i] = pixels[i].to_word() }
-  Channels.of_words(words, is_mirrored)
+  channels = Channels.of_words(words, is_mirrored)
+  prove every i in 0..block_size {
+    channels.has(i, channels.at(i)) and channels.at(i) == pixels[source_of(i, is_mirrored)]
+  } by {
+    has_just(channels, i, pixels[source_of(i, is_mirrored)])
+  }
+
+  channels
 }
 
 internal inline fn Channels.of_colours(colours: Colours, is_mirrored: Bool) -> Channels {
+  claim result.is_valid()
+  claim every i in 0..block_size {
+    result.at(i) == opaque_pixel(colours, source_of(i, is_mirrored))
+  }
+
   var bytes = [u8(0); 64], words = [u32(0); block_size]
   for i in 0..3 * block_size { bytes[i] = colours[i] }
   for i in 0..block_size {
     words[i] = Pixel.opaque(bytes[3 * i], bytes[3 * i + 1], bytes[3 * i + 2]).to_word()
   }
 
-  Channels.of_words(words, is_mirrored)
+  channels = Channels.of_words(words, is_mirrored)
+  prove every i in 0..block_size {
+    channels.has(i, channels.at(i))
+      and channels.at(i) == opaque_pixel(colours, source_of(i, is_mirrored))
+  } by {
+    has_just(channels, i, opaque_pixel(colours, source_of(i, is_mirrored)))
+  }
+
+  channels
 }
 
 inline fn Channels.of_words(words: Words, is_mirrored: Bool) -> Channels {
+  claim every i in 0..block_size {
+    word = words[source_of(i, is_mirrored)]
+    result.red_blue[2 * i] == u8.wrap(word)
+      and result.green_alpha[2 * i] == u8.wrap(word >> 8)
+      and result.red_blue[2 * i + 1] == u8.wrap(word >> 16)
+      and result.green_alpha[2 * i + 1] == word >> 24
+  }
+
   var turned = words
   if is_mirrored {
     for i in 0..block_size { turned[i] = words[block_size - 1 - i] }
@@ -47,6 +116,10 @@ inline fn Channels.of_words(words: Words, is_mirrored: Bool) -> Channels {
 
 // This takes no instructions. It's the same vector, seen as narrower lanes.
 inline fn halves_of(words: Words) -> Lanes {
+  claim every i in 0..block_size {
+    result[2 * i] == u16.wrap(words[i]) and result[2 * i + 1] == words[i] >> 16
+  }
+
   var halves = [u16(0); 2 * block_size]
   for i in 0..2 * block_size { halves[i] = u16.wrap(words[i / 2] >> (16 * (i % 2))) }
   halves
@@ -54,29 +127,80 @@ inline fn halves_of(words: Words) -> Lanes {
 
 // Multiplies each channel by the same channel of `factor`, over 255.
 internal inline fn Channels.times(self, factor: Pixel) -> Channels {
+  proved require @is_valid()
+  claim result.is_valid() and every i in 0..block_size { result.at(i) == @at(i).times(factor) }
+
   var words = [u32(0); block_size]
   for i in 0..block_size { words[i] = factor.to_word() }
   factors = Channels.of_words(words, false)
-  Channels {
+  products = Channels {
     red_blue: multiply(@red_blue, factors.red_blue),
     green_alpha: multiply(@green_alpha, factors.green_alpha),
   }
+
+  prove every i in 0..block_size {
+    products.has(i, products.at(i)) and products.at(i) == @at(i).times(factor)
+  } by {
+    prove @has(i, @at(i)) and factors.has(i, factor)
+    has_just(products, i, @at(i).times(factor))
+  }
+
+  products
 }
 
 // Returns what's seen when these pixels are in front of others.
 internal inline fn Channels.over(self, back: [Pixel]) -> Channels {
-  proved require back.size == block_size
+  proved require back.size == block_size, @is_valid()
+  claim result.is_valid() and every i in 0..block_size { result.at(i) == blended(@at(i), back[i]) }
 
   behind = Channels.of_pixels(back, false)
+  clear = @clearness()
+  seen = Channels {
+    red_blue: add(@red_blue, multiply(behind.red_blue, clear)),
+    green_alpha: add(@green_alpha, multiply(behind.green_alpha, clear)),
+  }
+
+  prove every i in 0..block_size {
+    seen.has(i, seen.at(i)) and seen.at(i) == blended(@at(i), back[i])
+  } by {
+    prove @has(i, @at(i)) and behind.has(i, back[i])
+    prove clear[2 * i] == 255 - @at(i).alpha() and clear[2 * i + 1] == 255 - @at(i).alpha()
+    prove blended(@at(i), back[i]) == @at(i).over(back[i])
+    has_just(seen, i, @at(i).over(back[i]))
+  }
+
+  seen
+}
+
+// Puts 255 - alpha in both of each pixel's lanes.
+inline fn Channels.clearness(self) -> Lanes {
+  claim every i in 0..block_size {
+    if @green_alpha[2 * i + 1] <= 255 {
+      result[2 * i] == 255 - @green_alpha[2 * i + 1] and result[2 * i + 1] == result[2 * i]
+    }
+  }
+
   var clear = [u16(0); 2 * block_size]
   for i in 0..2 * block_size { clear[i] = @green_alpha[i | 1] ^ 255 }
-  var red_blue = multiply(behind.red_blue, clear), green_alpha = multiply(behind.green_alpha, clear)
-  for i in 0..2 * block_size { red_blue[i] = red_blue[i] +% @red_blue[i] }
-  for i in 0..2 * block_size { green_alpha[i] = green_alpha[i] +% @green_alpha[i] }
-  Channels { red_blue, green_alpha }
+  clear
+}
+
+inline fn add(a: Lanes, b: Lanes) -> Lanes {
+  claim every i in 0..2 * block_size {
+    if a[i] <= 255 and b[i] <= 255 { result[i] == a[i] + b[i] }
+  }
+
+  // `+%` keeps an overflow test out of the vector loop.
+  var sums = [u16(0); 2 * block_size]
+  for i in 0..2 * block_size { sums[i] = a[i] +% b[i] }
+  sums
 }
 
 inline fn multiply(channels: Lanes, factors: Lanes) -> Lanes {
+  claim every i in 0..2 * block_size {
+    if channels[i] <= 255 and factors[i] <= 255 { result[i] == scaled(channels[i], factors[i]) }
+  }
+
   var products = [u16(0); 2 * block_size]
   for i in 0..2 * block_size { products[i] = scale_lane(channels[i], factors[i]) }
   products
@@ -84,11 +208,14 @@ inline fn multiply(channels: Lanes, factors: Lanes) -> Lanes {
 
 // This is divide_pair's division. Its two shifts are the high half of one multiplication.
 inline fn scale_lane(channel: u16, factor: u16) -> u16 {
+  claim if channel <= 255 and factor <= 255 { result == scaled(channel, factor) }
+
   u16.wrap((u32(channel *% factor +% 128) * 257) >> 16)
 }
 
 internal inline fn Channels.store(self, edit pixels: [Pixel]) {
-  proved require pixels.size == block_size
+  proved require pixels.size == block_size, @is_valid()
+  claim every i in 0..block_size { pixels[i] == @at(i) }
 
   var halves = [u16(0); 2 * block_size]
   for i in 0..2 * block_size { halves[i] = @red_blue[i] | (@green_alpha[i] <<% 8) }

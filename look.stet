@@ -1,6 +1,6 @@
 // How a garment appears in one place where it's drawn.
 
-import ./pixel { Pixel }
+import ./pixel { Pixel, scaled }
 import ./sprite { Sprite }
 
 const white: [u8; 3] = [255, 255, 255]
@@ -24,4 +24,17 @@ pub spec fn Look.tinted(self, pixel: Pixel) -> Pixel {
   claim if @opacity == 0 or pixel.alpha() == 0 { result == Pixel.transparent() }
 
   pixel.times(Pixel.opaque(@dye[0], @dye[1], @dye[2])).times(Pixel.white(@opacity))
+}
+
+// Each channel has two roundings, the dye's and then the opacity's.
+pub proof fn tinted_by_channel(look: Look, pixel: Pixel) {
+  spec tinted = look.tinted(pixel)
+
+  claim tinted.red() == scaled(scaled(pixel.red(), look.dye[0]), look.opacity)
+  claim tinted.green() == scaled(scaled(pixel.green(), look.dye[1]), look.opacity)
+  claim tinted.blue() == scaled(scaled(pixel.blue(), look.dye[2]), look.opacity)
+  claim tinted.alpha() == scaled(pixel.alpha(), look.opacity)
+
+  // No look makes a colour exceed its alpha, or makes a garment hide more than it did.
+  claim max(tinted.red(), max(tinted.green(), tinted.blue())) <= tinted.alpha() <= pixel.alpha()
 }

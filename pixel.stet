@@ -33,7 +33,11 @@ internal inline fn Pixel.opaque(red: u8, green: u8, blue: u8) -> Pixel {
 }
 
 // White at this opacity, which has the same value in all four channels.
-internal inline fn Pixel.white(opacity: u8) -> Pixel { Pixel { word: u32(opacity) * 0x0101_0101 } }
+internal inline fn Pixel.white(opacity: u8) -> Pixel {
+  claim result.rgba() == [opacity, opacity, opacity, opacity]
+
+  Pixel { word: u32(opacity) * 0x0101_0101 }
+}
 
 // The same as `of`, for four bytes that were loaded together. It suits a vector loop.
 internal inline fn Pixel.of_word(word: u32) -> Pixel? {
@@ -172,6 +176,11 @@ pub spec fn blended(front: Pixel, back: Pixel) -> Pixel {
 // Multiplies each channel by the same channel of `factor`, over 255.
 internal spec fn Pixel.times(self, factor: Pixel) -> Pixel {
   opaque
+
+  claim result.red() == scaled(@red(), factor.red())
+  claim result.green() == scaled(@green(), factor.green())
+  claim result.blue() == scaled(@blue(), factor.blue())
+  claim result.alpha() == scaled(@alpha(), factor.alpha())
 
   Pixel {
     word: pack(

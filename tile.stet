@@ -9,10 +9,10 @@
 
 part proofs/pieces, proofs/touches, proofs/visits
 
-import ./channels { Channels }
+import ./channels { Channels, source_of }
 import ./look { Look }
 import ./pixel { Pixel, blended, stacked }
-import ./proofs/ones { count_next, ones_below, take_lowest }
+import ./proofs/ones { count_by_shift, count_next, ones_below, take_lowest }
 import ./proofs/stacks { are_clear, has_opaque, stack_joined }
 import ./sprite {
   Block, Colours, Kind, Sprite, Strip, block_size, has_block, strip_of_sprite, opaque_pixel,
@@ -72,6 +72,7 @@ internal spec fn pixels_at(pieces: [Piece], x: Int, y: Int) -> [Pixel] {
 internal spec fn are_cut_from(
   pieces: [Piece],
   sprite: Sprite,
+  look: Look,
   x: Int,
   y: Int,
   height: Int,
@@ -82,7 +83,7 @@ internal spec fn are_cut_from(
       every back: Pixel {
         stacked(pixels_at(pieces, column, row), back)
           == if column < min(end, x + sprite.width) {
-            blended(sprite.at(column - x, row - y), back)
+            blended(look.at(sprite, column - x, row - y), back)
           } else {
             back
           }
@@ -106,7 +107,15 @@ internal fn add_pieces(
 ) {
   from sprite
   claim (old pieces).is_prefix_of(pieces)
-  claim are_cut_from(pieces[old pieces.size..], sprite, x - left, y, canvas_height, tile_width)
+  claim are_cut_from(
+    pieces[old pieces.size..],
+    sprite,
+    look,
+    x - left,
+    y,
+    canvas_height,
+    tile_width,
+  )
 
   spec count = pieces.size
 
@@ -122,20 +131,22 @@ internal fn add_pieces(
   proof is_cut_away(
     pieces[count..],
     sprite,
+    look,
     x - left,
     y,
     canvas_height,
-    x - left + first * strip_width,
+    origin - left + first * strip_width,
   )
   for k in first..min(first + 2, sprite.strips.size) {
     invariant (old pieces).is_prefix_of(pieces)
     invariant are_cut_from(
       pieces[count..],
       sprite,
+      look,
       x - left,
       y,
       canvas_height,
-      x - left + k * strip_width,
+      origin - left + k * strip_width,
     )
 
     start = origin + k * strip_width - left
@@ -174,7 +185,11 @@ inline fn Piece.row_at(self, tile_top: Size) -> Size? {
 inline fn Piece.is_solid(self) -> Bool { @look.opacity == 255 }
 
 // Flips a mask of a strip's blocks from left to right. The spare bit stays at the top.
-inline fn flipped(mask: u64) -> u64 { mask.reverse_bits() >> 1 }
+inline fn flipped(mask: u64) -> u64 {
+  claim every k in 0..64 { has_bit(result, k) == has_bit(mask, 62 - k) }
+
+  mask.reverse_bits() >> 1
+}
 
 // Moves a mask of the strip's blocks, flipped if need be, to the tile's blocks in which they start.
 inline fn Piece.moved(self, mask: u64) -> u64 { (mask >> @dropped) <<% @skipped }
@@ -451,7 +466,13 @@ inline fn Piece.draw_row(
 
     proof {
       take_lowest(visible, bits)
-      block_is_kept(self, kind, row, bits, number)
+      if is_mirrored {
+        counted_from_right(self, kind, row, place)
+      } else {
+        counted_from_left(self, kind, row, bits)
+      }
+
+      block_is_kept(self, kind, row, place, number)
     }
 
     spec undrawn = line
@@ -529,10 +550,23 @@ inline fn blend_block(block: Block, at: Size, edit line: Line) {
 // The look is applied on the way to the line, so nothing is kept for it. The block has been
 // mirrored already.
 inline fn draw_in_look(block: Channels, look: Look, is_opaque: Bool, at: Size, edit line: Line) {
-  proved require at + block_size <= line_size
+  proved require at + block_size <= line_size, block.is_valid()
+  proved require not is_opaque or every i in 0..block_size { block.at(i).alpha() == 255 }
+  claim every x in 0..line_size {
+    line[x]
+      == if at <= x < at + block_size {
+        blended(look.tinted(block.at(x - at)), (old line)[x])
+      } else {
+        (old line)[x]
+      }
+  }
 
   var front = block.times(Pixel.opaque(look.dye[0], look.dye[1], look.dye[2]))
   if look.opacity != 255 { front = front.times(Pixel.white(look.opacity)) }
+  prove every i in 0..block_size { front.at(i) == look.tinted(block.at(i)) } by {
+    unfold look.tinted(block.at(i))
+  }
+
   if look.opacity != 255 or not is_opaque { front = front.over(line[at..at + block_size]) }
   front.store(edit line[at..at + block_size])
 }

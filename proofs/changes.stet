@@ -50,6 +50,7 @@ proof fn one_more_prop(
   require tile.are_cut_from(
     pieces[before.size..],
     prop.sprite,
+    prop.look,
     prop.x - left,
     prop.y,
     height,
@@ -71,6 +72,7 @@ proof fn one_more_prop(
       pieces,
       before.size,
       prop.sprite,
+      prop.look,
       prop.x - left,
       prop.y,
       height,
@@ -79,7 +81,7 @@ proof fn one_more_prop(
       back,
     )
     prove props_at(props + [prop], left + x, y)
-      == props_at(props, left + x, y) + [prop.sprite.at(left + x - prop.x, y - prop.y)]
+      == props_at(props, left + x, y) + [prop.look.at(prop.sprite, left + x - prop.x, y - prop.y)]
   }
 }
 

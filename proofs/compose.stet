@@ -27,6 +27,7 @@ proof fn one_more_layer(
   require tile.are_cut_from(
     pieces[before.size..],
     layer.sprite,
+    layer.look,
     layer.x - left,
     layer.y,
     height,
@@ -48,6 +49,7 @@ proof fn one_more_layer(
       pieces,
       before.size,
       layer.sprite,
+      layer.look,
       layer.x - left,
       layer.y,
       height,
@@ -56,7 +58,8 @@ proof fn one_more_layer(
       back,
     )
     prove layers_at(layers + [layer], left + x, y)
-      == layers_at(layers, left + x, y) + [layer.sprite.at(left + x - layer.x, y - layer.y)]
+      == layers_at(layers, left + x, y)
+        + [layer.look.at(layer.sprite, left + x - layer.x, y - layer.y)]
   }
 }
 

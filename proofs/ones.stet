@@ -29,6 +29,12 @@ pub proof fn count_grows(mask: u64, m: Int, n: Int) {
   }
 }
 
+// Shifting bit k to the top leaves just the bits up to and including it.
+pub proof fn count_by_shift(mask: u64, k: Int) {
+  require 0 <= k < 64
+  claim (mask <<% (63 - k)).count_ones() == ones_below(mask, k + 1)
+}
+
 // One pass of a loop that visits the set bits, from the lowest up.
 pub proof fn lowest_bit(bits: u64) {
   require bits != 0

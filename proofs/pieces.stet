@@ -6,7 +6,9 @@ part of tile
 spec fn Piece.starts(self, kind: Kind, y: Int) -> u64 {
   opaque
 
-  if 0 <= y - @y < @strip.repeats.size { @moved(@strip.spans(kind).masks[y - @y]) } else { 0 }
+  if not (0 <= y - @y < @strip.repeats.size) { return 0 }
+  mask = @strip.spans(kind).masks[y - @y]
+  @moved(if @look.is_mirrored { flipped(mask) } else { mask })
 }
 
 // The tile's block that holds the start of the piece's block at this index of a line.
@@ -67,39 +69,77 @@ proof fn counted_by_masks(mask: u64, dropped: Shift, moved: u64, bits: u64) {
   if place < 63 { prove bits ^ (bits - 1) == (u64(1) << (place + 1)) - 1 }
 }
 
-// The block that draw_row counts its way to was kept, and has the piece's pixels.
-proof fn block_is_kept(piece: Piece, kind: Kind, row: Size, bits: u64, number: Int) {
-  spec spans = piece.strip.spans(kind)
-  spec kept = spans.masks[row] & ~piece.strip.repeats[row]
-  spec at = bits.trailing_zeros() * block_size + piece.skew
+// The strip's block that starts in the tile's block at this place.
+spec fn Piece.block_at(self, place: Int) -> Int {
+  n = place + @dropped - @skipped
+  if @look.is_mirrored { 62 - n } else { n }
+}
 
-  require row < piece.strip.repeats.size, bits != 0
+proof fn start_bit(piece: Piece, kind: Kind, row: Int, place: Int) {
+  require 0 <= row < piece.strip.repeats.size, 0 <= place < 64
+  claim has_bit(piece.starts(kind, piece.y + row), place)
+    == has_bit(piece.strip.spans(kind).masks[row], piece.block_at(place))
+
+  mask = piece.strip.spans(kind).masks[row]
+  prove not has_bit(mask, 63)
+  moved_bit(piece, if piece.look.is_mirrored { flipped(mask) } else { mask }, place)
+}
+
+// These two are draw_row's ways to count the kept blocks, up to and including one of its own.
+proof fn counted_from_left(piece: Piece, kind: Kind, row: Size, bits: u64) {
+  spec kept = piece.strip.spans(kind).masks[row] & ~piece.strip.repeats[row]
+  spec k = piece.block_at(bits.trailing_zeros())
+
+  require row < piece.strip.repeats.size, bits != 0, not piece.look.is_mirrored
   require has_bit(piece.starts(kind, piece.y + row), bits.trailing_zeros())
-  require number
-    == spans.starts[row]
-      + (kept & ((u64(1) << piece.dropped) - 1)).count_ones()
-      - 1
+
+  claim 0 <= k < 64
+  claim (kept & ((u64(1) << piece.dropped) - 1)).count_ones()
       + (piece.moved(kept) & (bits ^ (bits - 1))).count_ones()
+    == ones_below(kept, k + 1)
+
+  start_bit(piece, kind, row, bits.trailing_zeros())
+  moved_count(piece, kept, bits.trailing_zeros() + 1)
+  counted_by_masks(kept, piece.dropped, piece.moved(kept), bits)
+}
+
+proof fn counted_from_right(piece: Piece, kind: Kind, row: Size, place: Int) {
+  spec kept = piece.strip.spans(kind).masks[row] & ~piece.strip.repeats[row]
+  spec k = piece.block_at(place)
+
+  require row < piece.strip.repeats.size, has_bit(piece.starts(kind, piece.y + row), place)
+
+  claim 0 <= k < 64 and (kept <<% (63 - k)).count_ones() == ones_below(kept, k + 1)
+
+  start_bit(piece, kind, row, place)
+  count_by_shift(kept, k)
+}
+
+// The block that draw_row counts its way to was kept, and has the piece's pixels.
+proof fn block_is_kept(piece: Piece, kind: Kind, row: Size, place: Int, number: Int) {
+  spec at = place * block_size + piece.skew
+  spec is_mirrored = piece.look.is_mirrored
+
+  require row < piece.strip.repeats.size, has_bit(piece.starts(kind, piece.y + row), place)
+  require 0 <= piece.block_at(place) < 64
+  require number == piece.strip.spans(kind).number(piece.strip.repeats, row, piece.block_at(place))
 
   claim if kind == :opaque {
     0 <= number < piece.strip.colours.size and every x in at..at + block_size {
-      piece.at(x - block_size, piece.y + row) == opaque_pixel(piece.strip.colours[number], x - at)
-        and piece.at(x - block_size, piece.y + row).alpha() == 255
+      pixel = opaque_pixel(piece.strip.colours[number], source_of(x - at, is_mirrored))
+      piece.at(x - block_size, piece.y + row) == piece.look.tinted(pixel) and pixel.alpha() == 255
     }
   }
 
   claim if kind == :mixed {
     0 <= number < piece.strip.pixels.size and every x in at..at + block_size {
-      piece.at(x - block_size, piece.y + row) == piece.strip.pixels[number][x - at]
+      piece.at(x - block_size, piece.y + row)
+        == piece.look.tinted(piece.strip.pixels[number][source_of(x - at, is_mirrored)])
     }
   }
 
-  place = bits.trailing_zeros()
-  k = place + piece.dropped - piece.skipped
-  moved_bit(piece, spans.masks[row], place)
-  moved_count(piece, kept, place + 1)
-  counted_by_masks(kept, piece.dropped, piece.moved(kept), bits)
-  has_block(piece.strip, kind, row, k)
+  start_bit(piece, kind, row, place)
+  has_block(piece.strip, kind, row, piece.block_at(place))
 }
 
 proof fn one_more_block(
@@ -128,7 +168,7 @@ proof fn one_more_block(
   claim piece.has_drawn(y, more, first, after)
 }
 
-// A pixel is transparent unless it's in a span, and opaque in one that's copied.
+// A pixel is transparent unless it's in a span, and opaque in an opaque one that isn't faded.
 proof fn pixel_of_piece(piece: Piece, x: Int, y: Int) {
   spec place = piece.place(block_size + x)
   spec is_opaque = has_bit(piece.starts(:opaque, y), place)
@@ -137,11 +177,13 @@ proof fn pixel_of_piece(piece: Piece, x: Int, y: Int) {
   require 0 <= x < tile_width
 
   claim not (is_opaque and is_mixed)
-  claim if is_opaque { piece.at(x, y).alpha() == 255 }
+  claim if is_opaque and piece.is_solid() { piece.at(x, y).alpha() == 255 }
   claim if not is_opaque and not is_mixed { piece.at(x, y) == Pixel.transparent() }
 
-  (row, k) = (y - piece.y, place + piece.dropped - piece.skipped)
+  (row, k) = (y - piece.y, piece.block_at(place))
   if 0 <= row < piece.strip.repeats.size {
+    start_bit(piece, :opaque, row, place)
+    start_bit(piece, :mixed, row, place)
     prove piece.strip.opaque.masks[row] & piece.strip.mixed.masks[row] == 0
   }
 
@@ -164,7 +206,9 @@ spec fn Piece.seen(self, y: Int, open: u64) -> u64 {
   (@starts(:opaque, y) | @starts(:mixed, y)) & (open | (open >> @spill))
 }
 
-spec fn Piece.hides(self, y: Int) -> u64 { covered(@starts(:opaque, y), @spill) }
+spec fn Piece.hides(self, y: Int) -> u64 {
+  if @is_solid() { covered(@starts(:opaque, y), @spill) } else { 0 }
+}
 
 proof fn hidden_is_opaque(piece: Piece, x: Int, y: Int) {
   require 0 <= x < tile_width
@@ -190,13 +234,22 @@ proof fn misses_tile(piece: Piece, top: Size) {
   }
 }
 
-proof fn is_cut_away(pieces: [Piece], sprite: Sprite, x: Int, y: Int, height: Int, end: Int) {
+proof fn is_cut_away(
+  pieces: [Piece],
+  sprite: Sprite,
+  look: Look,
+  x: Int,
+  y: Int,
+  height: Int,
+  end: Int,
+) {
   require pieces.size == 0
   require min(end, x + sprite.width) <= max(x, 0)
     or x >= tile_width
+    or sprite.height == 0
     or y <= -sprite.height
     or y >= height
-  claim are_cut_from(pieces, sprite, x, y, height, end)
+  claim are_cut_from(pieces, sprite, look, x, y, height, end)
 }
 
 proof fn one_more_strip(
@@ -208,25 +261,39 @@ proof fn one_more_strip(
   y: Int,
   height: Int,
 ) {
+  spec look = piece.look
+  spec number = if look.is_mirrored { sprite.strips.size - 1 - k } else { k }
+  spec start = if look.is_mirrored {
+    x + sprite.width - (number + 1) * strip_width
+  } else {
+    x + k * strip_width
+  }
+
   require 0 <= k < sprite.strips.size,
-    piece.strip == sprite.strips[k],
+    piece.strip == sprite.strips[number],
     piece.y == y + piece.strip.top
-  require (piece.skipped - piece.dropped - 1) * block_size + piece.skew == x + k * strip_width
-  require are_cut_from(pieces, sprite, x, y, height, x + k * strip_width)
-  claim are_cut_from(pieces + [piece], sprite, x, y, height, x + (k + 1) * strip_width)
+  require (piece.skipped - piece.dropped - 1) * block_size + piece.skew == start
+  require are_cut_from(pieces, sprite, look, x, y, height, start)
+
+  claim are_cut_from(pieces + [piece], sprite, look, x, y, height, start + strip_width)
 
   prove every row in 0..height {
     every column in 0..tile_width {
       piece.at(column, row)
-        == if k * strip_width <= column - x < (k + 1) * strip_width {
-          sprite.at(column - x, row - y)
+        == if start <= column < start + strip_width {
+          look.at(sprite, column - x, row - y)
         } else {
           Pixel.transparent()
         }
     }
   } by {
     // The strip has the sprite's pixels in its own columns, and no others.
-    strip_of_sprite(sprite, k, column - x, row - y)
+    strip_of_sprite(
+      sprite,
+      number,
+      if look.is_mirrored { sprite.width - 1 - (column - x) } else { column - x },
+      row - y,
+    )
   }
 
   prove every row in 0..height {
@@ -247,6 +314,7 @@ internal proof fn sprite_is_added(
   pieces: [Piece],
   count: Int,
   sprite: Sprite,
+  look: Look,
   x: Int,
   y: Int,
   height: Int,
@@ -255,9 +323,9 @@ internal proof fn sprite_is_added(
   back: Pixel,
 ) {
   require 0 <= count <= pieces.size, 0 <= column < tile_width, 0 <= row < height
-  require are_cut_from(pieces[count..], sprite, x, y, height, tile_width)
+  require are_cut_from(pieces[count..], sprite, look, x, y, height, tile_width)
   claim stacked(pixels_at(pieces, column, row), back) == blended(
-    sprite.at(column - x, row - y),
+    look.at(sprite, column - x, row - y),
     stacked(pixels_at(pieces[..count], column, row), back),
   )
 

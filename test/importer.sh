@@ -19,7 +19,7 @@ stet add ../paperdoll games/paperdoll
 cat > src/main.stet <<'GAME'
 must not panic
 
-import games/paperdoll { Image, Layer, Pixel, Prop, Sprite, Stage }
+import games/paperdoll { Image, Layer, Look, Pixel, Prop, Sprite, Stage }
 
 fn veiled(veil: Pixel, face: Pixel) -> Pixel {
   claim result.alpha() >= face.alpha()
@@ -33,6 +33,8 @@ fn last_byte(bytes: [u8], x: Int, y: Int) -> u8 {
   hat = Frozen.of(Sprite.from_rgba(1, 1, bytes))
   var stage = Stage.new(2, 2, Pixel.from_straight(1, 2, 3))
   stage.draw([Prop { sprite: hat, x, y }])
+  look = Look { dye: [1, 2, 3], opacity: 4, is_mirrored: true }
+  stage.draw([Prop { sprite: hat, x, y, look }])
   stage.rgba()[15]
 }
 
