@@ -2,7 +2,7 @@
 // would export it, so most of it is empty.
 
 import math { tau }
-import paperdoll { Image, Layer, Sprite }
+import paperdoll { Image, Layer, Look, Sprite }
 import ./paint { Fabric, Patch, Shape, paint }
 
 pub const side = 1000
@@ -18,6 +18,11 @@ const ink: u32 = 0x33243a
 // The last layers are the hat and all that's on it, which the player drags together.
 const dragged_layers = 5
 
+// The layers that have a look.
+const apron_layer = 18
+const skirt_layer = 17
+const ribbon_layer = 29
+
 // Paints every layer, from back to front, and returns what `keep` makes of each one's image.
 pub fn paint_all<T: Owned>(keep: fn(Image) -> T) -> List<T> {
   (room() + doll() + clothes() + hat()).map(patches => keep(paint(side, patches)))
@@ -32,12 +37,25 @@ pub fn layers_at(frame: Int, outfit: [Sprite]) -> List<Layer> {
 
   var layers = List<Layer>()
   for i, sprite in outfit {
+    look = look_of(i)
     layers.push(
-      if i < outfit.size - dragged_layers { Layer { sprite } } else { Layer { sprite, x, y } }
+      if i < outfit.size - dragged_layers {
+        Layer { sprite, look }
+      } else {
+        Layer { sprite, x, y, look }
+      }
     )
   }
 
   layers
+}
+
+// The white apron is dyed gold, the skirt is sheer enough to show the petticoat, and the hat's bow,
+// which is painted on the right, is worn on the left.
+fn look_of(layer: Int) -> Look {
+  if layer == apron_layer { return Look { dye: [255, 190, 40] } }
+  if layer == skirt_layer { return Look { opacity: 130 } }
+  Look { is_mirrored: layer == ribbon_layer }
 }
 
 fn room() -> List<List<Patch>> {
