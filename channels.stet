@@ -28,6 +28,7 @@ internal spec fn Channels.at(self, i: Int) -> Pixel {
   opaque
 
   require 0 <= i < block_size
+  claim if @is_valid_at(i) { @has(i, result) }
 
   Pixel.of(
     u8.wrap(@red_blue[2 * i]),
@@ -37,10 +38,23 @@ internal spec fn Channels.at(self, i: Int) -> Pixel {
   ) else Pixel.transparent()
 }
 
+// A `proved require` names these, so they read only the lanes. See `padding` in sprite.stet.
 internal spec fn Channels.is_valid(self) -> Bool {
   opaque
 
-  every i in 0..block_size { @has(i, @at(i)) }
+  every i in 0..block_size { @is_valid_at(i) }
+}
+
+internal spec fn Channels.is_opaque(self) -> Bool {
+  every i in 0..block_size { @green_alpha[2 * i + 1] == 255 }
+}
+
+spec fn Channels.is_valid_at(self, i: Int) -> Bool {
+  0 <= i < block_size
+    and @red_blue[2 * i] <= @green_alpha[2 * i + 1]
+    and @green_alpha[2 * i] <= @green_alpha[2 * i + 1]
+    and @red_blue[2 * i + 1] <= @green_alpha[2 * i + 1]
+    and @green_alpha[2 * i + 1] <= 255
 }
 
 // Where a block's pixel number i comes from.
@@ -50,7 +64,7 @@ internal spec fn source_of(i: Int, is_mirrored: Bool) -> Int {
 
 proof fn has_just(channels: Channels, i: Int, pixel: Pixel) {
   require channels.has(i, pixel)
-  claim channels.at(i) == pixel
+  claim channels.is_valid_at(i) and channels.at(i) == pixel
 }
 
 internal inline fn Channels.of_pixels(pixels: [Pixel], is_mirrored: Bool) -> Channels {
@@ -62,7 +76,7 @@ internal inline fn Channels.of_pixels(pixels: [Pixel], is_mirrored: Bool) -> Cha
   for i in 0..block_size { words[i] = pixels[i].to_word() }
   channels = Channels.of_words(words, is_mirrored)
   prove every i in 0..block_size {
-    channels.has(i, channels.at(i)) and channels.at(i) == pixels[source_of(i, is_mirrored)]
+    channels.is_valid_at(i) and channels.at(i) == pixels[source_of(i, is_mirrored)]
   } by {
     has_just(channels, i, pixels[source_of(i, is_mirrored)])
   }
@@ -71,7 +85,7 @@ internal inline fn Channels.of_pixels(pixels: [Pixel], is_mirrored: Bool) -> Cha
 }
 
 internal inline fn Channels.of_colours(colours: Colours, is_mirrored: Bool) -> Channels {
-  claim result.is_valid()
+  claim result.is_valid() and result.is_opaque()
   claim every i in 0..block_size {
     result.at(i) == opaque_pixel(colours, source_of(i, is_mirrored))
   }
@@ -84,7 +98,7 @@ internal inline fn Channels.of_colours(colours: Colours, is_mirrored: Bool) -> C
 
   channels = Channels.of_words(words, is_mirrored)
   prove every i in 0..block_size {
-    channels.has(i, channels.at(i))
+    channels.is_valid_at(i)
       and channels.at(i) == opaque_pixel(colours, source_of(i, is_mirrored))
   } by {
     has_just(channels, i, opaque_pixel(colours, source_of(i, is_mirrored)))
@@ -139,7 +153,7 @@ internal inline fn Channels.times(self, factor: Pixel) -> Channels {
   }
 
   prove every i in 0..block_size {
-    products.has(i, products.at(i)) and products.at(i) == @at(i).times(factor)
+    products.is_valid_at(i) and products.at(i) == @at(i).times(factor)
   } by {
     prove @has(i, @at(i)) and factors.has(i, factor)
     has_just(products, i, @at(i).times(factor))
@@ -161,7 +175,7 @@ internal inline fn Channels.over(self, back: [Pixel]) -> Channels {
   }
 
   prove every i in 0..block_size {
-    seen.has(i, seen.at(i)) and seen.at(i) == blended(@at(i), back[i])
+    seen.is_valid_at(i) and seen.at(i) == blended(@at(i), back[i])
   } by {
     prove @has(i, @at(i)) and behind.has(i, back[i])
     prove clear[2 * i] == 255 - @at(i).alpha() and clear[2 * i + 1] == 255 - @at(i).alpha()

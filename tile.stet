@@ -551,7 +551,7 @@ inline fn blend_block(block: Block, at: Size, edit line: Line) {
 // mirrored already.
 inline fn draw_in_look(block: Channels, look: Look, is_opaque: Bool, at: Size, edit line: Line) {
   proved require at + block_size <= line_size, block.is_valid()
-  proved require not is_opaque or every i in 0..block_size { block.at(i).alpha() == 255 }
+  proved require not is_opaque or block.is_opaque()
   claim every x in 0..line_size {
     line[x]
       == if at <= x < at + block_size {
