@@ -70,7 +70,7 @@ These hold for any sizes, pixels and positions.
 
 The claims are at the top of each function. They speak of `stacked` (pixel.stet), which is the plain blend, and of `Sprite.at`, which reads one pixel back out of the spans. The lemmas are in proofs/.
 
-A game proves again whichever claims it relies on, which takes up to a minute the first time. test/importer.sh does that for a game that calls every function.
+A game proves again whichever claims it relies on, which takes up to a minute the first time. slow/importer.sh does that for a game that calls every function.
 
 ## Where the proofs stop
 - They're about the source. They trust the compiler, with its vector code, and the standard library, and that work shared among the cores has a plain loop's result.

@@ -89,7 +89,7 @@ pub inline fn Pixel.over(self, back: Pixel) -> Pixel {
 }
 
 // Adds each of a word's four bytes to another's. None of the sums may carry. Written inside
-// `over`, this makes a proof so long that a game can't repeat it (test/importer.sh).
+// `over`, this makes a proof so long that a game can't repeat it (slow/importer.sh).
 inline fn add_bytes(a: u32, b: u32) -> u32 {
   proved require Int(u8.wrap(a)) + u8.wrap(b) <= 255
   proved require Int(u8.wrap(a >> 8)) + u8.wrap(b >> 8) <= 255
