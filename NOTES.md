@@ -10,7 +10,7 @@
 4. I can drag a layer anywhere. The part that's off the canvas is cut away, and never wraps round or crashes the game.
 5. Nothing of the last frame shows in the next one, not even a garment's old look.
 6. A few hundred frames of thirty layers on a million pixels take seconds, unless the canvas is only a few pixels wide.
-7. No look is refused, and none alters its garment. A garment with no look is drawn as it is, and pays nothing for looks.
+7. No look is refused, and none alters its garment. A garment with no look is drawn as it is, and as fast as if there were no looks.
 8. On a stage, changing one garment's look costs about what dragging it does. Memory doesn't grow with the number of looks that I've used.
 
 ## Other rules

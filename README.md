@@ -1,5 +1,5 @@
 # paperdoll
-A compositor for dressing games, as a Stet package. It stacks clothes, veils and shadows from back to front, as premultiplied-alpha images with eight bits per channel. One multiplication scales two channels, and shifts and adds divide by 255 with exact rounding. Each garment's rows are indexed once into spans, so empty stretches are skipped and opaque ones are copied. What's hidden behind an opaque garment isn't drawn, and a stage redraws only what has changed since its last frame.
+A compositor for dressing games, as a Stet package. It stacks clothes, veils and shadows from back to front, as premultiplied-alpha images with eight bits per channel. One multiplication scales two channels, and shifts and adds divide by 255 with exact rounding. Each garment's rows are indexed once into spans, so empty stretches are skipped and opaque ones are copied. What's hidden behind an opaque garment isn't drawn, and a stage redraws only what has changed since its last frame. A garment can be dyed, faded or mirrored wherever it's placed.
 
 ## Using it
 Add this folder to your program with `stet add DIR games/paperdoll`.
@@ -25,7 +25,7 @@ fn main() {
 |-|-|
 | `Sprite.from_rgba(width, height, bytes)` | Indexes a garment's premultiplied bytes. It fails with `:wrong_size`, or `:not_premultiplied(x, y)` for the first colour above its alpha. |
 | `Stage.new(width, height, background)` | Makes a frame that remembers its props. The background is transparent if you leave it out. |
-| `stage.draw(props)` | Shows these props in place of the last ones. Any of them may have moved, changed places, come or gone. |
+| `stage.draw(props)` | Shows these props in place of the last ones. Any of them may have moved, changed its look or its place in the order, come or gone. |
 | `stage.rgba()` | Lends the frame's premultiplied bytes, without copying them. |
 | `Image.from_rgba(width, height, bytes)` | Reads the same bytes into an image, and fails in the same ways. |
 | `Image.new(width, height)` | Makes a transparent image, such as a canvas. |
@@ -35,12 +35,39 @@ fn main() {
 | `Pixel.from_straight(red, green, blue, alpha)` | Premultiplies a colour. Use it for a PNG's pixels, which aren't premultiplied. |
 | `front.over(back)` | Blends two pixels: each channel is `front + round(back * (255 - front's alpha) / 255)`. |
 | `Sprite.new(image)` | Indexes an image. The image isn't needed afterward. |
-| `compose(edit canvas, layers, background)` | Redraws the whole of an Image, from a list of `Layer { sprite, x, y }`. It gives the same pixels as a stage, but starts afresh each time. |
+| `compose(edit canvas, layers, background)` | Redraws the whole of an Image, from a list of `Layer { sprite, x, y, look }`. It gives the same pixels as a stage, but starts afresh each time. |
+
+## Looks
+A Prop or a Layer may have a `look`. Here one shoe is placed twice, and the second is mirrored, dyed red and half faded.
+
+```stet
+import games/paperdoll { Look, Prop, Sprite, Stage }
+
+fn main() {
+  // A white pixel, and then an empty one.
+  shoe = Frozen.of(Sprite.from_rgba(2, 1, [255, 255, 255, 255, 0, 0, 0, 0]))
+  look = Look { dye: [255, 0, 0], opacity: 128, is_mirrored: true }
+
+  var stage = Stage.new(2, 1)
+  stage.draw([Prop { sprite: shoe }, Prop { sprite: shoe, look }])
+  Console.print("{stage.rgba().map(byte => Int(byte))}")  // [255, 255, 255, 255, 128, 0, 0, 128]
+}
+```
+
+| Part | Left out | What it does |
+|-|-|-|
+| `dye` | `[255, 255, 255]` | Multiplies each colour by the dye's red, green or blue, divides by 255 and rounds. |
+| `opacity` | `255` | Then does the same to all four channels. At 0 the garment draws nothing. |
+| `is_mirrored` | `false` | Flips the whole image from left to right, with its empty margins, in the same rectangle. |
+
+A look is applied as the garment is drawn, and nothing is kept for it, so it can be new in every frame.
+
+If a game from before looks takes a Prop or a Layer apart with a pattern that lists every field, that pattern now has to end with `..`.
 
 ## The demo
     stet build demo/main.stet -o tmp/demo && tmp/demo
 
-That paints a doll in thirty layers, drags her hat round a 1000 × 1000 canvas for 300 frames, and saves the last one as doll.bmp.
+That paints a doll in thirty layers, drags her hat round a 1000 × 1000 canvas for 300 frames, and saves the last one as doll.bmp. Her white apron is dyed gold, her skirt is faded, and her hat's bow is mirrored to the left.
 
 ## Speed
     stet build bench/session.stet -o tmp/session && tmp/session 10000
@@ -55,22 +82,33 @@ That loads 120 garments of 1000 × 1000 pixels, and plays 10,000 frames of thirt
 
 Those garments have a grain. In plain colours they take 34 MB. A stage gains nothing when every layer moves, and the worst scene, of thirty veils as large as the canvas, takes about 4 ms a frame on four cores (bench/main.stet). Even a tiny frame takes 0.2 µs.
 
+Add `looks` after the number to have every garment dyed and mirrored, and the dragged one faded. Add `picker` to have nothing move, and one garment get a new dye in every frame. These were timed in turns, on a busier machine than the table above:
+
+| The frames, on a stage | One core | Four cores | Peak memory |
+|-|-:|-:|-:|
+| Plain | 2.1 s | 0.6 s | 84 MB |
+| `looks` | 4.8 s | 1.2 s | 84 MB |
+| `picker` | 1.7 s | 0.5 s | 84 MB |
+
+So looks take 2 to 2.3 times as long as the plain session. Without AVX-512 it's 2.3 to 2.8 times. The picker's memory is the same after 100,000 dyes.
+
 Each row has a fixed cost, so a million pixels are slower in a very narrow shape. Thirty veils of 16 × 62,500 take 33 ms a frame, and thirty of 1 × 1,000,000 take 0.4 s a frame and 3 GB.
 
 ## What's proved
-These hold for any sizes, pixels and positions.
+These hold for any sizes, pixels, positions and looks.
 
-- **Every pixel of a frame is the plain blend:** the background, and then each layer's own pixel at that point, one at a time from back to front. That's so of `compose`, whatever the canvas held, and of a stage, whatever it showed before. So a stage redraws all that has changed, and nothing that's off the canvas wraps round onto it.
+- **Every pixel of a frame is the plain blend:** the background, and then each layer's own pixel at that point, mirrored, dyed and faded as its look says, one at a time from back to front. That's so of `compose`, whatever the canvas held, and of a stage, whatever it showed before. So a stage redraws all that has changed, with nothing left of an old look, and nothing that's off the canvas wraps round onto it.
 - Blending two pixels gives, in each channel, exactly what true rounded division would. Nothing carries into the next channel, and the result is never more transparent than the back pixel. `from_straight` rounds exactly too.
+- A look gives each colour two true rounded divisions, the dye's and then the opacity's, and the alpha just the second. It never makes a colour exceed its alpha, and the default look changes nothing.
 - A sprite has exactly the pixels of the image or the bytes that it was made from, however its spans, repeated blocks and three-byte pixels keep them. It's transparent all round.
 - No Pixel has a colour above its alpha, and nor do the bytes that a stage lends.
 - `Sprite.from_rgba` and `Image.from_rgba` accept exactly the bytes that have the right length and are validly premultiplied. Otherwise they report the wrong size, or else the first bad pixel. Valid bytes never take the slow path that looks for it. `to_rgba` gives an image's bytes back.
 - `Image.new` is transparent, and a new stage shows just its background. `Image.get` gives the pixel at x and y, and none just when that's outside the image.
 - Nothing in the package panics, apart from the caller's mistakes that are listed below. A game that uses it can say `must not panic`.
 
-The claims are at the top of each function. They speak of `stacked` (pixel.stet), which is the plain blend, and of `Sprite.at`, which reads one pixel back out of the spans. The lemmas are in proofs/.
+The claims are at the top of each function. They speak of `stacked` (pixel.stet), which is the plain blend, of `Look.at` (look.stet), which is a pixel of a garment's reworked copy, and of `Sprite.at`, which reads one pixel back out of the spans. The lemmas are in proofs/.
 
-A game proves again whichever claims it relies on, which takes up to a minute the first time. slow/importer.sh does that for a game that calls every function.
+A game proves again whichever claims it relies on, which takes a minute or so the first time. slow/importer.sh does that for a game that calls every function. The gate doesn't run it, so run it from this folder after changing a claim.
 
 ## Where the proofs stop
 - They're about the source. They trust the compiler, with its vector code, and the standard library, and that work shared among the cores has a plain loop's result.
@@ -79,11 +117,11 @@ A game proves again whichever claims it relies on, which takes up to a minute th
 - Nothing is proved of what the demo paints or saves, or of the text of a `BadImage`.
 
 ## What's only tested
-That the shortcuts are taken is only tested: that empty, opaque and repeated blocks are kept as such, that what's hidden isn't drawn, and that a stage leaves alone what can't be seen to change. Without them the frames would still be right, but slow.
+That the shortcuts are taken is only tested: that empty, opaque and repeated blocks are kept as such, that what's hidden isn't drawn, and that a stage leaves alone what can't be seen to change. Without them the frames would still be right, but slow. What a look costs in time and memory is only measured, by hand.
 
-The compiled code's frames are compared with test/plain.stet, which blends one channel at a time, and shares no code with the package. That's done on random scenes with layers over every edge, and on random sessions of moves, swaps and changes of order, up to three columns of tiles wide and three bands high. test/optimized.sh runs the same tests on optimized code.
+The compiled code's frames are compared with test/plain.stet, which makes a mirrored, dyed and faded copy of each garment, blends one channel at a time, and shares no code with the package. That's done on random scenes with layers over every edge, and on random sessions of moves, swaps and changes of order or look, up to three columns of tiles wide and three bands high. test/optimized.sh runs the same tests on optimized code.
 
-test/full_size.sh compares the optimized build, with and without AVX-512: for every colour, alpha and backdrop value, and for a few frames each of the doll, the thirty veils and the session. It checks that a stage and `compose` agree on every byte of the session's first 2,000 frames. It also fails if 300 frames of the doll or the veils take over 30 s.
+test/full_size.sh compares the optimized build, with and without AVX-512: for every colour, alpha and backdrop value, for every channel value under every dye value and opacity, and for a few frames each of the doll, the thirty veils and the three sessions. It checks that a stage and `compose` agree on every byte of the session's first 2,000 frames, with and without looks. It also fails if 300 frames of the doll or the veils take over 30 s.
 
 ## What's checked at run time
 These mistakes of a caller's panic:
