@@ -74,14 +74,7 @@ internal inline fn Channels.of_pixels(pixels: [Pixel], is_mirrored: Bool) -> Cha
 
   var words = [u32(0); block_size]
   for i in 0..block_size { words[i] = pixels[i].to_word() }
-  channels = Channels.of_words(words, is_mirrored)
-  prove every i in 0..block_size {
-    channels.is_valid_at(i) and channels.at(i) == pixels[source_of(i, is_mirrored)]
-  } by {
-    has_just(channels, i, pixels[source_of(i, is_mirrored)])
-  }
-
-  channels
+  Channels.of_words(words, is_mirrored)
 }
 
 internal inline fn Channels.of_colours(colours: Colours, is_mirrored: Bool) -> Channels {
@@ -96,15 +89,7 @@ internal inline fn Channels.of_colours(colours: Colours, is_mirrored: Bool) -> C
     words[i] = Pixel.opaque(bytes[3 * i], bytes[3 * i + 1], bytes[3 * i + 2]).to_word()
   }
 
-  channels = Channels.of_words(words, is_mirrored)
-  prove every i in 0..block_size {
-    channels.is_valid_at(i)
-      and channels.at(i) == opaque_pixel(colours, source_of(i, is_mirrored))
-  } by {
-    has_just(channels, i, opaque_pixel(colours, source_of(i, is_mirrored)))
-  }
-
-  channels
+  Channels.of_words(words, is_mirrored)
 }
 
 inline fn Channels.of_words(words: Words, is_mirrored: Bool) -> Channels {
@@ -156,7 +141,6 @@ internal inline fn Channels.times(self, factor: Pixel) -> Channels {
     products.is_valid_at(i) and products.at(i) == @at(i).times(factor)
   } by {
     prove @has(i, @at(i)) and factors.has(i, factor)
-    has_just(products, i, @at(i).times(factor))
   }
 
   products

@@ -58,7 +58,6 @@ proof fn one_more_prop(
   )
   claim depict(pieces, props + [prop], left, height)
 
-  unfold depict(before, props, left, height)
   prove pieces[..before.size] == before
   prove every y in 0..height {
     every x in 0..tile_width {

@@ -35,7 +35,6 @@ proof fn one_more_layer(
   )
   claim depict(pieces, layers + [layer], left, height)
 
-  unfold depict(before, layers, left, height)
   prove pieces[..before.size] == before
   prove every y in 0..height {
     every x in 0..tile_width {

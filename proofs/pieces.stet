@@ -81,7 +81,6 @@ proof fn start_bit(piece: Piece, kind: Kind, row: Int, place: Int) {
     == has_bit(piece.strip.spans(kind).masks[row], piece.block_at(place))
 
   mask = piece.strip.spans(kind).masks[row]
-  prove not has_bit(mask, 63)
   moved_bit(piece, if piece.look.is_mirrored { flipped(mask) } else { mask }, place)
 }
 
@@ -111,7 +110,6 @@ proof fn counted_from_right(piece: Piece, kind: Kind, row: Size, place: Int) {
 
   claim 0 <= k < 64 and (kept <<% (63 - k)).count_ones() == ones_below(kept, k + 1)
 
-  start_bit(piece, kind, row, place)
   count_by_shift(kept, k)
 }
 
@@ -138,7 +136,6 @@ proof fn block_is_kept(piece: Piece, kind: Kind, row: Size, place: Int, number: 
     }
   }
 
-  start_bit(piece, kind, row, place)
   has_block(piece.strip, kind, row, piece.block_at(place))
 }
 

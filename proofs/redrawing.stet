@@ -89,7 +89,6 @@ proof fn one_more_line(
   claim column.is_redrawn(first, after, (row + 1) * (4 * width), width, top, background)
 
   row_and_column(row, 4 * width)
-  prove every k in 0..63 { has_bit(stale >> 1, k) == has_bit(stale, k + 1) }
 }
 
 // Nothing that has changed can be seen on row y.
@@ -162,5 +161,4 @@ proof fn rows_are_enough(
   claim column.is_redrawn(before, after, after.size, width, 0, background)
 
   rows_of_band(start, end - start, 4 * width)
-  prove start / (4 * width) == top
 }
