@@ -1,21 +1,23 @@
 # Notes
 
 ## Open questions
-- Does "a game written for today's package works unchanged" cover a pattern that lists every field, such as `Prop { sprite, x, y } = prop`? A look is a new field of a Prop and of a Layer, and Stet refuses such a pattern until it ends with `..`. Code that builds, reads or edits them is unaffected. The alternative is a second Prop, Layer, `draw` and `compose`, just for looks.
+- Should a highlight stop at the pixel's alpha? The ticket says that a sum above 255 becomes 255, but on a pixel that isn't opaque that can put a colour above its alpha, against rule 2 and SPEC.md. So the sum stops at the alpha, which is that pixel's white: (100, 50, 0, 128) with highlight 40 gives (128, 90, 40, 128), and not (140, 90, 40, 128). An empty pixel stays empty. Every other sum is as the ticket says.
 
 ## What must always hold
-1. Every pixel of my frame is what I'd get by first making a mirrored, dyed and faded copy of each garment, and then blending those copies back to front. All of that is done one channel at a time, with true rounded division.
+1. Every pixel of my frame is what I'd get by first making a mirrored, dyed, highlighted and faded copy of each garment, and then blending those copies back to front. All of that is done one channel at a time, with true rounded division.
 2. No colour ever exceeds its alpha, or spills into the next channel, whatever the look.
 3. An image that isn't validly premultiplied is refused, and a valid one is taken unchanged.
 4. I can drag a layer anywhere. The part that's off the canvas is cut away, and never wraps round or crashes the game.
-5. Nothing of the last frame shows in the next one, not even a garment's old look.
+5. Nothing of the last frame shows in the next one, not even a garment's old look. When I take a highlight off, the next frame is exactly as if it had never been on.
 6. A few hundred frames of thirty layers on a million pixels take seconds, unless the canvas is only a few pixels wide.
-7. No look is refused, and none alters its garment. A garment with no look is drawn as it is, and as fast as if there were no looks.
-8. On a stage, changing one garment's look costs about what dragging it does. Memory doesn't grow with the number of looks that I've used.
+7. No look is refused, and none alters its garment. A garment with no look is drawn as it is, and as fast as if there were no looks. A frame with no highlight is as fast as if there were no highlights.
+8. On a stage, changing one garment's look costs about what dragging it does, and a new highlight about what a new dye does. Memory doesn't grow with the number of looks that I've used.
+9. A highlight never makes a pixel of my frame darker, and never changes how much a garment hides.
 
 ## Other rules
 - A layer's x and y are its top left corner, in whole pixels from the canvas's top left. x runs right, and y runs down.
-- The dye comes first, and the opacity second. Each is rounded on its own.
+- The dye comes first, then the highlight, and then the opacity. The dye and the opacity are each rounded on their own.
+- A highlight, from 0 to 255, is added to each of a pixel's premultiplied colours, up to its alpha. It isn't scaled by the alpha, so a veil or a shadow turns white sooner than solid cloth does.
 - Each garment is faded on its own, never as a group. The background has no look.
 - Mirroring flips the whole image, with its empty margins, before it's clipped. x and y are still the top left corner of the same rectangle.
 - The measured session, with every garment dyed and mirrored and the dragged one faded, takes at most three times as long as the plain one.
