@@ -146,6 +146,21 @@ internal inline fn Channels.times(self, factor: Pixel) -> Channels {
   products
 }
 
+// Adds the highlight to each colour, up to the pixel's alpha.
+internal inline fn Channels.lit(self, highlight: u8) -> Channels {
+  proved require @is_valid()
+  claim result.is_valid() and every i in 0..block_size { result.at(i) == @at(i).lit(highlight) }
+
+  var alphas = [u16(0); 2 * block_size]
+  for i in 0..2 * block_size { alphas[i] = @green_alpha[i | 1] }
+
+  // An alpha is its own limit, so it stays as it is.
+  Channels {
+    red_blue: raise(@red_blue, highlight, alphas),
+    green_alpha: raise(@green_alpha, highlight, alphas),
+  }
+}
+
 // Returns what's seen when these pixels are in front of others.
 internal inline fn Channels.over(self, back: [Pixel]) -> Channels {
   proved require back.size == block_size, @is_valid()
@@ -192,6 +207,16 @@ inline fn add(a: Lanes, b: Lanes) -> Lanes {
   var sums = [u16(0); 2 * block_size]
   for i in 0..2 * block_size { sums[i] = a[i] +% b[i] }
   sums
+}
+
+inline fn raise(channels: Lanes, amount: u8, limits: Lanes) -> Lanes {
+  claim every i in 0..2 * block_size {
+    if channels[i] <= 255 { result[i] == min(channels[i] + amount, limits[i]) }
+  }
+
+  var raised = [u16(0); 2 * block_size]
+  for i in 0..2 * block_size { raised[i] = min(channels[i] +% u16(amount), limits[i]) }
+  raised
 }
 
 inline fn multiply(channels: Lanes, factors: Lanes) -> Lanes {

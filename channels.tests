@@ -32,6 +32,14 @@ test "an opacity scales all four channels" {
   expect channels.times(Pixel.white(0)).pixels().all(pixel => pixel == Pixel.transparent())
 }
 
+test "a highlight raises each colour as far as its own pixel's alpha, and leaves the alpha" {
+  cloth = block_of(try Pixel.of(150, 100, 50, 200))
+  channels = Channels.of_pixels(cloth, false)
+  expect channels.lit(60).pixels()[0].rgba() == [200, 160, 110, 200]
+  expect channels.lit(0).pixels() == cloth
+  expect channels.lit(255).pixels() == cloth.map(pixel => Pixel.white(pixel.alpha()))
+}
+
 test "a block is mirrored by whole pixels" {
   cloth = block_of(Pixel.transparent())
   expect Channels.of_pixels(cloth, true).pixels() == cloth.reversed()

@@ -192,6 +192,25 @@ internal spec fn Pixel.times(self, factor: Pixel) -> Pixel {
   }
 }
 
+// Adds the highlight to each colour, up to the alpha, which is as white as the pixel can be.
+internal spec fn Pixel.lit(self, highlight: u8) -> Pixel {
+  opaque
+
+  claim result.red() == min(@red() + highlight, @alpha())
+  claim result.green() == min(@green() + highlight, @alpha())
+  claim result.blue() == min(@blue() + highlight, @alpha())
+  claim result.alpha() == @alpha()
+
+  Pixel {
+    word: pack(
+      u8(min(@red() + highlight, @alpha())),
+      u8(min(@green() + highlight, @alpha())),
+      u8(min(@blue() + highlight, @alpha())),
+      @alpha(),
+    ),
+  }
+}
+
 internal spec fn scaled(channel: Int, factor: Int) -> Int { rounded(channel * factor) }
 
 // The whole number nearest to product / 255. There are no ties, since 255 is odd.
