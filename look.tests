@@ -151,3 +151,71 @@ test "one garment may be placed twice, with a look for each" {
   var stage = stage_of(3, 1)
   check(edit stage, [behind, in_front], [red, [61, 0, 100, 161], blue])
 }
+
+test "a highlight is added to each colour" {
+  sprite = garment(2, [[100, 50, 0, 255], [0, 0, 0, 255]])
+  var stage = stage_of(2, 1)
+  look = Look { highlight: 40 }
+  check(edit stage, [Prop { sprite, look }], [[140, 90, 40, 255], [40, 40, 40, 255]])
+}
+
+test "a sum above 255 becomes 255" {
+  sprite = garment(1, [[250, 249, 10, 255]])
+  frames: List<(u8, Rgba)> = [(5, [255, 254, 15, 255]), (6, [255, 255, 16, 255]), (255, paper)]
+  var stage = stage_of(1, 1)
+  for (highlight, expected) in frames {
+    check(edit stage, [Prop { sprite, look: Look { highlight } }], [expected])
+  }
+}
+
+test "a highlight comes after the dye, and before the opacity" {
+  sprite = garment(1, [[200, 100, 50, 255]])
+  lit = Look { dye: [255, 128, 0], highlight: 30 }
+  faded = Look { ..lit, opacity: 128 }
+  var stage = stage_of(1, 1), on_blue = stage_of(1, 1, blue)
+  check(edit stage, [Prop { sprite, look: lit }], [[230, 80, 30, 255]])
+  check(edit stage, [Prop { sprite, look: faded }], [[115, 40, 15, 128]])
+  check(edit on_blue, [Prop { sprite, look: faded }], [[115, 40, 142, 255]], blue)
+  check(edit stage, [Prop { sprite, look: Look { ..lit, dye: [0, 0, 0] } }], [[30, 30, 30, 255]])
+}
+
+test "a veil gets the whole highlight, and keeps its alpha" {
+  prop = Prop { sprite: garment(1, [[40, 20, 10, 128]]), look: Look { highlight: 30 } }
+  var stage = stage_of(1, 1), on_blue = stage_of(1, 1, blue)
+  check(edit stage, [prop], [[70, 50, 40, 128]])
+  check(edit on_blue, [prop], [[70, 50, 167, 255]], blue)
+}
+
+test "a highlight takes no colour above its alpha, so an empty pixel stays empty" {
+  sprite = garment(4, [[100, 50, 0, 128], [88, 87, 89, 128], [0, 0, 0, 1], clear])
+  prop = Prop { sprite, look: Look { highlight: 40 } }
+  var stage = stage_of(4, 1), on_paper = stage_of(4, 1, paper)
+  check(edit stage, [prop], [[128, 90, 40, 128], [128, 127, 128, 128], [1, 1, 1, 1], clear])
+
+  // The first red would otherwise come to 140 + 127, and carry into the green.
+  check(edit on_paper, [prop], [[255, 217, 167, 255], [255, 254, 255, 255], paper, paper], paper)
+}
+
+test "each change of highlight is shown, and none is left once it's off" {
+  cloth: Rgba = [10, 20, 30, 255]
+  sprite = garment(64, List.filled(64 * 8, cloth))
+  frames: List<(Look, Rgba)> = [
+    (Look {}, cloth),
+    (Look { highlight: 60 }, [70, 80, 90, 255]),
+    (Look { highlight: 61 }, [71, 81, 91, 255]),
+    (Look { highlight: 61, opacity: 0 }, blue),
+    (Look {}, cloth),
+  ]
+  var stage = stage_of(64, 8, blue)
+  for (look, expected) in frames {
+    check(edit stage, [Prop { sprite, look }], List.filled(64 * 8, expected), blue)
+  }
+}
+
+test "a highlight goes with mirroring, and lights only its own placing" {
+  sprite = garment(2, [red, green])
+  in_front = Prop { sprite, x: 1, look: Look { is_mirrored: true, highlight: 100 } }
+  var stage = stage_of(4, 1, blue)
+  expected: List<Rgba> = [red, [100, 255, 100, 255], [255, 100, 100, 255], blue]
+  check(edit stage, [Prop { sprite }, in_front], expected, blue)
+}

@@ -48,7 +48,7 @@ pub fn random_sheet(edit rng: random.Rng, canvas_width: Size, canvas_height: Siz
   plain.Sheet { width, height, rgba, x, y, look: random_look(edit rng) }
 }
 
-// Each part is left out more often than not, so about a third of these are no look at all.
+// Each part is left out more often than not, so about a quarter of these are no look at all.
 pub fn random_look(edit rng: random.Rng) -> plain.Look {
   var look = plain.Look { is_mirrored: rng.below(3) == 0 }
   if rng.below(3) == 0 {
@@ -56,6 +56,7 @@ pub fn random_look(edit rng: random.Rng) -> plain.Look {
   }
 
   if rng.below(4) == 0 { look.opacity = random_level(edit rng) }
+  if rng.below(4) == 0 { look.highlight = random_level(edit rng) }
   look
 }
 
@@ -64,5 +65,10 @@ fn random_level(edit rng: random.Rng) -> u8 {
 }
 
 pub fn look_of(sheet: plain.Sheet) -> Look {
-  Look { dye: sheet.look.dye, opacity: sheet.look.opacity, is_mirrored: sheet.look.is_mirrored }
+  Look {
+    dye: sheet.look.dye,
+    opacity: sheet.look.opacity,
+    is_mirrored: sheet.look.is_mirrored,
+    highlight: sheet.look.highlight,
+  }
 }

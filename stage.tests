@@ -80,6 +80,7 @@ test "a new look redraws only where its garment was or is, and the same look not
   (look, expected) = each(
     (Look { dye: [9, 9, 9] }, [7, 7, 7, 7]),
     (Look { dye: [8, 9, 9] }, [8, 7, 7, 7]),
+    (Look { dye: [9, 9, 9], highlight: 3 }, [12, 7, 7, 7]),
     (Look { opacity: 5 }, [5, 7, 7, 7]),
     (Look { is_mirrored: true }, [0, 7, 255, 7]),
   )
@@ -132,6 +133,33 @@ fn has_ink_near(garment: Image, x: Int, y: Int) -> Bool {
   false
 }
 
+test "a highlight darkens nothing, hides no more or less, and leaves no trace" (seed: Int) {
+  var rng = random.new(seed)
+  (width, height) = random_size(edit rng)
+  sheets = List.filled_by(1 + rng.below(5), _ => random_sheet(edit rng, width, height))
+  props = sheets.map(sheet => Prop {
+    sprite: Frozen.of(Sprite.from_rgba(sheet.width, sheet.height, sheet.rgba)),
+    x: sheet.x,
+    y: sheet.y,
+    look: Look { ..look_of(sheet), highlight: 0 },
+  })
+
+  background = random_rgba(edit rng, rng.below(256))
+  var stage = Stage.new(width, height, Image.from_rgba(1, 1, background).pixels[0])
+  stage.draw(props)
+  unlit = copy stage.rgba()
+
+  var lit = copy props
+  lit[rng.below(lit.size)].look.highlight = u8(rng.between(1, 255))
+  stage.draw(lit)
+  for i, byte in stage.rgba() {
+    expect if i % 4 == 3 { byte == unlit[i] } else { byte >= unlit[i] }
+  }
+
+  stage.draw(props)
+  expect stage.rgba() == unlit
+}
+
 // Makes one of the changes that a player can. A sheet is worn with the sprite that was made of it.
 fn change(edit rng: random.Rng, edit worn: List<(plain.Sheet, Frozen<Sprite>)>, stage: Stage) {
   depth = rng.below(worn.size + 1)
@@ -142,7 +170,7 @@ fn change(edit rng: random.Rng, edit worn: List<(plain.Sheet, Frozen<Sprite>)>, 
     return
   }
 
-  match rng.below(11) {
+  match rng.below(12) {
     0 => worn.remove(depth)
     1 => worn.swap(depth, rng.below(worn.size))
     2 => worn[depth] = copy worn[rng.below(worn.size)]
@@ -154,6 +182,7 @@ fn change(edit rng: random.Rng, edit worn: List<(plain.Sheet, Frozen<Sprite>)>, 
     5 => worn[depth].0.look.dye[rng.below(3)] = u8(rng.below(256))
     6 => worn[depth].0.look.opacity = [u8(0), 128, 254, 255][rng.below(4)]
     7 => worn[depth].0.look.is_mirrored = not worn[depth].0.look.is_mirrored
+    8 => worn[depth].0.look.highlight = [u8(0), 0, 1, 60, 255][rng.below(5)]
     else => {
       worn[depth].0.x += rng.between(-20, 20)
       worn[depth].0.y += rng.between(-2, 2)

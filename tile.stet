@@ -562,6 +562,7 @@ inline fn draw_in_look(block: Channels, look: Look, is_opaque: Bool, at: Size, e
   }
 
   var front = block.times(Pixel.opaque(look.dye[0], look.dye[1], look.dye[2]))
+  if look.highlight != 0 { front = front.lit(look.highlight) }
   if look.opacity != 255 { front = front.times(Pixel.white(look.opacity)) }
   prove every i in 0..block_size { front.at(i) == look.tinted(block.at(i)) } by {
     unfold look.tinted(block.at(i))

@@ -26,10 +26,11 @@ test "blocks behind an opaque layer aren't drawn, but those behind a veil are" {
   expect bare[0] >> 1 == 0b1000000
 }
 
-test "a dyed layer still hides what's behind it, a faded one doesn't, and an unseen one is left out" {
+test "a dyed or lit layer still hides what's behind it, a faded one doesn't, and an unseen one is left out" {
   (wall, coat) = (patch(96, 255), patch(48, 255))
   (look, expected): (Look, List<Int>) = each(
     (Look { dye: [1, 2, 3] }, [0b000111, 0b111000]),
+    (Look { highlight: 9 }, [0b000111, 0b111000]),
     (Look { opacity: 254 }, [0b000111, 0b111111]),
     (Look { opacity: 0 }, [0b111111]),
   )

@@ -5,7 +5,12 @@
 // Premultiplied red, green, blue and alpha bytes, with their top left corner at x and y.
 pub data Sheet { width: Int, height: Int, rgba: List<u8>, x: Int, y: Int, look: Look = Look {} }
 
-pub data Look { dye: [u8; 3] = [255, 255, 255], opacity: u8 = 255, is_mirrored: Bool = false }
+pub data Look {
+  dye: [u8; 3] = [255, 255, 255],
+  opacity: u8 = 255,
+  is_mirrored: Bool = false,
+  highlight: u8 = 0,
+}
 
 pub fn compose(width: Int, height: Int, background: [u8; 4], sheets: [Sheet]) -> List<u8> {
   var canvas = background.repeat(width * height)
@@ -44,6 +49,12 @@ pub fn reworked(sheet: Sheet) -> List<u8> {
   for i in 0..sheet.width * sheet.height {
     for k in 0..3 {
       rgba[4 * i + k] = multiply(rgba[4 * i + k], sheet.look.dye[k])
+    }
+
+    // A sum above 255 becomes 255, and no colour may exceed its alpha.
+    for k in 0..3 {
+      sum = u8.of(Int(rgba[4 * i + k]) + sheet.look.highlight) else 255
+      rgba[4 * i + k] = if sum > rgba[4 * i + 3] { rgba[4 * i + 3] } else { sum }
     }
 
     for k in 0..4 {
