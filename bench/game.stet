@@ -82,8 +82,9 @@ fn alpha_of(kind: Kind, depth: F64, x: Int, y: Int) -> u8 {
 pub data Worn { garment: Size, x: Int = 0, y: Int = 0, look: Look = Look {} }
 
 // With `looks`, every garment is dyed and mirrored, and the dragged one is faded. With `picker`,
-// nothing moves, and the garment that would be dragged has a new dye in every frame.
-pub type Mode = plain | looks | picker
+// nothing moves, and the garment that would be dragged has a new dye in every frame. With `pulse`,
+// it has a new highlight instead.
+pub type Mode = plain | looks | picker | pulse
 
 pub type Player { pub readonly outfit: List<Worn>, mode: Mode, rng: random.Rng, dragged: Size = 1 }
 
@@ -120,6 +121,7 @@ pub fn Player.play(edit self, frame: Size) {
       }
     }
     :picker => @outfit[@dragged].look.dye = dye_of(frame)
+    :pulse => @outfit[@dragged].look.highlight = u8(1 + frame % 255)
   }
 }
 

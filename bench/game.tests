@@ -39,3 +39,15 @@ test "with the picker, nothing moves, and each frame has a dye that's new" {
     expect dyes.size == frame + 1 and player.outfit.all(worn => worn.x == 0 and worn.y == 0)
   }
 }
+
+test "with the pulse, nothing moves, and each frame changes one garment's highlight" {
+  var player = Player.new(:pulse)
+  for frame in 0..3 * frames_per_drag {
+    before = player.outfit.map(worn => worn.look.highlight)
+    player.play(frame)
+    for depth, worn in player.outfit {
+      expect (worn.look.highlight != before[depth]) == (depth == player.dragged)
+      expect worn.x == 0 and worn.y == 0
+    }
+  }
+}

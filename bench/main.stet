@@ -39,24 +39,29 @@ fn check_every_blend() {
   }
 }
 
-// Dyes and fades every value of each channel by every factor, in opaque blocks and in mixed ones.
+// Dyes, highlights and fades every value of each channel by every factor, in opaque blocks and in
+// mixed ones. The last row has every alpha, with room below it for a highlight.
 fn check_every_tint() {
-  cloth = Image.filled_by(256, 2, (x, y) => {
+  cloth = Image.filled_by(256, 3, (x, y) => {
     if y == 0 {
       Pixel.from_straight(u8(x), u8(255 - x), u8(x) *% 3)
-    } else {
+    } else if y == 1 {
       Pixel.from_straight(255, 255, 255, u8(x))
+    } else {
+      Pixel.from_straight(0, 100, 200, u8(x))
     }
   })
 
   sprite = Sprite.new(cloth)
-  var canvas = Image.new(256, 2)
+  var canvas = Image.new(256, 3)
   for factor in 0..=255 {
     dye = [u8(factor), u8(255 - factor), u8(factor) *% 7]
     for look in [
       Look { dye },
       Look { opacity: u8(factor) },
       Look { dye, opacity: dye[2], is_mirrored: true },
+      Look { highlight: u8(factor) },
+      Look { dye, opacity: dye[2], is_mirrored: true, highlight: u8(factor) *% 11 },
     ] {
       layers = [Layer { sprite, look }]
       paperdoll.compose(edit canvas, layers)
@@ -146,5 +151,10 @@ fn compare(scene: Str, canvas: Image, images: [Image], layers: [Layer]) {
 }
 
 fn plain_look(look: Look) -> plain.Look {
-  plain.Look { dye: look.dye, opacity: look.opacity, is_mirrored: look.is_mirrored }
+  plain.Look {
+    dye: look.dye,
+    opacity: look.opacity,
+    is_mirrored: look.is_mirrored,
+    highlight: look.highlight,
+  }
 }

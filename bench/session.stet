@@ -1,10 +1,10 @@
 // Times a long session of a dressing game. Painting the wardrobe isn't counted.
 //
-//     session FRAMES [looks | picker] [compose] [check]
+//     session FRAMES [looks | picker | pulse] [compose] [check]
 //
 // With `compose`, each frame is drawn whole on an Image, and not on a Stage. With `check`, the
-// digest covers every byte of every frame, and otherwise only a few. game.stet says what `looks`
-// and `picker` do.
+// digest covers every byte of every frame, and otherwise only a few. game.stet says what `looks`,
+// `picker` and `pulse` do.
 
 import paperdoll { Image, Layer, Prop, Sprite, Stage }
 import xxh
