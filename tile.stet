@@ -397,50 +397,64 @@ simd fn copy_opaque(edit pixels: Lines, visit: Visit) {
   proved require visit.piece.is_plain
   claim visit.has_drawn(:opaque, old pixels, pixels)
 
-  visit.draw(:opaque, true, edit pixels)
+  visit.draw(:opaque, :plain, edit pixels)
 }
 
 simd fn blend_mixed(edit pixels: Lines, visit: Visit) {
   proved require visit.piece.is_plain
   claim visit.has_drawn(:mixed, old pixels, pixels)
 
-  visit.draw(:mixed, true, edit pixels)
+  visit.draw(:mixed, :plain, edit pixels)
 }
 
 simd fn opaque_in_look(edit pixels: Lines, visit: Visit) {
   claim visit.has_drawn(:opaque, old pixels, pixels)
 
-  visit.draw(:opaque, false, edit pixels)
+  if visit.piece.look.highlight == 0 {
+    visit.draw(:opaque, :unlit, edit pixels)
+  } else {
+    visit.draw(:opaque, :lit, edit pixels)
+  }
 }
 
 simd fn mixed_in_look(edit pixels: Lines, visit: Visit) {
   claim visit.has_drawn(:mixed, old pixels, pixels)
 
-  visit.draw(:mixed, false, edit pixels)
-}
-
-// Draws the blocks of one kind that can be seen. It's inline, so that `kind` and `is_plain` are
-// constants, and a piece with no look pays nothing for them.
-inline fn Visit.draw(self, kind: Kind, is_plain: Bool, edit pixels: Lines) {
-  proved require not is_plain or @piece.is_plain
-  claim @has_drawn(kind, old pixels, pixels)
-
-  for k in 0..tile_height {
-    @piece.draw_row(kind, is_plain, @row + k, @blocks[k], edit pixels[k])
+  if visit.piece.look.highlight == 0 {
+    visit.draw(:mixed, :unlit, edit pixels)
+  } else {
+    visit.draw(:mixed, :lit, edit pixels)
   }
 }
 
-inline fn Piece.draw_row(
-  self,
-  kind: Kind,
-  is_plain: Bool,
-  row: Size,
-  blocks: u64,
-  edit line: Line,
-) {
-  proved require row < @strip.repeats.size, not is_plain or @is_plain
+// How much of a look is applied: none, all but the highlight, or all of it.
+type Style = plain | unlit | lit
+
+// Whether drawing in this style leaves out nothing that the piece has.
+spec fn Piece.suits(self, style: Style) -> Bool {
+  match style {
+    :plain => @is_plain
+    :unlit => @look.highlight == 0
+    :lit => true
+  }
+}
+
+// Draws the blocks of one kind that can be seen. It's inline, so that `kind` and `style` are
+// constants, and a piece pays nothing for a look or a highlight that it doesn't have.
+inline fn Visit.draw(self, kind: Kind, style: Style, edit pixels: Lines) {
+  proved require @piece.suits(style)
+  claim @has_drawn(kind, old pixels, pixels)
+
+  for k in 0..tile_height {
+    @piece.draw_row(kind, style, @row + k, @blocks[k], edit pixels[k])
+  }
+}
+
+inline fn Piece.draw_row(self, kind: Kind, style: Style, row: Size, blocks: u64, edit line: Line) {
+  proved require row < @strip.repeats.size, @suits(style)
   claim @has_drawn(@y + row, blocks & @starts(kind, @y + row), old line, line)
 
+  (is_plain, is_lit) = (style == :plain, style == :lit)
   spans = @strip.spans(kind)
   (mask, is_mirrored) = (spans.masks[row], not is_plain and @look.is_mirrored)
   visible = blocks & @moved(if is_mirrored { flipped(mask) } else { mask })
@@ -482,12 +496,12 @@ inline fn Piece.draw_row(
       :opaque => {
         colours = @strip.colours[number]
         colours[..].prefetch(3 * prefetch_distance)
-        draw_in_look(Channels.of_colours(colours, is_mirrored), look, true, at, edit line)
+        draw_in_look(Channels.of_colours(colours, is_mirrored), look, is_lit, true, at, edit line)
       }
       :mixed => {
         block = @strip.pixels[number][..]
         block.prefetch(prefetch_distance)
-        draw_in_look(Channels.of_pixels(block, is_mirrored), look, false, at, edit line)
+        draw_in_look(Channels.of_pixels(block, is_mirrored), look, is_lit, false, at, edit line)
       }
     }
 
@@ -549,8 +563,16 @@ inline fn blend_block(block: Block, at: Size, edit line: Line) {
 
 // The look is applied on the way to the line, so nothing is kept for it. The block has been
 // mirrored already.
-inline fn draw_in_look(block: Channels, look: Look, is_opaque: Bool, at: Size, edit line: Line) {
+inline fn draw_in_look(
+  block: Channels,
+  look: Look,
+  is_lit: Bool,
+  is_opaque: Bool,
+  at: Size,
+  edit line: Line,
+) {
   proved require at + block_size <= line_size, block.is_valid()
+  proved require is_lit or look.highlight == 0
   proved require not is_opaque or block.is_opaque()
   claim every x in 0..line_size {
     line[x]
@@ -562,7 +584,7 @@ inline fn draw_in_look(block: Channels, look: Look, is_opaque: Bool, at: Size, e
   }
 
   var front = block.times(Pixel.opaque(look.dye[0], look.dye[1], look.dye[2]))
-  if look.highlight != 0 { front = front.lit(look.highlight) }
+  if is_lit { front = front.lit(look.highlight) }
   if look.opacity != 255 { front = front.times(Pixel.white(look.opacity)) }
   prove every i in 0..block_size { front.at(i) == look.tinted(block.at(i)) } by {
     unfold look.tinted(block.at(i))
