@@ -38,7 +38,7 @@ spec fn shows(bytes: [u8], width: Int, height: Int, props: [Prop], background: P
 }
 
 // The pixel that each prop has at the stage's x and y.
-spec fn props_at(props: [Prop], x: Int, y: Int) -> [Pixel] {
+internal spec fn props_at(props: [Prop], x: Int, y: Int) -> [Pixel] {
   props.map(prop => prop.look.at(prop.sprite, x - prop.x, y - prop.y))
 }
 

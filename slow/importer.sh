@@ -33,7 +33,7 @@ fn last_byte(bytes: [u8], x: Int, y: Int) -> u8 {
   hat = Frozen.of(Sprite.from_rgba(1, 1, bytes))
   var stage = Stage.new(2, 2, Pixel.from_straight(1, 2, 3))
   stage.draw([Prop { sprite: hat, x, y }])
-  look = Look { dye: [1, 2, 3], opacity: 4, is_mirrored: true }
+  look = Look { dye: [1, 2, 3], opacity: 4, is_mirrored: true, highlight: 5 }
   stage.draw([Prop { sprite: hat, x, y, look }])
   stage.rgba()[15]
 }

@@ -1,0 +1,105 @@
+// What a highlight can't do to a frame: make a pixel darker, or change how much is hidden. A stage
+// and `compose` each claim that their pixels are the ones that these lemmas speak of.
+
+import ./look { Look }
+import ./paperdoll { Layer, layers_at }
+import ./pixel { Pixel, blended, stacked }
+import ./sprite { Sprite }
+import ./stage { Prop, props_at }
+
+// No colour of `lit` is darker than `dim`'s, and it hides just as much.
+spec fn is_no_darker(lit: Pixel, dim: Pixel) -> Bool {
+  lit.red() >= dim.red()
+    and lit.green() >= dim.green()
+    and lit.blue() >= dim.blue()
+    and lit.alpha() == dim.alpha()
+}
+
+// The looks are the same, except that `lit` may have more highlight.
+spec fn is_turned_up(lit: Look, dim: Look) -> Bool {
+  lit.highlight >= dim.highlight and Look { ..lit, highlight: dim.highlight } == dim
+}
+
+pub proof fn garment_is_no_darker(sprite: Sprite, lit: Look, dim: Look, x: Int, y: Int) {
+  require is_turned_up(lit, dim)
+  claim is_no_darker(lit.at(sprite, x, y), dim.at(sprite, x, y))
+
+  pixel = sprite.at(if dim.is_mirrored { sprite.width - 1 - x } else { x }, y)
+  dyed = pixel.times(Pixel.opaque(dim.dye[0], dim.dye[1], dim.dye[2]))
+  unfold lit.tinted(pixel)
+  unfold dim.tinted(pixel)
+  scaling_keeps_order(dyed.lit(lit.highlight), dyed.lit(dim.highlight), Pixel.white(dim.opacity))
+}
+
+// Any of a stage's highlights may be turned up, on any background.
+pub proof fn frame_is_no_darker(lit: [Prop], dim: [Prop], background: Pixel, x: Int, y: Int) {
+  require lit.size == dim.size
+  require every i, prop in lit {
+    prop == Prop { ..dim[i], look: prop.look } and is_turned_up(prop.look, dim[i].look)
+  }
+
+  claim is_no_darker(
+    stacked(props_at(lit, x, y), background),
+    stacked(props_at(dim, x, y), background),
+  )
+
+  prove every i, prop in lit { is_no_darker(props_at(lit, x, y)[i], props_at(dim, x, y)[i]) } by {
+    garment_is_no_darker(prop.sprite, prop.look, dim[i].look, x - prop.x, y - prop.y)
+  }
+
+  stack_is_no_darker(props_at(lit, x, y), props_at(dim, x, y), background)
+}
+
+// The same goes for a single picture.
+pub proof fn picture_is_no_darker(lit: [Layer], dim: [Layer], background: Pixel, x: Int, y: Int) {
+  require lit.size == dim.size
+  require every i, layer in lit {
+    identical(layer.sprite, dim[i].sprite)
+      and (layer.x, layer.y) == (dim[i].x, dim[i].y)
+      and is_turned_up(layer.look, dim[i].look)
+  }
+
+  claim is_no_darker(
+    stacked(layers_at(lit, x, y), background),
+    stacked(layers_at(dim, x, y), background),
+  )
+
+  prove every i, layer in lit {
+    is_no_darker(layers_at(lit, x, y)[i], layers_at(dim, x, y)[i])
+  } by {
+    garment_is_no_darker(layer.sprite, layer.look, dim[i].look, x - layer.x, y - layer.y)
+  }
+
+  stack_is_no_darker(layers_at(lit, x, y), layers_at(dim, x, y), background)
+}
+
+proof fn stack_is_no_darker(lit: [Pixel], dim: [Pixel], background: Pixel) {
+  require lit.size == dim.size, every i, front in lit { is_no_darker(front, dim[i]) }
+  decreases lit.size
+  claim is_no_darker(stacked(lit, background), stacked(dim, background))
+
+  if lit.size > 0 {
+    last = lit.size - 1
+    stack_is_no_darker(lit[..last], dim[..last], background)
+    blend_is_no_darker(
+      lit[last],
+      dim[last],
+      stacked(lit[..last], background),
+      stacked(dim[..last], background),
+    )
+  }
+}
+
+proof fn blend_is_no_darker(lit: Pixel, dim: Pixel, lit_back: Pixel, dim_back: Pixel) {
+  require is_no_darker(lit, dim), is_no_darker(lit_back, dim_back)
+  claim is_no_darker(blended(lit, lit_back), blended(dim, dim_back))
+
+  unfold blended(lit, lit_back)
+  unfold blended(dim, dim_back)
+  scaling_keeps_order(lit_back, dim_back, Pixel.white(255 - dim.alpha()))
+}
+
+proof fn scaling_keeps_order(lit: Pixel, dim: Pixel, factor: Pixel) {
+  require is_no_darker(lit, dim)
+  claim is_no_darker(lit.times(factor), dim.times(factor))
+}
