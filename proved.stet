@@ -26,8 +26,6 @@ pub proof fn garment_is_no_darker(sprite: Sprite, lit: Look, dim: Look, x: Int, 
 
   pixel = sprite.at(if dim.is_mirrored { sprite.width - 1 - x } else { x }, y)
   dyed = pixel.times(Pixel.opaque(dim.dye[0], dim.dye[1], dim.dye[2]))
-  unfold lit.tinted(pixel)
-  unfold dim.tinted(pixel)
   scaling_keeps_order(dyed.lit(lit.highlight), dyed.lit(dim.highlight), Pixel.white(dim.opacity))
 }
 
@@ -94,8 +92,6 @@ proof fn blend_is_no_darker(lit: Pixel, dim: Pixel, lit_back: Pixel, dim_back: P
   require is_no_darker(lit, dim), is_no_darker(lit_back, dim_back)
   claim is_no_darker(blended(lit, lit_back), blended(dim, dim_back))
 
-  unfold blended(lit, lit_back)
-  unfold blended(dim, dim_back)
   scaling_keeps_order(lit_back, dim_back, Pixel.white(255 - dim.alpha()))
 }
 
