@@ -1,5 +1,5 @@
 # paperdoll
-A compositor for dressing games, as a Stet package. It stacks clothes, veils and shadows from back to front, as premultiplied-alpha images with eight bits per channel. One multiplication scales two channels, and shifts and adds divide by 255 with exact rounding. Each garment's rows are indexed once into spans, so empty stretches are skipped and opaque ones are copied. What's hidden behind an opaque garment isn't drawn, and a stage redraws only what has changed since its last frame. A garment can be dyed, faded or mirrored wherever it's placed.
+A compositor for dressing games, as a Stet package. It stacks clothes, veils and shadows from back to front, as premultiplied-alpha images with eight bits per channel. One multiplication scales two channels, and shifts and adds divide by 255 with exact rounding. Each garment's rows are indexed once into spans, so empty stretches are skipped and opaque ones are copied. What's hidden behind an opaque garment isn't drawn, and a stage redraws only what has changed since its last frame. A garment can be dyed, highlighted, faded or mirrored wherever it's placed.
 
 ## Using it
 Add this folder to your program with `stet add DIR games/paperdoll`.
@@ -57,12 +57,13 @@ fn main() {
 | Part | Left out | What it does |
 |-|-|-|
 | `dye` | `[255, 255, 255]` | Multiplies each colour by the dye's red, green or blue, divides by 255 and rounds. |
-| `opacity` | `255` | Then does the same to all four channels. At 0 the garment draws nothing. |
+| `highlight` | `0` | Then adds this, from 0 to 255, to each colour. A sum stops at the pixel's alpha, which is 255 where the garment is solid. The alpha is unchanged, so an empty pixel stays empty. |
+| `opacity` | `255` | Then multiplies all four channels by this, divides by 255 and rounds. At 0 the garment draws nothing. |
 | `is_mirrored` | `false` | Flips the whole image from left to right, with its empty margins, in the same rectangle. |
 
-A look is applied as the garment is drawn, and nothing is kept for it, so it can be new in every frame.
+A look is applied as the garment is drawn, and nothing is kept for it, so it can be new in every frame. To light up the garment under the pointer, draw it with `Look { ..look, highlight: 40 }`, and vary the number to make it pulse.
 
-If a game from before looks takes a Prop or a Layer apart with a pattern that lists every field, that pattern now has to end with `..`.
+If a game takes a Prop, a Layer or a Look apart with a pattern, end the pattern with `..`. One that lists every field stops compiling when a field is added, as `look` and `highlight` were.
 
 ## The demo
     stet build demo/main.stet -o tmp/demo && tmp/demo
@@ -82,33 +83,35 @@ That loads 120 garments of 1000 × 1000 pixels, and plays 10,000 frames of thirt
 
 Those garments have a grain. In plain colours they take 34 MB. A stage gains nothing when every layer moves, and the worst scene, of thirty veils as large as the canvas, takes about 4 ms a frame on four cores (bench/main.stet). Even a tiny frame takes 0.2 µs.
 
-Add `looks` after the number to have every garment dyed and mirrored, and the dragged one faded. Add `picker` to have nothing move, and one garment get a new dye in every frame. These were timed in turns, on a busier machine than the table above:
+Add `looks` after the number to have every garment dyed and mirrored, and the dragged one faded. Add `picker` to have nothing move, and one garment get a new dye in every frame, or `pulse` to have it get a new highlight. These were timed in turns, on a busier machine than the table above:
 
 | The frames, on a stage | One core | Four cores | Peak memory |
 |-|-:|-:|-:|
-| Plain | 2.1 s | 0.6 s | 84 MB |
-| `looks` | 4.8 s | 1.2 s | 84 MB |
-| `picker` | 1.7 s | 0.5 s | 84 MB |
+| Plain | 2.0 s | 0.6 s | 84 MB |
+| `looks` | 4.4 s | 1.3 s | 84 MB |
+| `picker` | 1.5 s | 0.5 s | 84 MB |
+| `pulse` | 1.6 s | 0.6 s | 84 MB |
 
-So looks take 2 to 2.3 times as long as the plain session. Without AVX-512 it's 2.3 to 2.8 times. The picker's memory is the same after 100,000 dyes.
+So looks take 2 to 2.3 times as long as the plain session. Without AVX-512 it's 2.3 to 2.8 times. A new highlight costs about a tenth more than a new dye. Memory is the same after 100,000 frames of either.
 
 Each row has a fixed cost, so a million pixels are slower in a very narrow shape. Thirty veils of 16 × 62,500 take 33 ms a frame, and thirty of 1 × 1,000,000 take 0.4 s a frame and 3 GB.
 
 ## What's proved
 These hold for any sizes, pixels, positions and looks.
 
-- **Every pixel of a frame is the plain blend:** the background, and then each layer's own pixel at that point, mirrored, dyed and faded as its look says, one at a time from back to front. That's so of `compose`, whatever the canvas held, and of a stage, whatever it showed before. So a stage redraws all that has changed, with nothing left of an old look, and nothing that's off the canvas wraps round onto it.
+- **Every pixel of a frame is the plain blend:** the background, and then each layer's own pixel at that point, mirrored, dyed, highlighted and faded as its look says, one at a time from back to front. That's so of `compose`, whatever the canvas held, and of a stage, whatever it showed before. So a stage redraws all that has changed, with nothing left of an old look, and nothing that's off the canvas wraps round onto it.
 - Blending two pixels gives, in each channel, exactly what true rounded division would. Nothing carries into the next channel, and the result is never more transparent than the back pixel. `from_straight` rounds exactly too.
-- A look gives each colour two true rounded divisions, the dye's and then the opacity's, and the alpha just the second. It never makes a colour exceed its alpha, and the default look changes nothing.
+- A look gives each colour two true rounded divisions, the dye's and then the opacity's, and the alpha just the second. Between them, each colour gains the highlight, up to the alpha. No look makes a colour exceed its alpha, and the default look changes nothing.
+- Turning highlights on or up makes no colour of a frame darker, and changes no alpha, of the frame or of a garment. So each garment hides just as much as it did.
 - A sprite has exactly the pixels of the image or the bytes that it was made from, however its spans, repeated blocks and three-byte pixels keep them. It's transparent all round.
 - No Pixel has a colour above its alpha, and nor do the bytes that a stage lends.
 - `Sprite.from_rgba` and `Image.from_rgba` accept exactly the bytes that have the right length and are validly premultiplied. Otherwise they report the wrong size, or else the first bad pixel. Valid bytes never take the slow path that looks for it. `to_rgba` gives an image's bytes back.
 - `Image.new` is transparent, and a new stage shows just its background. `Image.get` gives the pixel at x and y, and none just when that's outside the image.
 - Nothing in the package panics, apart from the caller's mistakes that are listed below. A game that uses it can say `must not panic`.
 
-The claims are at the top of each function. They speak of `stacked` (pixel.stet), which is the plain blend, of `Look.at` (look.stet), which is a pixel of a garment's reworked copy, and of `Sprite.at`, which reads one pixel back out of the spans. The lemmas are in proofs/.
+The claims are at the top of each function. They speak of `stacked` (pixel.stet), which is the plain blend, of `Look.at` (look.stet), which is a pixel of a garment's reworked copy, and of `Sprite.at`, which reads one pixel back out of the spans. Those that compare a frame with a more highlighted one are in proved.stet, and the lemmas are in proofs/.
 
-A game proves again whichever claims it relies on, which takes a minute or so the first time. slow/importer.sh does that for a game that calls every function. The gate doesn't run it, so run it from this folder after changing a claim.
+A game proves again whichever claims it relies on, which takes a minute or two the first time. slow/importer.sh does that for a game that calls every function. The gate doesn't run it, so run it from this folder after changing a claim.
 
 ## Where the proofs stop
 - They're about the source. They trust the compiler, with its vector code, and the standard library, and that work shared among the cores has a plain loop's result.
@@ -119,9 +122,9 @@ A game proves again whichever claims it relies on, which takes a minute or so th
 ## What's only tested
 That the shortcuts are taken is only tested: that empty, opaque and repeated blocks are kept as such, that what's hidden isn't drawn, and that a stage leaves alone what can't be seen to change. Without them the frames would still be right, but slow. What a look costs in time and memory is only measured, by hand.
 
-The compiled code's frames are compared with test/plain.stet, which makes a mirrored, dyed and faded copy of each garment, blends one channel at a time, and shares no code with the package. That's done on random scenes with layers over every edge, and on random sessions of moves, swaps and changes of order or look, up to three columns of tiles wide and three bands high. test/optimized.sh runs the same tests on optimized code.
+The compiled code's frames are compared with test/plain.stet, which makes a mirrored, dyed, highlighted and faded copy of each garment, blends one channel at a time, and shares no code with the package. That's done on random scenes with layers over every edge, and on random sessions of moves, swaps and changes of order or look, up to three columns of tiles wide and three bands high. test/optimized.sh runs the same tests on optimized code.
 
-test/full_size.sh compares the optimized build, with and without AVX-512: for every colour, alpha and backdrop value, for every channel value under every dye value and opacity, and for a few frames each of the doll, the thirty veils and the three sessions. It checks that a stage and `compose` agree on every byte of the session's first 2,000 frames, with and without looks. It also fails if 300 frames of the doll or the veils take over 30 s.
+test/full_size.sh compares the optimized build, with and without AVX-512: for every colour, alpha and backdrop value, for every channel value under every dye value, highlight and opacity, and for a few frames each of the doll, the thirty veils and the four sessions. It checks that a stage and `compose` agree on every byte of the session's first 2,000 frames, with and without looks. It also fails if 300 frames of the doll or the veils take over 30 s.
 
 ## What's checked at run time
 These mistakes of a caller's panic:
