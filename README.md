@@ -99,14 +99,14 @@ Each row has a fixed cost, so a million pixels are slower in a very narrow shape
 ## What's proved
 These hold for any sizes, pixels, positions and looks.
 
-- **Every pixel of a frame is the plain blend:** the background, and then each layer's own pixel at that point, mirrored, dyed, highlighted and faded as its look says, one at a time from back to front. That's so of `compose`, whatever the canvas held, and of a stage, whatever it showed before. So a stage redraws all that has changed, with nothing left of an old look, and nothing that's off the canvas wraps round onto it.
+- **Every pixel of a frame is the plain blend:** the background, and then each garment's pixel in its look, one at a time from back to front. This holds for `compose` and for a stage. So nothing of an earlier frame or an old look is left, and nothing that's off the canvas wraps round onto it.
 - Blending two pixels gives, in each channel, exactly what true rounded division would. Nothing carries into the next channel, and the result is never more transparent than the back pixel. `from_straight` rounds exactly too.
-- A look gives each colour two true rounded divisions, the dye's and then the opacity's, and the alpha just the second. Between them, each colour gains the highlight, up to the alpha. No look makes a colour exceed its alpha, and the default look changes nothing.
+- A look does just what the table under "Looks" says, in that order. The dye and the opacity are each rounded exactly. The default look changes nothing.
 - Turning highlights on or up makes no colour of a frame darker, and changes no alpha, of the frame or of a garment. So each garment hides just as much as it did.
-- A sprite has exactly the pixels of the image or the bytes that it was made from, however its spans, repeated blocks and three-byte pixels keep them. It's transparent all round.
-- No Pixel has a colour above its alpha, and nor do the bytes that a stage lends.
-- `Sprite.from_rgba` and `Image.from_rgba` accept exactly the bytes that have the right length and are validly premultiplied. Otherwise they report the wrong size, or else the first bad pixel. Valid bytes never take the slow path that looks for it. `to_rgba` gives an image's bytes back.
-- `Image.new` is transparent, and a new stage shows just its background. `Image.get` gives the pixel at x and y, and none just when that's outside the image.
+- A sprite has exactly the pixels of the image or the bytes that it was made from, and draws nothing outside its rectangle.
+- No colour is above its alpha, in any Pixel or in a stage's bytes, whatever the looks.
+- `Sprite.from_rgba` and `Image.from_rgba` accept exactly the bytes that have the right length and no colour above its alpha. Otherwise they report the wrong size, or else the first bad pixel. `to_rgba` gives an image's bytes back unchanged.
+- `Image.new` makes a transparent image, and a new stage shows just its background. `Image.get` gives the pixel at x and y, or none if that's outside the image.
 - Nothing in the package panics, apart from the caller's mistakes that are listed below. A game that uses it can say `must not panic`.
 
 The claims are at the top of each function. They speak of `stacked` (pixel.stet), which is the plain blend, of `Look.at` (look.stet), which is a pixel of a garment's reworked copy, and of `Sprite.at`, which reads one pixel back out of the spans. Those that compare a frame with a more highlighted one are in proved.stet, and the lemmas are in proofs/.
@@ -116,6 +116,7 @@ A game proves again whichever claims it relies on, which takes a minute or two t
 ## Where the proofs stop
 - They're about the source. They trust the compiler, with its vector code, and the standard library, and that work shared among the cores has a plain loop's result.
 - They say nothing of time or memory: a claim is about a call that returns.
+- They can't tell whether you premultiplied your bytes. A PNG's are accepted if no colour happens to be above its alpha, and its see-through pixels are then drawn too light. Use `Pixel.from_straight` for them.
 - That `Image.filled_by` puts each pixel at the x and y that it asked for is proved only for the functions that this repository passes to it. A game that relies on it proves it for its own.
 - Nothing is proved of what the demo paints or saves, or of the text of a `BadImage`.
 
