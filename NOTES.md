@@ -1,7 +1,7 @@
 # Notes
 
 ## Open questions
-- Should a highlight stop at the pixel's alpha? The ticket says that a sum above 255 becomes 255, but on a pixel that isn't opaque that can put a colour above its alpha, against rule 2 and SPEC.md. So the sum stops at the alpha, which is that pixel's white: (100, 50, 0, 128) with highlight 40 gives (128, 90, 40, 128), and not (140, 90, 40, 128). An empty pixel stays empty. Every other sum is as the ticket says.
+None.
 
 ## What must always hold
 1. Every pixel of my frame is what I'd get by first making a mirrored, dyed, highlighted and faded copy of each garment, and then blending those copies back to front. All of that is done one channel at a time, with true rounded division.
