@@ -1,11 +1,24 @@
-// What a highlight can't do to a frame: make a pixel darker, or change how much is hidden. A stage
-// and `compose` each claim that their pixels are the ones that these lemmas speak of.
+// Rules about several calls: what loading can't do to a game, and what a highlight can't do to a
+// frame.
 
+import ./image { Image }
 import ./look { Look }
 import ./paperdoll { Layer, layers_at }
 import ./pixel { Pixel, blended, stacked }
 import ./sprite { Sprite }
 import ./stage { Prop, props_at }
+
+// Loads whatever a file says, as a game would. A loader's own `never panics` only covers what its
+// parameters' types let in.
+pub fn load_anything(width: Int, height: Int, bytes: [u8]) {
+  claim never panics
+
+  _ = Image.from_rgba(width, height, bytes) catch _ {}
+  _ = Sprite.from_rgba(width, height, bytes) catch _ {}
+}
+
+// A highlight can't make a pixel darker, or change how much is hidden. A stage and `compose` each
+// claim that their pixels are the ones that these lemmas speak of.
 
 // No colour of `lit` is darker than `dim`'s, and it hides just as much.
 spec fn is_no_darker(lit: Pixel, dim: Pixel) -> Bool {
