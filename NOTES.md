@@ -13,6 +13,7 @@ None.
 7. No look is refused, and none alters its garment. A garment with no look is drawn as it is, and as fast as if there were no looks. A frame with no highlight is as fast as if there were no highlights.
 8. On a stage, changing one garment's look costs about what dragging it does, and a new highlight about what a new dye does. Memory doesn't grow with the number of looks that I've used.
 9. A highlight never makes a pixel of my frame darker, and never changes how much a garment hides.
+10. No bytes, width or height that I load can crash my game. I get a valid image or a refusal.
 
 ## Other rules
 - A layer's x and y are its top left corner, in whole pixels from the canvas's top left. x runs right, and y runs down.

@@ -23,7 +23,7 @@ fn main() {
 
 | Call | What it does |
 |-|-|
-| `Sprite.from_rgba(width, height, bytes)` | Indexes a garment's premultiplied bytes. It fails with `:wrong_size`, or `:not_premultiplied(x, y)` for the first colour above its alpha. |
+| `Sprite.from_rgba(width, height, bytes)` | Indexes a garment's premultiplied bytes. It fails with `:wrong_size` if there aren't four for each pixel, or if the width or the height is negative or above 2^56. Otherwise it fails with `:not_premultiplied(x, y)` for the first colour above its alpha. |
 | `Stage.new(width, height, background)` | Makes a frame that remembers its props. The background is transparent if you leave it out. |
 | `stage.draw(props)` | Shows these props in place of the last ones. Any of them may have moved, changed its look or its place in the order, come or gone. |
 | `stage.rgba()` | Lends the frame's premultiplied bytes, without copying them. |
@@ -105,9 +105,10 @@ These hold for any sizes, pixels, positions and looks.
 - Turning highlights on or up makes no colour of a frame darker, and changes no alpha, of the frame or of a garment. So each garment hides just as much as it did.
 - A sprite has exactly the pixels of the image or the bytes that it was made from, and draws nothing outside its rectangle.
 - No colour is above its alpha, in any Pixel or in a stage's bytes, whatever the looks.
-- `Sprite.from_rgba` and `Image.from_rgba` accept exactly the bytes that have the right length and no colour above its alpha. Otherwise they report the wrong size, or else the first bad pixel. `to_rgba` gives an image's bytes back unchanged.
+- `Sprite.from_rgba` and `Image.from_rgba` accept exactly the bytes that have a width and a height from 0 to 2^56, the right length, and no colour above its alpha. Otherwise they report the wrong size, or else the first bad pixel. `to_rgba` gives an image's bytes back unchanged.
 - `Image.new` makes a transparent image, and a new stage shows just its background. `Image.get` gives the pixel at x and y, or none if that's outside the image.
-- Nothing in the package panics, apart from the caller's mistakes that are listed below. A game that uses it can say `must not panic`.
+- No width, height or bytes make loading panic.
+- Nothing else in the package panics, apart from the caller's mistakes that are listed below. A game that uses it can say `must not panic`.
 
 The claims are at the top of each function. They speak of `stacked` (pixel.stet), which is the plain blend, of `Look.at` (look.stet), which is a pixel of a garment's reworked copy, and of `Sprite.at`, which reads one pixel back out of the spans. Those that compare a frame with a more highlighted one are in proved.stet, and the lemmas are in proofs/.
 
@@ -129,6 +130,6 @@ test/full_size.sh compares the optimized build, with and without AVX-512: for ev
 
 ## What's checked at run time
 These mistakes of a caller's panic:
-- Passing a width or a height that's negative or above 2^56. Check one that comes from a file with `Size.of`.
+- Passing `Stage.new`, `Image.new` or `Image.filled_by` a width or a height that's negative or above 2^56.
 - Asking for an image of more than 2^48 pixels, or a stage of more than 2^46. Far smaller ones run out of memory.
 - Changing the length of `image.pixels`.

@@ -44,10 +44,11 @@ pub fn Image.filled_by(width: Size, height: Size, pixel_at: fn(Int, Int) -> Pixe
   Image { width, height, pixels }
 }
 
-// Reads premultiplied red, green, blue and alpha bytes, with no padding between the rows.
-pub fn Image.from_rgba(width: Size, height: Size, bytes: [u8]) -> Image fails BadImage {
+// Reads premultiplied red, green, blue and alpha bytes, with no padding between the rows. The
+// width and the height may be anything that a file says.
+pub fn Image.from_rgba(width: Int, height: Int, bytes: [u8]) -> Image fails BadImage {
   claim never panics
-  claim succeeds == (bytes.size == 4 * width * height and is_premultiplied(bytes))
+  claim succeeds == (has_size(bytes, width, height) and is_premultiplied(bytes))
   claim if fails problem { is_first_fault(problem, width, height, bytes) }
   claim if succeeds { result.width == width and result.height == height }
   claim if succeeds { are_bytes_of(bytes, result.pixels) }
@@ -77,8 +78,11 @@ pub fn Image.from_rgba(width: Size, height: Size, bytes: [u8]) -> Image fails Ba
   Image { width, height, pixels }
 }
 
-internal fn is_right_size(width: Size, height: Size, bytes: [u8]) -> Bool {
-  bytes.size % 4 == 0 and width.checked_mul(height) == bytes.size / 4
+internal fn is_right_size(width: Int, height: Int, bytes: [u8]) -> Bool {
+  Size.of(width) is not none
+    and Size.of(height) is not none
+    and bytes.size % 4 == 0
+    and width.checked_mul(height) == bytes.size / 4
 }
 
 // Returns whether every pixel was valid. It doesn't stop at a bad one, so that it's a vector loop.
@@ -164,12 +168,17 @@ spec fn is_first_invalid(bytes: [u8], at: Int) -> Bool {
   at < bytes.size / 4 and not is_valid_at(bytes, at) and every i in 0..at { is_valid_at(bytes, i) }
 }
 
+// An image can have this width and height, and there are four bytes for each of its pixels.
+internal spec fn has_size(bytes: [u8], width: Int, height: Int) -> Bool {
+  0 <= width <= 1 << 56 and 0 <= height <= 1 << 56 and bytes.size == 4 * width * height
+}
+
 // The problem is the size if that's wrong, and otherwise the first pixel that isn't valid.
 internal spec fn is_first_fault(problem: BadImage, width: Int, height: Int, bytes: [u8]) -> Bool {
   match problem {
-    :wrong_size => bytes.size != 4 * width * height
+    :wrong_size => not has_size(bytes, width, height)
     :not_premultiplied(x, y) =>
-      bytes.size == 4 * width * height and x < width and is_first_invalid(bytes, y * width + x)
+      has_size(bytes, width, height) and x < width and is_first_invalid(bytes, y * width + x)
   }
 }
 

@@ -9,7 +9,7 @@ part proofs/sprite
 import masks { bitmask_x16 }
 import parallel
 import ./image {
-  BadImage, Image, has_pixel, is_first_fault, is_premultiplied, is_right_size, pixel_of,
+  BadImage, Image, has_pixel, has_size, is_first_fault, is_premultiplied, is_right_size, pixel_of,
   read_pixels,
 }
 import ./pixel { Pixel }
@@ -202,9 +202,9 @@ pub fn Sprite.new(image: Image) -> Sprite {
 }
 
 // Indexes the bytes that Image.from_rgba reads, and refuses the same ones, without making an Image.
-pub fn Sprite.from_rgba(width: Size, height: Size, bytes: [u8]) -> Sprite fails BadImage {
+pub fn Sprite.from_rgba(width: Int, height: Int, bytes: [u8]) -> Sprite fails BadImage {
   claim never panics
-  claim succeeds == (bytes.size == 4 * width * height and is_premultiplied(bytes))
+  claim succeeds == (has_size(bytes, width, height) and is_premultiplied(bytes))
   claim if fails problem { is_first_fault(problem, width, height, bytes) }
   claim if succeeds { result.width == width and result.height == height }
   claim if succeeds {

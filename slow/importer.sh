@@ -27,10 +27,10 @@ fn veiled(veil: Pixel, face: Pixel) -> Pixel {
   veil.over(face)
 }
 
-fn last_byte(bytes: [u8], x: Int, y: Int) -> u8 {
+fn last_byte(width: Int, height: Int, bytes: [u8], x: Int, y: Int) -> u8 {
   claim terminates
 
-  hat = Frozen.of(Sprite.from_rgba(1, 1, bytes))
+  hat = Frozen.of(Sprite.from_rgba(width, height, bytes))
   var stage = Stage.new(2, 2, Pixel.from_straight(1, 2, 3))
   stage.draw([Prop { sprite: hat, x, y }])
   look = Look { dye: [1, 2, 3], opacity: 4, is_mirrored: true, highlight: 5 }
@@ -68,7 +68,7 @@ fn fade() -> Image {
 fn main() {
   ink = Pixel.of(1, 1, 1, 1) else return
   bytes = veiled(ink, ink).rgba()
-  _ = (last_byte(bytes, 0, 0), picture(bytes, ink), stripe(ink), fade())
+  _ = (last_byte(1, 1, bytes, 0, 0), picture(bytes, ink), stripe(ink), fade())
 }
 GAME
 
