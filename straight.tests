@@ -1,10 +1,12 @@
 // Straight bytes, as a PNG or a web canvas has them, on their way in and out.
 
+import random
 import ./image { Image }
-import ./paperdoll { Layer, compose }
 import ./pixel { Pixel }
+import ./scenes { random_size }
 import ./sprite { Sprite }
 import ./stage { Prop, Stage }
+import ./test/plain
 
 // These are the only loaders that there are.
 fn image_of_png(width: Int, height: Int, bytes: [u8]) -> Image {
@@ -35,4 +37,32 @@ test "straight bytes are premultiplied only if I say that they're straight" {
 
   expect Image.from_rgba(4, 1, bytes) fails :not_premultiplied(1, 0)
   expect Sprite.from_rgba(4, 1, bytes) fails :not_premultiplied(1, 0)
+}
+
+fn check_loading(width: Size, height: Size, bytes: [u8]) {
+  expected = plain.premultiplied(bytes)
+  expect image_of_png(width, height, bytes).to_rgba() == expected
+  expect stage_of(sprite_of_png(width, height, bytes)).rgba() == expected
+}
+
+test "every straight colour at every alpha loads as the plain version's" {
+  pixels = List.filled_by(256 * 256, i => [u8.wrap(i), ~u8.wrap(i), u8.wrap(3 * i), u8(i / 256)])
+  check_loading(256, 256, pixels.flat_map(pixel => pixel.list()))
+}
+
+// Dark ones could pass for premultiplied, so a loader that guessed would get them wrong.
+test "any straight bytes load as the plain version's" (seed: Int, is_dark: Bool) {
+  var rng = random.new(seed)
+  (width, height) = random_size(edit rng)
+  check_loading(width, height, List.filled_by(4 * width * height, i => {
+    u8(
+      if not is_dark {
+        rng.below(256)
+      } else if i % 4 == 3 {
+        rng.between(99, 255)
+      } else {
+        rng.below(100)
+      }
+    )
+  }))
 }

@@ -65,6 +65,16 @@ pub fn reworked(sheet: Sheet) -> List<u8> {
   rgba
 }
 
+// Multiplies each colour of straight bytes by its alpha.
+pub fn premultiplied(straight: [u8]) -> List<u8> {
+  straight.chunks(4).list().flat_map(pixel => [
+    multiply(pixel[0], pixel[3]),
+    multiply(pixel[1], pixel[3]),
+    multiply(pixel[2], pixel[3]),
+    pixel[3],
+  ])
+}
+
 pub fn blend(front: u8, front_alpha: u8, back: u8) -> u8 {
   front + multiply(back, 255 - front_alpha)
 }
