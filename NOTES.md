@@ -6,7 +6,7 @@ None.
 ## What must always hold
 1. Every pixel of my frame is what I'd get by first making a mirrored, dyed, highlighted and faded copy of each garment, and then blending those copies back to front. All of that is done one channel at a time, with true rounded division.
 2. No colour ever exceeds its alpha, or spills into the next channel, whatever the look.
-3. An image that isn't validly premultiplied is refused, and a valid one is taken unchanged.
+3. An image that I load as premultiplied is refused if it isn't validly so, and a valid one is taken unchanged.
 4. I can drag a layer anywhere. The part that's off the canvas is cut away, and never wraps round or crashes the game.
 5. Nothing of the last frame shows in the next one, not even a garment's old look. When I take a highlight off, the next frame is exactly as if it had never been on.
 6. A few hundred frames of thirty layers on a million pixels take seconds, unless the canvas is only a few pixels wide.
@@ -23,6 +23,6 @@ None.
 - Mirroring flips the whole image, with its empty margins, before it's clipped. x and y are still the top left corner of the same rectangle.
 - The measured session, with every garment dyed and mirrored and the dragged one faded, takes at most three times as long as the plain one.
 - A canvas, a stage or a garment may have no width or no height. Nothing is drawn, and it isn't an error.
-- A colour with an alpha of 0, which some programs use for a glow, is refused like any other colour above its alpha.
-- Bytes with straight alpha can only be refused if some colour exceeds its alpha. Otherwise they're taken as premultiplied.
+- In premultiplied bytes, a colour with an alpha of 0, which some programs use for a glow, is refused like any other colour above its alpha. In straight bytes it's an empty pixel.
+- Bytes are straight or premultiplied as the caller says, and it's never guessed.
 - A stage's size and background are fixed when it's made. It keeps its last frame's garments in memory until the next frame is drawn.

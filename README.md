@@ -8,9 +8,9 @@ Add this folder to your program with `stet add DIR games/paperdoll`.
 import games/paperdoll { Pixel, Prop, Sprite, Stage }
 
 fn main() {
-  // Index each garment once. These are premultiplied red, green, blue and alpha bytes.
-  dress = Frozen.of(Sprite.from_rgba(2, 1, [0, 0, 255, 255, 0, 0, 255, 255]))
-  veil = Frozen.of(Sprite.from_rgba(2, 1, [128, 128, 128, 128, 128, 128, 128, 128]))
+  // Index each garment once. These are straight red, green, blue and alpha bytes, as in a PNG.
+  dress = Frozen.of(Sprite.from_straight_rgba(2, 1, [0, 0, 255, 255, 0, 0, 255, 255]))
+  veil = Frozen.of(Sprite.from_straight_rgba(2, 1, [255, 255, 255, 128, 255, 255, 255, 128]))
 
   // Keep one stage for the whole game.
   var stage = Stage.new(2, 1, background: Pixel.from_straight(255, 255, 255))
@@ -24,15 +24,16 @@ fn main() {
 | Call | What it does |
 |-|-|
 | `Sprite.from_rgba(width, height, bytes)` | Indexes a garment's premultiplied bytes. It fails with `:wrong_size` if there aren't four for each pixel, or if the width or the height is negative or above 2^56. Otherwise it fails with `:not_premultiplied(x, y)` for the first colour above its alpha. |
+| `Sprite.from_straight_rgba(width, height, bytes)` | Indexes a garment's straight bytes, such as a PNG's. Each colour is multiplied by its alpha, divided by 255 and rounded. It can only fail with `:wrong_size`. |
 | `Stage.new(width, height, background)` | Makes a frame that remembers its props. The background is transparent if you leave it out. |
 | `stage.draw(props)` | Shows these props in place of the last ones. Any of them may have moved, changed its look or its place in the order, come or gone. |
 | `stage.rgba()` | Lends the frame's premultiplied bytes, without copying them. |
-| `Image.from_rgba(width, height, bytes)` | Reads the same bytes into an image, and fails in the same ways. |
+| `Image.from_rgba(width, height, bytes)`, `Image.from_straight_rgba(width, height, bytes)` | Read the same bytes into an image, and fail in the same ways. |
 | `Image.new(width, height)` | Makes a transparent image, such as a canvas. |
 | `Image.filled_by(width, height, (x, y) => pixel)` | Makes an image a pixel at a time. |
 | `image.to_rgba()`, `image.get(x, y)`, `image.pixels` | Give the premultiplied bytes, one pixel, or all of them by rows. |
 | `Pixel.of(red, green, blue, alpha)` | Takes premultiplied channels, and returns none if they aren't valid. |
-| `Pixel.from_straight(red, green, blue, alpha)` | Premultiplies a colour. Use it for a PNG's pixels, which aren't premultiplied. |
+| `Pixel.from_straight(red, green, blue, alpha)` | Premultiplies one straight colour. |
 | `front.over(back)` | Blends two pixels: each channel is `front + round(back * (255 - front's alpha) / 255)`. |
 | `Sprite.new(image)` | Indexes an image. The image isn't needed afterward. |
 | `compose(edit canvas, layers, background)` | Redraws the whole of an Image, from a list of `Layer { sprite, x, y, look }`. It gives the same pixels as a stage, but starts afresh each time. |
@@ -106,6 +107,7 @@ These hold for any sizes, pixels, positions and looks.
 - A sprite has exactly the pixels of the image or the bytes that it was made from, and draws nothing outside its rectangle.
 - No colour is above its alpha, in any Pixel or in a stage's bytes, whatever the looks.
 - `Sprite.from_rgba` and `Image.from_rgba` accept exactly the bytes that have a width and a height from 0 to 2^56, the right length, and no colour above its alpha. Otherwise they report the wrong size, or else the first bad pixel. `to_rgba` gives an image's bytes back unchanged.
+- The two `from_straight_rgba` calls refuse only a wrong size, and give each pixel as `from_straight` does.
 - `Image.new` makes a transparent image, and a new stage shows just its background. `Image.get` gives the pixel at x and y, or none if that's outside the image.
 - No width, height or bytes make loading panic.
 - Nothing else in the package panics, apart from the caller's mistakes that are listed below. A game that uses it can say `must not panic`.
@@ -117,7 +119,7 @@ A game proves again whichever claims it relies on, which takes a minute or two t
 ## Where the proofs stop
 - They're about the source. They trust the compiler, with its vector code, and the standard library, and that work shared among the cores has a plain loop's result.
 - They say nothing of time or memory: a claim is about a call that returns.
-- They can't tell whether you premultiplied your bytes. A PNG's are accepted if no colour happens to be above its alpha, and its see-through pixels are then drawn too light. Use `Pixel.from_straight` for them.
+- They can't tell whether you premultiplied your bytes. `from_rgba` accepts a PNG's if no colour happens to be above its alpha, and its see-through pixels are then drawn too light. Use `from_straight_rgba` for them.
 - That `Image.filled_by` puts each pixel at the x and y that it asked for is proved only for the functions that this repository passes to it. A game that relies on it proves it for its own.
 - Nothing is proved of what the demo paints or saves, or of the text of a `BadImage`.
 

@@ -119,6 +119,36 @@ fn read_slowly(width: Size, bytes: [u8], edit pixels: [Pixel]) fails BadImage {
   }
 }
 
+// Reads bytes with straight alpha, as a PNG has them, and multiplies each colour by its alpha.
+pub fn Image.from_straight_rgba(width: Int, height: Int, bytes: [u8]) -> Image fails BadImage {
+  claim never panics
+  claim succeeds == has_size(bytes, width, height)
+  claim if fails problem { problem == :wrong_size }
+  claim if succeeds { result.width == width and result.height == height }
+  claim if succeeds {
+    every i, pixel in result.pixels { pixel == straight_pixel_of(bytes, i) }
+  }
+
+  if not is_right_size(width, height, bytes) { fail :wrong_size }
+
+  var pixels = List.filled(bytes.size / 4, Pixel.transparent())
+  pixels.parallel_chunks(chunk_size, (start, edit chunk) => {
+    read_straight_pixels(bytes, start, edit chunk)
+  })
+
+  Image { width, height, pixels }
+}
+
+simd fn read_straight_pixels(bytes: [u8], start: Size, edit pixels: [Pixel]) {
+  require 4 * (start + pixels.size) <= bytes.size
+  claim every i, pixel in pixels { pixel == straight_pixel_of(bytes, start + i) }
+
+  for i in 0..pixels.size {
+    at = 4 * (start + i)
+    pixels[i] = Pixel.from_straight(bytes[at], bytes[at + 1], bytes[at + 2], bytes[at + 3])
+  }
+}
+
 // Returns the bytes that from_rgba reads. They're still premultiplied.
 pub fn Image.to_rgba(self) -> List<u8> {
   claim are_bytes_of(result, @pixels)
@@ -150,6 +180,14 @@ pub fn Image.get(self, x: Int, y: Int) -> Pixel? {
 internal spec fn pixel_of(bytes: [u8], i: Int) -> Pixel {
   if not (0 <= i < bytes.size / 4) { return Pixel.transparent() }
   Pixel.of_word(bytes.load_le32(4 * i)) else Pixel.transparent()
+}
+
+// What straight bytes' pixel number i is once it's premultiplied.
+internal spec fn straight_pixel_of(bytes: [u8], i: Int) -> Pixel {
+  opaque
+
+  if not (0 <= i < bytes.size / 4) { return Pixel.transparent() }
+  Pixel.from_straight(bytes[4 * i], bytes[4 * i + 1], bytes[4 * i + 2], bytes[4 * i + 3])
 }
 
 // No colour of the bytes' pixel number i is above its alpha.

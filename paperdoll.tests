@@ -132,6 +132,8 @@ test "a damaged size is refused, as a garment and as an image" {
   bytes = List.filled(count, u8(0))
   expect Sprite.from_rgba(width, height, bytes) fails :wrong_size
   expect Image.from_rgba(width, height, bytes) fails :wrong_size
+  expect Sprite.from_straight_rgba(width, height, bytes) fails :wrong_size
+  expect Image.from_straight_rgba(width, height, bytes) fails :wrong_size
 }
 
 test "a size with no pixels is accepted, up to the largest" {
@@ -139,4 +141,6 @@ test "a size with no pixels is accepted, up to the largest" {
   (sprite, image) = (Sprite.from_rgba(width, height, []), Image.from_rgba(width, height, []))
   expect (sprite.width, sprite.height) == (width, height)
   expect (image.width, image.height) == (width, height)
+  expect Sprite.from_straight_rgba(width, height, []) == sprite
+  expect Image.from_straight_rgba(width, height, []) == image
 }

@@ -15,6 +15,8 @@ pub fn load_anything(width: Int, height: Int, bytes: [u8]) {
 
   _ = Image.from_rgba(width, height, bytes) catch _ {}
   _ = Sprite.from_rgba(width, height, bytes) catch _ {}
+  _ = Image.from_straight_rgba(width, height, bytes) catch _ {}
+  _ = Sprite.from_straight_rgba(width, height, bytes) catch _ {}
 }
 
 // A highlight can't make a pixel darker, or change how much is hidden. A stage and `compose` each

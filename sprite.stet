@@ -10,7 +10,7 @@ import masks { bitmask_x16 }
 import parallel
 import ./image {
   BadImage, Image, has_pixel, has_size, is_first_fault, is_premultiplied, is_right_size, pixel_of,
-  read_pixels,
+  read_pixels, straight_pixel_of,
 }
 import ./pixel { Pixel }
 import ./proofs/ones { count_grows, count_next, lowest_bit, ones_below }
@@ -221,6 +221,21 @@ pub fn Sprite.from_rgba(width: Int, height: Int, bytes: [u8]) -> Sprite fails Ba
   // A later strip may have an earlier fault, so Image is left to say where the first one is.
   (sprite, is_valid) = index(:bytes(bytes), width, height)
   if is_valid { sprite } else { Sprite.new(Image.from_rgba(width, height, bytes)) }
+}
+
+// Indexes bytes with straight alpha, as a PNG has them.
+pub fn Sprite.from_straight_rgba(width: Int, height: Int, bytes: [u8]) -> Sprite fails BadImage {
+  claim never panics
+  claim succeeds == has_size(bytes, width, height)
+  claim if fails problem { problem == :wrong_size }
+  claim if succeeds { result.width == width and result.height == height }
+  claim if succeeds {
+    every y in 0..height {
+      every x in 0..width { result.at(x, y) == straight_pixel_of(bytes, y * width + x) }
+    }
+  }
+
+  Sprite.new(Image.from_straight_rgba(width, height, bytes))
 }
 
 // Also returns whether every pixel was validly premultiplied. The source is read once to find the
