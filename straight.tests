@@ -3,7 +3,7 @@
 import random
 import ./image { Image }
 import ./pixel { Pixel }
-import ./scenes { random_size }
+import ./scenes { random_sheet, random_size }
 import ./sprite { Sprite }
 import ./stage { Prop, Stage }
 import ./test/plain
@@ -72,4 +72,28 @@ test "a frame is saved as straight bytes, and is the same afterward" {
   expect png_of_stage(stage) == saved and png_of_image(image) == saved
   expect stage.rgba() == frame and image.to_rgba() == frame
   expect Image.from_straight_rgba(5, 1, saved).to_rgba() == frame
+}
+
+fn check_saving(width: Size, height: Size, frame: [u8]) {
+  saved = png_of_image(Image.from_rgba(width, height, frame))
+  expect saved == plain.straightened(frame)
+  expect png_of_stage(stage_of(Sprite.from_rgba(width, height, frame))) == saved
+  expect Image.from_straight_rgba(width, height, saved).to_rgba() == frame
+  expect stage_of(Sprite.from_straight_rgba(width, height, saved)).rgba() == frame
+}
+
+test "every colour at every alpha is saved as the plain version's, and loads back" {
+  pixels = List.filled_by(256 * 256, i => {
+    (alpha, level) = (i / 256, min(i % 256, i / 256))
+    [u8(level), u8(alpha - level), u8((level + 1) % (alpha + 1)), u8(alpha)]
+  })
+
+  check_saving(256, 256, pixels.flat_map(pixel => pixel.list()))
+}
+
+test "any frame is saved as the plain version's, and loads back" (seed: Int) {
+  var rng = random.new(seed)
+  (width, height) = random_size(edit rng)
+  sheet = random_sheet(edit rng, width, height)
+  check_saving(sheet.width, sheet.height, sheet.rgba)
 }

@@ -75,6 +75,16 @@ pub fn premultiplied(straight: [u8]) -> List<u8> {
   ])
 }
 
+// Divides each colour of premultiplied bytes by its alpha.
+pub fn straightened(rgba: [u8]) -> List<u8> {
+  rgba.chunks(4).list().flat_map(pixel => [
+    divide(pixel[0], pixel[3]),
+    divide(pixel[1], pixel[3]),
+    divide(pixel[2], pixel[3]),
+    pixel[3],
+  ])
+}
+
 pub fn blend(front: u8, front_alpha: u8, back: u8) -> u8 {
   front + multiply(back, 255 - front_alpha)
 }
@@ -83,4 +93,12 @@ fn multiply(channel: u8, factor: u8) -> u8 {
   product = Int(channel) * Int(factor)
   is_nearer_above = 2 * (product % 255) > 255
   u8(product / 255 + Int(is_nearer_above))
+}
+
+fn divide(colour: u8, alpha: u8) -> u8 {
+  if alpha == 0 { return 0 }
+
+  product = Int(colour) * 255
+  is_half_or_more = 2 * (product % alpha) >= alpha
+  u8(product / alpha + Int(is_half_or_more))
 }
