@@ -14,6 +14,7 @@ None.
 8. On a stage, changing one garment's look costs about what dragging it does, and a new highlight about what a new dye does. Memory doesn't grow with the number of looks that I've used.
 9. A highlight never makes a pixel of my frame darker, and never changes how much a garment hides.
 10. No bytes, width or height that I load can crash my game. I get a valid image or a refusal.
+11. When I save a frame as straight bytes and load them again as straight, I get exactly that frame back. A game that never asks for straight bytes pays nothing for them.
 
 ## Other rules
 - A layer's x and y are its top left corner, in whole pixels from the canvas's top left. x runs right, and y runs down.

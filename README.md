@@ -28,6 +28,7 @@ fn main() {
 | `Stage.new(width, height, background)` | Makes a frame that remembers its props. The background is transparent if you leave it out. |
 | `stage.draw(props)` | Shows these props in place of the last ones. Any of them may have moved, changed its look or its place in the order, come or gone. |
 | `stage.rgba()` | Lends the frame's premultiplied bytes, without copying them. |
+| `stage.to_straight_rgba()`, `image.to_straight_rgba()` | Make straight bytes, for a PNG or a web canvas. Each colour is multiplied by 255, divided by its alpha and rounded, with a half going up. The alpha is unchanged, and an empty pixel gives four zeros. |
 | `Image.from_rgba(width, height, bytes)`, `Image.from_straight_rgba(width, height, bytes)` | Read the same bytes into an image, and fail in the same ways. |
 | `Image.new(width, height)` | Makes a transparent image, such as a canvas. |
 | `Image.filled_by(width, height, (x, y) => pixel)` | Makes an image a pixel at a time. |
@@ -108,6 +109,7 @@ These hold for any sizes, pixels, positions and looks.
 - No colour is above its alpha, in any Pixel or in a stage's bytes, whatever the looks.
 - `Sprite.from_rgba` and `Image.from_rgba` accept exactly the bytes that have a width and a height from 0 to 2^56, the right length, and no colour above its alpha. Otherwise they report the wrong size, or else the first bad pixel. `to_rgba` gives an image's bytes back unchanged.
 - The two `from_straight_rgba` calls refuse only a wrong size, and give each pixel as `from_straight` does.
+- The two `to_straight_rgba` calls round each colour as the table of calls says.
 - `Image.new` makes a transparent image, and a new stage shows just its background. `Image.get` gives the pixel at x and y, or none if that's outside the image.
 - No width, height or bytes make loading panic.
 - Nothing else in the package panics, apart from the caller's mistakes that are listed below. A game that uses it can say `must not panic`.

@@ -2,6 +2,7 @@
 
 import parallel
 import ./pixel { Pixel }
+import ./straight { is_straightened, straightened }
 
 // The pixels run left to right, and then top to bottom. They can be changed freely, since there's
 // no way to make a Pixel that isn't validly premultiplied.
@@ -20,7 +21,7 @@ pub BadImage is Shown {
 }
 
 // Bytes are converted this many pixels at a time, on the idle cores.
-const chunk_size = 16 * 1024
+internal const chunk_size = 16 * 1024
 
 // Makes a transparent image.
 pub fn Image.new(width: Size, height: Size) -> Image {
@@ -165,6 +166,14 @@ simd fn write_pixels(pixels: [Pixel], edit bytes: [u8]) {
   require bytes.size == 4 * pixels.size
 
   for i, pixel in pixels { bytes.store_le32(4 * i, pixel.to_word()) }
+}
+
+// Returns bytes with straight alpha, for a PNG or a web canvas. from_straight_rgba reads them back
+// exactly.
+pub fn Image.to_straight_rgba(self) -> List<u8> {
+  claim is_straightened(result, @to_rgba())
+
+  straightened(@to_rgba())
 }
 
 // Returns none for a point outside the image.

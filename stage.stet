@@ -11,6 +11,7 @@ import ./proofs/stacks {
   alike_stacks, are_clear, clear_stack, is_kept_in, opaque_stack, stack_joined,
 }
 import ./sprite { Sprite, block_size, tile_height }
+import ./straight { is_straightened, straightened }
 import ./tile { Piece, Tile, band_height, has_column, is_untouched, pixels_at, tile_width }
 
 // A sprite with its top left corner at x and y, which may be anywhere on or off the stage. Unlike a
@@ -67,6 +68,13 @@ pub fn Stage.rgba(self) -> [u8] {
 
   proof frame_is_premultiplied(@bytes, @width, @height, @props, @background)
   @bytes
+}
+
+// Makes a copy of the frame with straight alpha, for a PNG or a web canvas.
+pub fn Stage.to_straight_rgba(self) -> List<u8> {
+  claim is_straightened(result, @rgba())
+
+  straightened(@rgba())
 }
 
 // Shows these props in place of the last ones. The first is at the back.

@@ -59,25 +59,21 @@ test "any straight bytes load as the plain version's" (seed: Int, is_dark: Bool)
   }))
 }
 
-// These are the only bytes that a frame gives.
-fn png_of_stage(stage: Stage) -> List<u8> { copy stage.rgba() }
-fn png_of_image(image: Image) -> List<u8> { image.to_rgba() }
-
 test "a frame is saved as straight bytes, and is the same afterward" {
   frame: List<u8> = [128, 128, 128, 128, 50, 25, 0, 128, 1, 0, 2, 2, 0, 0, 0, 0, 200, 100, 50, 255]
   saved: List<u8> = [
     255, 255, 255, 128, 100, 50, 0, 128, 128, 0, 255, 2, 0, 0, 0, 0, 200, 100, 50, 255,
   ]
   (stage, image) = (stage_of(Sprite.from_rgba(5, 1, frame)), Image.from_rgba(5, 1, frame))
-  expect png_of_stage(stage) == saved and png_of_image(image) == saved
+  expect stage.to_straight_rgba() == saved and image.to_straight_rgba() == saved
   expect stage.rgba() == frame and image.to_rgba() == frame
   expect Image.from_straight_rgba(5, 1, saved).to_rgba() == frame
 }
 
 fn check_saving(width: Size, height: Size, frame: [u8]) {
-  saved = png_of_image(Image.from_rgba(width, height, frame))
+  saved = Image.from_rgba(width, height, frame).to_straight_rgba()
   expect saved == plain.straightened(frame)
-  expect png_of_stage(stage_of(Sprite.from_rgba(width, height, frame))) == saved
+  expect stage_of(Sprite.from_rgba(width, height, frame)).to_straight_rgba() == saved
   expect Image.from_straight_rgba(width, height, saved).to_rgba() == frame
   expect stage_of(Sprite.from_straight_rgba(width, height, saved)).rgba() == frame
 }
