@@ -109,12 +109,12 @@ These hold for any sizes, pixels, positions and looks.
 - No colour is above its alpha, in any Pixel or in a stage's bytes, whatever the looks.
 - `Sprite.from_rgba` and `Image.from_rgba` accept exactly the bytes that have a width and a height from 0 to 2^56, the right length, and no colour above its alpha. Otherwise they report the wrong size, or else the first bad pixel. `to_rgba` gives an image's bytes back unchanged.
 - The two `from_straight_rgba` calls refuse only a wrong size, and give each pixel as `from_straight` does.
-- The two `to_straight_rgba` calls round each colour as the table of calls says.
+- The two `to_straight_rgba` calls round each colour as the table of calls says. Loading those bytes as straight gives exactly the same frame back.
 - `Image.new` makes a transparent image, and a new stage shows just its background. `Image.get` gives the pixel at x and y, or none if that's outside the image.
 - No width, height or bytes make loading panic.
 - Nothing else in the package panics, apart from the caller's mistakes that are listed below. A game that uses it can say `must not panic`.
 
-The claims are at the top of each function. They speak of `stacked` (pixel.stet), which is the plain blend, of `Look.at` (look.stet), which is a pixel of a garment's reworked copy, and of `Sprite.at`, which reads one pixel back out of the spans. Those that compare a frame with a more highlighted one are in proved.stet, and the lemmas are in proofs/.
+The claims are at the top of each function. They speak of `stacked` (pixel.stet), which is the plain blend, of `Look.at` (look.stet), which is a pixel of a garment's reworked copy, and of `Sprite.at`, which reads one pixel back out of the spans. Those about loading anything, saving and loading again, and turning up a highlight are in proved.stet, and the lemmas are in proofs/.
 
 A game proves again whichever claims it relies on, which takes a minute or two the first time. slow/importer.sh does that for a game that calls every function. The gate doesn't run it, so run it from this folder after changing a claim.
 

@@ -1,12 +1,13 @@
-// Rules about several calls: what loading can't do to a game, and what a highlight can't do to a
-// frame.
+// Rules about several calls: what loading can't do to a game, and what saving or a highlight can't
+// do to a frame.
 
-import ./image { Image }
+import ./image { Image, has_pixel, is_premultiplied, is_valid_at, straight_pixel_of }
 import ./look { Look }
 import ./paperdoll { Layer, layers_at }
-import ./pixel { Pixel, blended, stacked }
+import ./pixel { Pixel, blended, scaled, stacked }
 import ./sprite { Sprite }
-import ./stage { Prop, props_at }
+import ./stage { Prop, Stage, props_at }
+import ./straight { is_straight_at, is_straightened, unscaled }
 
 // Loads whatever a file says, as a game would. A loader's own `never panics` only covers what its
 // parameters' types let in.
@@ -17,6 +18,47 @@ pub fn load_anything(width: Int, height: Int, bytes: [u8]) {
   _ = Sprite.from_rgba(width, height, bytes) catch _ {}
   _ = Image.from_straight_rgba(width, height, bytes) catch _ {}
   _ = Sprite.from_straight_rgba(width, height, bytes) catch _ {}
+}
+
+// A frame that's saved as straight bytes loads back exactly, as an image and as a garment.
+pub fn save_and_load_frame(stage: Stage) -> (Image, Sprite) {
+  claim succeeds and result.0.to_rgba() == stage.rgba()
+  claim succeeds and every y in 0..stage.height {
+    every x in 0..stage.width {
+      has_pixel(stage.rgba(), y * stage.width + x, result.1.at(x, y))
+    }
+  }
+
+  saved = stage.to_straight_rgba()
+  proof pixels_come_back(saved, stage.rgba())
+  (
+    Image.from_straight_rgba(stage.width, stage.height, saved),
+    Sprite.from_straight_rgba(stage.width, stage.height, saved),
+  )
+}
+
+// So does an image.
+pub fn save_and_load_image(image: Image) -> Image {
+  claim succeeds and result == image
+
+  saved = image.to_straight_rgba()
+  proof pixels_come_back(saved, image.to_rgba())
+  Image.from_straight_rgba(image.width, image.height, saved)
+}
+
+proof fn pixels_come_back(saved: [u8], rgba: [u8]) {
+  require is_premultiplied(rgba), is_straightened(saved, rgba)
+  claim every i in 0..rgba.size / 4 { has_pixel(rgba, i, straight_pixel_of(saved, i)) } by {
+    prove is_valid_at(rgba, i) and is_straight_at(saved, 4 * i, rgba, i)
+    colour_comes_back(rgba[4 * i], rgba[4 * i + 3])
+    colour_comes_back(rgba[4 * i + 1], rgba[4 * i + 3])
+    colour_comes_back(rgba[4 * i + 2], rgba[4 * i + 3])
+  }
+}
+
+proof fn colour_comes_back(colour: u8, alpha: u8) {
+  require colour <= alpha
+  claim scaled(unscaled(colour, alpha), alpha) == colour
 }
 
 // A highlight can't make a pixel darker, or change how much is hidden. A stage and `compose` each
