@@ -222,3 +222,35 @@ fn check_session(edit rng: random.Rng, width: Size, height: Size) {
     expect stage.rgba() == plain.compose(width, height, background, worn.map(pair => pair.0))
   }
 }
+
+fn veil(k: u8, width: u8, height: u8) -> Frozen<Sprite> {
+  Frozen.of(Sprite.new(Image.filled_by(width, height, (x, y) => {
+    Pixel.from_straight(u8.wrap(x + k), u8.wrap(y), 0, 100)
+  })))
+}
+
+// Draws these props, and returns how many pixels that wrote.
+fn Stage.count_redrawn(edit self, props: [Prop]) -> Int {
+  // No pixel that's drawn can be this one, which has a colour above its alpha.
+  mark: [u8; 4] = [7, 7, 7, 0]
+  var marked = Stage { ..self, bytes: mark.repeat(@width * @height) }
+  marked.draw(props)
+  @draw(props)
+  marked.bytes.chunks(4).list().count(found => found != mark)
+}
+
+test "a bead that's brought through thirty veils is all that's redrawn" {
+  bead = Prop { sprite: patch(8, 8, blue) }
+  veils = List.filled_by(30, k => Prop { sprite: veil(u8(k), 64, 12) })
+  var stage = Stage.new(64, 12)
+  stage.draw([bead] + veils)
+  for (depth, corner) in [
+    (30, [u8(0), 0, 255, 255]),
+    (29, [11, 0, 155, 255]),
+    (30, [0, 0, 255, 255]),
+    (0, [27, 0, 1, 255]),
+  ] {
+    expect stage.count_redrawn(veils[..depth] + [bead] + veils[depth..]) == 8 * block_size
+    expect stage.rgba()[..4] == corner and stage.rgba()[4 * 8..4 * 9] == [36, 0, 0, 254]
+  }
+}
