@@ -170,7 +170,7 @@ fn change(edit rng: random.Rng, edit worn: List<(plain.Sheet, Frozen<Sprite>)>, 
     return
   }
 
-  match rng.below(12) {
+  match rng.below(13) {
     0 => worn.remove(depth)
     1 => worn.swap(depth, rng.below(worn.size))
     2 => worn[depth] = copy worn[rng.below(worn.size)]
@@ -183,6 +183,10 @@ fn change(edit rng: random.Rng, edit worn: List<(plain.Sheet, Frozen<Sprite>)>, 
     6 => worn[depth].0.look.opacity = [u8(0), 128, 254, 255][rng.below(4)]
     7 => worn[depth].0.look.is_mirrored = not worn[depth].0.look.is_mirrored
     8 => worn[depth].0.look.highlight = [u8(0), 0, 1, 60, 255][rng.below(5)]
+    9 => {
+      moved = worn.remove(depth)
+      worn.insert(rng.below(worn.size + 1), moved)
+    }
     else => {
       worn[depth].0.x += rng.between(-20, 20)
       worn[depth].0.y += rng.between(-2, 2)
@@ -229,14 +233,16 @@ fn veil(k: u8, width: u8, height: u8) -> Frozen<Sprite> {
   })))
 }
 
-// Draws these props, and returns how many pixels that wrote.
+// Draws these props, and returns how many blocks that wrote.
 fn Stage.count_redrawn(edit self, props: [Prop]) -> Int {
   // No pixel that's drawn can be this one, which has a colour above its alpha.
   mark: [u8; 4] = [7, 7, 7, 0]
   var marked = Stage { ..self, bytes: mark.repeat(@width * @height) }
   marked.draw(props)
   @draw(props)
-  marked.bytes.chunks(4).list().count(found => found != mark)
+  marked.bytes.chunks(4 * @width)
+    .list()
+    .sum(row => row.chunks(4 * block_size).list().count(block => block[..4] != mark))
 }
 
 test "a bead that's brought through thirty veils is all that's redrawn" {
@@ -250,7 +256,49 @@ test "a bead that's brought through thirty veils is all that's redrawn" {
     (30, [0, 0, 255, 255]),
     (0, [27, 0, 1, 255]),
   ] {
-    expect stage.count_redrawn(veils[..depth] + [bead] + veils[depth..]) == 8 * block_size
+    expect stage.count_redrawn(veils[..depth] + [bead] + veils[depth..]) == 8
     expect stage.rgba()[..4] == corner and stage.rgba()[4 * 8..4 * 9] == [36, 0, 0, 254]
+  }
+}
+
+// Garments of all sizes, of which no two are placed alike. Some are mostly or wholly off the stage.
+fn random_props(edit rng: random.Rng, count: Size, width: Size, height: Size) -> List<Prop> {
+  List.filled_by(count, k => {
+    sheet = random_sheet(edit rng, width, height)
+    Prop {
+      sprite: Frozen.of(Sprite.from_rgba(sheet.width, sheet.height, sheet.rgba)),
+      x: sheet.x,
+      y: sheet.y,
+      look: Look { ..look_of(sheet), highlight: u8(k) },
+    }
+  })
+}
+
+// How many of the stage's blocks these props lie on.
+fn Stage.footprint(self, props: [Prop]) -> Int {
+  var empty = Stage.new(@width, @height)
+  empty.count_redrawn(props)
+}
+
+test "a garment's new place in the order costs no more than dragging it" (seed: Int) {
+  var rng = random.new(seed)
+  (width, height) = random_size(edit rng)
+  var props = random_props(edit rng, 2 + rng.below(7), width, height)
+  var stage = Stage.new(width, height)
+  stage.draw(props)
+  for _ in 0..6 {
+    (old_depth, depth) = (rng.below(props.size), rng.below(props.size))
+    moved = props.remove(old_depth)
+    props.insert(depth, moved)
+    var allowed = stage.footprint([moved])
+
+    // It, or any other, may be dragged in the same frame.
+    if rng.below(2) == 0 {
+      edit dragged = props[rng.below(props.size)]
+      allowed += stage.footprint([dragged, Prop { ..dragged, x: dragged.x + 9 }])
+      dragged.x += 9
+    }
+
+    expect stage.count_redrawn(props) <= allowed
   }
 }
