@@ -15,6 +15,8 @@ None.
 9. A highlight never makes a pixel of my frame darker, and never changes how much a garment hides.
 10. No bytes, width or height that I load can crash my game. I get a valid image or a refusal.
 11. When I save a frame as straight bytes and load them again as straight, I get exactly that frame back. A game that never asks for straight bytes pays nothing for them.
+12. However garments are reordered or reloaded, a stage shows exactly what a single picture of them would.
+13. Moving one garment to any other place in the order costs about what dragging it does.
 
 ## Other rules
 - A layer's x and y are its top left corner, in whole pixels from the canvas's top left. x runs right, and y runs down.

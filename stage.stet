@@ -1,15 +1,13 @@
 // A frame that remembers its layers, and so redraws only what has changed.
 
-part proofs/changes, proofs/redrawing, proofs/showing
+part change, proofs/changes, proofs/redrawing, proofs/showing
 
 import ./image { has_pixel, is_premultiplied }
 import ./look { Look }
 import ./pixel { Pixel, stacked }
 import ./proofs/grid { column_of, row_and_column, row_of, rows_of_band }
 import ./proofs/ones { take_lowest }
-import ./proofs/stacks {
-  alike_stacks, are_clear, clear_stack, is_kept_in, opaque_stack, stack_joined,
-}
+import ./proofs/stacks { are_clear, clear_stack, opaque_stack, stack_joined, unseen_stack }
 import ./sprite { Sprite, block_size, tile_height }
 import ./straight { is_straightened, straightened }
 import ./tile { Piece, Tile, band_height, has_column, is_untouched, pixels_at, tile_width }
@@ -87,7 +85,7 @@ pub fn Stage.draw(edit self, props: [Prop]) {
 
   if @bytes.is_empty() { return }
 
-  change = Change.between(@props, props)
+  change = Change.between(@props, props, @width, @height)
   for k in 0..@width.ceil_div(tile_width) {
     invariant is_changed_up_to(@bytes, @width, k * tile_width, old @props, props, @background)
 
@@ -109,27 +107,6 @@ pub fn Stage.draw(edit self, props: [Prop]) {
     @background,
   )
   @props = copy props
-}
-
-// What differs between two frames. A pixel that none of `props` touches has the same layers on it
-// in both, in the same order. So does one that's hidden by the `same_in_front` that both end with.
-type Change { props: List<Prop>, same_in_front: Size }
-
-fn Change.between(before: [Prop], after: [Prop]) -> Change {
-  claim result.is_between(before, after)
-
-  same_in_front = after.common_suffix(before).size
-  (gone, come) = (before[..before.size - same_in_front], after[..after.size - same_in_front])
-  var props = List<Prop>()
-  for depth in 0..max(gone.size, come.size) {
-    invariant lists_all(props, gone, come, depth) and lists_all(props, come, gone, depth)
-
-    if depth < min(gone.size, come.size) and gone[depth] == come[depth] { continue }
-    if depth < gone.size { props.push(gone[depth]) }
-    if depth < come.size { props.push(come[depth]) }
-  }
-
-  Change { props, same_in_front }
 }
 
 // A frame and its change, as they lie on the column of tiles that starts at `left`. The pieces from
@@ -170,8 +147,7 @@ fn redraw(edit bytes: [u8], width: Size, height: Size, column: Column, backgroun
   require column.left < width, bytes.size == 4 * width * height
   claim column.is_redrawn(old bytes, bytes, bytes.size, width, 0, background)
 
-  top = max(column.changed.map(piece => piece.top()).min() else height, 0)
-  bottom = min(column.changed.map(piece => piece.bottom()).max() else 0, height)
+  (top, bottom) = rows_of(column.changed, height)
   proof other_rows_are_untouched(column, width, height, top, bottom)
   if top >= bottom {
     proof skip_lines(column, bytes, bytes, 0, height, width, 0, background)
@@ -180,6 +156,18 @@ fn redraw(edit bytes: [u8], width: Size, height: Size, column: Column, backgroun
 
   redraw_rows(edit bytes[4 * width * top..4 * width * bottom], width, top, column, background)
   proof rows_are_enough(column, old bytes, bytes, width, height, top, bottom, background)
+}
+
+// The first of a stage's rows that the pieces are on, and the one after their last.
+fn rows_of(pieces: [Piece], height: Size) -> (Int, Int) {
+  claim result.0 >= 0 and result.1 <= height
+  claim every piece in pieces {
+    result.0 <= max(piece.top(), 0) and result.1 >= min(piece.bottom(), height)
+  }
+
+  top = max(pieces.map(piece => piece.top()).min() else height, 0)
+  bottom = min(pieces.map(piece => piece.bottom()).max() else 0, height)
+  (top, bottom)
 }
 
 fn redraw_rows(edit rows: [u8], width: Size, top: Size, column: Column, background: Pixel) {

@@ -302,3 +302,23 @@ test "a garment's new place in the order costs no more than dragging it" (seed: 
     expect stage.count_redrawn(props) <= allowed
   }
 }
+
+test "when two large neighbours change places, the one that's less on the stage is redrawn" {
+  large = Prop { sprite: veil(0, 255, 40) }
+  smaller = Prop { sprite: veil(1, 255, 255), x: each(-20, 20) }
+  pair = each([large, smaller], [smaller, large])
+  var stage = Stage.new(255, 40)
+  stage.draw(pair)
+  expect stage.count_redrawn(pair.reversed()) == stage.footprint([smaller])
+}
+
+test "still veils aren't redrawn when any number of beads behind them change, go or come" {
+  (bead, veils) = (patch(8, 8, blue), List.filled_by(3, k => Prop { sprite: veil(u8(k), 64, 12) }))
+  (was, now) = (each(0, 1, 2, 40), each(0, 1, 2, 40))
+  var stage = Stage.new(64, 12)
+  stage.draw(List.filled(was, Prop { sprite: bead }) + veils + [Prop { sprite: bead, x: 2 }])
+  beads = List.filled(now, Prop { sprite: bead, x: 1 })
+
+  // The beads' eight rows lie across the same two blocks.
+  expect stage.count_redrawn(beads + veils + [Prop { sprite: bead, x: 3 }]) == 8 * 2
+}

@@ -2,20 +2,90 @@
 
 part of stage
 
-// Each of the first `end` props of `one` is at the same depth in `other`, or else is listed.
-spec fn lists_all(listed: [Prop], one: [Prop], other: [Prop], end: Int) -> Bool {
-  every depth in 0..min(end, one.size) {
-    (depth < other.size and one[depth] == other[depth]) or listed.has(one[depth])
+// Wherever the listed props are all transparent, `gone` and `come` look the same.
+spec fn differ_only_by(listed: [Prop], gone: [Prop], come: [Prop]) -> Bool {
+  opaque
+
+  every x: Int {
+    every y: Int {
+      not are_clear(props_at(listed, x, y)) or look_alike(gone, come, x, y)
+    }
   }
+}
+
+spec fn look_alike(gone: [Prop], come: [Prop], x: Int, y: Int) -> Bool {
+  opaque
+
+  every back: Pixel {
+    stacked(props_at(gone, x, y), back) == stacked(props_at(come, x, y), back)
+  }
+}
+
+proof fn one_more_pair(listed: [Prop], gone: [Prop], come: [Prop]) {
+  spec i = gone.size - 1
+  spec j = come.size - 1
+
+  require i >= 0, j >= 0, gone[i] == come[j], differ_only_by(listed, gone[..i], come[..j])
+
+  claim differ_only_by(listed, gone, come)
+
+  prove every x: Int {
+    every y: Int {
+      not look_alike(gone[..i], come[..j], x, y) or look_alike(gone, come, x, y)
+    }
+  } by {
+    if look_alike(gone[..i], come[..j], x, y) {
+      prove gone[i..] == come[j..]
+      prove every back: Pixel {
+        stacked(props_at(gone, x, y), back) == stacked(props_at(come, x, y), back)
+      } by {
+        split_props(gone, i, x, y, back)
+        split_props(come, j, x, y, back)
+      }
+    }
+  }
+}
+
+proof fn more_unpaired(listed: [Prop], gone: [Prop], i: Int, come: [Prop], j: Int) {
+  spec more = listed + gone[i..] + come[j..]
+
+  require 0 <= i <= gone.size, 0 <= j <= come.size, differ_only_by(listed, gone[..i], come[..j])
+
+  claim differ_only_by(more, gone, come)
+
+  prove every x: Int {
+    every y: Int {
+      not are_clear(props_at(more, x, y)) or look_alike(gone, come, x, y)
+    }
+  } by {
+    if are_clear(props_at(more, x, y)) {
+      prove props_at(more, x, y)
+        == props_at(listed, x, y) + props_at(gone[i..], x, y) + props_at(come[j..], x, y)
+      prove are_clear(props_at(listed, x, y))
+      prove look_alike(gone[..i], come[..j], x, y)
+      prove every back: Pixel {
+        stacked(props_at(gone, x, y), back) == stacked(props_at(come, x, y), back)
+      } by {
+        clear_in_front(gone, i, x, y, back)
+        clear_in_front(come, j, x, y, back)
+      }
+    }
+  }
+}
+
+proof fn clear_in_front(props: [Prop], split: Int, x: Int, y: Int, back: Pixel) {
+  require 0 <= split <= props.size, are_clear(props_at(props[split..], x, y))
+  claim stacked(props_at(props, x, y), back) == stacked(props_at(props[..split], x, y), back)
+
+  split_props(props, split, x, y, back)
+  unseen_stack(props_at(props[split..], x, y), stacked(props_at(props[..split], x, y), back))
 }
 
 spec fn Change.is_between(self, before: [Prop], after: [Prop]) -> Bool {
   if @same_in_front > min(before.size, after.size) { return false }
 
   (gone, come) = (before[..before.size - @same_in_front], after[..after.size - @same_in_front])
-  before[gone.size..] == after[come.size..]
-    and lists_all(@props, gone, come, gone.size)
-    and lists_all(@props, come, gone, come.size)
+  before[gone.size..] == after[come.size..] and differ_only_by(@props, gone, come)
 }
 
 // On the column of tiles that starts at `left`, the pieces are as good as the props.
@@ -134,11 +204,6 @@ proof fn depict_both(
   }
 }
 
-proof fn unlisted_are_kept(listed: [Prop], one: [Prop], other: [Prop], x: Int, y: Int) {
-  require lists_all(listed, one, other, one.size), are_clear(props_at(listed, x, y))
-  claim is_kept_in(props_at(one, x, y), props_at(other, x, y))
-}
-
 // Either the props that changed are all transparent at the pixel, and the others are stacked as
 // they were, or it doesn't matter what's behind those in front.
 proof fn untouched_is_same(
@@ -169,13 +234,7 @@ proof fn untouched_is_same(
 
     // The changed pieces are clear here, so the props that they were cut from are too.
     clear_stack(props_at(change.props, at, y))
-
-    // So nothing that can be seen has gone...
-    unlisted_are_kept(change.props, gone, come, at, y)
-
-    // ...and nothing that can be seen has come.
-    unlisted_are_kept(change.props, come, gone, at, y)
-    alike_stacks(props_at(gone, at, y), props_at(come, at, y), background)
+    prove look_alike(gone, come, at, y)
   } else {
     opaque_stack(pixels_at(in_front, x, y), was, now)
     depict_pixel(in_front, after[come.size..], column.left, height, x, y, was)

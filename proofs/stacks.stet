@@ -34,20 +34,11 @@ pub proof fn opaque_stack(fronts: [Pixel], one: Pixel, other: Pixel) {
   if fronts[fronts.size - 1].alpha() != 255 { opaque_stack(fronts[..fronts.size - 1], one, other) }
 }
 
-// Each pixel of `one` that can be seen is in `other` too, at the same depth.
-pub spec fn is_kept_in(one: [Pixel], other: [Pixel]) -> Bool {
-  every depth, front in one {
-    front.alpha() == 0 or (depth < other.size and other[depth] == front)
-  }
-}
+// Transparent pixels leave the background as it is.
+pub proof fn unseen_stack(fronts: [Pixel], background: Pixel) {
+  require are_clear(fronts)
+  decreases fronts.size
+  claim stacked(fronts, background) == background
 
-pub proof fn alike_stacks(one: [Pixel], other: [Pixel], background: Pixel) {
-  require is_kept_in(one, other), is_kept_in(other, one)
-  decreases one.size + other.size
-  claim stacked(one, background) == stacked(other, background)
-
-  depth = max(one.size, other.size) - 1
-  if depth >= 0 {
-    alike_stacks(one[..min(depth, one.size)], other[..min(depth, other.size)], background)
-  }
+  if fronts.size > 0 { unseen_stack(fronts[..fronts.size - 1], background) }
 }
