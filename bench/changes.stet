@@ -21,6 +21,7 @@ fn main() {
   compare("dragging", dragging, over_ribbons)
   compare("bringing to the front", reorder(bead, veils, 0, 30), dragging)
   compare("passing a neighbour", reorder(bead, veils, 30, 29), dragging)
+  compare("reloading", reload(3000), reload(1))
 }
 
 fn veil(k: Size, height: Size) -> Prop {
@@ -55,6 +56,26 @@ fn reorder(bead: Prop, veils: [Prop], first: Size, second: Size) -> Duration {
   check_pixel(stage, 0, 0, if second == 30 { [0, 0, 255, 255] } else { [11, 0, 155, 255] })
   check_pixel(stage, 8, 0, [36, 0, 0, 254])
   quickest
+}
+
+// Loads a veil again for each frame. It's placed this many times, all but once off the stage.
+fn reload(count: Size) -> Duration {
+  var stage = Stage.new(side, side)
+  stage.draw(placings(count))
+  check_pixel(stage, 255, 255, [100, 100, 0, 100])
+  quickest = play(
+    edit stage,
+    "a veil with {count.with_noun("placing", "placings")} is reloaded",
+    5,
+    _ => placings(count),
+  )
+  check_pixel(stage, 255, 255, [100, 100, 0, 100])
+  quickest
+}
+
+fn placings(count: Size) -> List<Prop> {
+  loaded = veil(0, side)
+  List.filled_by(count, k => Prop { ..loaded, x: 5000 * k })
 }
 
 // Returns the time of the quickest frame, which a busy machine alters least.
