@@ -26,6 +26,12 @@ pub type Stage {
   bytes: List<u8>,
 } where bytes.size == 4 * width * height
   claim shows(@bytes, @width, @height, @props, @background)
+  // What's wholly off the stage isn't kept, so the next frame can't spend time on it.
+  claim every prop in @props { prop.is_on_stage(@width, @height) }
+
+fn Prop.is_on_stage(self, width: Size, height: Size) -> Bool {
+  -@sprite.width < @x < width and -@sprite.height < @y < height
+}
 
 // The bytes are the props' own pixels, each in its look, blended one at a time from back to front.
 spec fn shows(bytes: [u8], width: Int, height: Int, props: [Prop], background: Pixel) -> Bool {

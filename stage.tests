@@ -322,3 +322,27 @@ test "still veils aren't redrawn when any number of beads behind them change, go
   // The beads' eight rows lie across the same two blocks.
   expect stage.count_redrawn(beads + veils + [Prop { sprite: bead, x: 3 }]) == 8 * 2
 }
+
+test "placings that are off the stage may come, go or change, and nothing is redrawn" (seed: Int) {
+  var rng = random.new(seed)
+  (width, height) = random_size(edit rng)
+  outfit = random_props(edit rng, 1 + rng.below(5), width, height)
+  var stage = Stage.new(width, height)
+  stage.draw(outfit)
+  for _ in 0..4 {
+    var props = copy outfit
+    for _ in 0..rng.below(20) {
+      var spare = outfit[rng.below(outfit.size)]
+      match rng.below(4) {
+        0 => spare.x = -spare.sprite.width - rng.below(2)
+        1 => spare.x = width + rng.below(2)
+        2 => spare.y = -spare.sprite.height - rng.below(2)
+        else => spare.y = height + rng.below(2)
+      }
+
+      props.insert(rng.below(props.size + 1), spare)
+    }
+
+    expect stage.count_redrawn(props) == 0
+  }
+}
