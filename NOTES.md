@@ -16,7 +16,7 @@ None.
 10. No bytes, width or height that I load can crash my game. I get a valid image or a refusal.
 11. When I save a frame as straight bytes and load them again as straight, I get exactly that frame back. A game that never asks for straight bytes pays nothing for them.
 12. However garments are reordered or reloaded, a stage shows exactly what a single picture of them would.
-13. Moving one garment to any other place in the order costs about what dragging it does.
+13. Moving one garment to any other place in the order costs about what dragging it does. Placings that are wholly off the stage cost next to nothing.
 
 ## Other rules
 - A layer's x and y are its top left corner, in whole pixels from the canvas's top left. x runs right, and y runs down.
@@ -28,4 +28,4 @@ None.
 - A canvas, a stage or a garment may have no width or no height. Nothing is drawn, and it isn't an error.
 - In premultiplied bytes, a colour with an alpha of 0, which some programs use for a glow, is refused like any other colour above its alpha. In straight bytes it's an empty pixel.
 - Bytes are straight or premultiplied as the caller says, and it's never guessed.
-- A stage's size and background are fixed when it's made. It keeps its last frame's garments in memory until the next frame is drawn.
+- A stage's size and background are fixed when it's made. It keeps its last frame's garments in memory until the next frame is drawn, apart from those that were wholly off it.

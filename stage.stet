@@ -91,15 +91,16 @@ pub fn Stage.draw(edit self, props: [Prop]) {
 
   if @bytes.is_empty() { return }
 
-  change = Change.between(@props, props, @width, @height)
+  on_stage = props.filter(prop => prop.is_on_stage(@width, @height))
+  change = Change.between(@props, on_stage, @width, @height)
   for k in 0..@width.ceil_div(tile_width) {
-    invariant is_changed_up_to(@bytes, @width, k * tile_width, old @props, props, @background)
+    invariant is_changed_up_to(@bytes, @width, k * tile_width, old @props, on_stage, @background)
 
-    column = Column.new(props, change, k * tile_width, @height)
+    column = Column.new(on_stage, change, k * tile_width, @height)
     spec before = @bytes
     redraw(edit @bytes, @width, @height, column, @background)
     proof one_more_column(
-      before, @bytes, @width, @height, column, change, @props, props, @background,
+      before, @bytes, @width, @height, column, change, @props, on_stage, @background,
     )
   }
 
@@ -109,10 +110,11 @@ pub fn Stage.draw(edit self, props: [Prop]) {
     @height,
     @width.ceil_div(tile_width) * tile_width,
     @props,
-    props,
+    on_stage,
     @background,
   )
-  @props = copy props
+  proof shows_the_rest(@bytes, @width, @height, props, @background)
+  @props = on_stage
 }
 
 // A frame and its change, as they lie on the column of tiles that starts at `left`. The pieces from

@@ -170,7 +170,7 @@ fn change(edit rng: random.Rng, edit worn: List<(plain.Sheet, Frozen<Sprite>)>, 
     return
   }
 
-  match rng.below(13) {
+  match rng.below(14) {
     0 => worn.remove(depth)
     1 => worn.swap(depth, rng.below(worn.size))
     2 => worn[depth] = copy worn[rng.below(worn.size)]
@@ -186,6 +186,10 @@ fn change(edit rng: random.Rng, edit worn: List<(plain.Sheet, Frozen<Sprite>)>, 
     9 => {
       moved = worn.remove(depth)
       worn.insert(rng.below(worn.size + 1), moved)
+    }
+    10 => {
+      sheet = worn[depth].0
+      worn[depth].1 = Frozen.of(Sprite.from_rgba(sheet.width, sheet.height, sheet.rgba))
     }
     else => {
       worn[depth].0.x += rng.between(-20, 20)

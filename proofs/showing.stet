@@ -131,3 +131,41 @@ proof fn frame_is_premultiplied(
     prove has_pixel(bytes, y * width + x, stacked(props_at(props, x, y), background))
   }
 }
+
+// The props that are off the stage would add nothing to it.
+proof fn shows_the_rest(bytes: [u8], width: Size, height: Size, props: [Prop], background: Pixel) {
+  spec on_stage = props.filter(prop => prop.is_on_stage(width, height))
+
+  require shows(bytes, width, height, on_stage, background)
+
+  claim every y in 0..height {
+    every x in 0..width {
+      has_pixel(bytes, y * width + x, stacked(props_at(props, x, y), background))
+    }
+  } by {
+    rest_is_unseen(props, width, height, x, y, background)
+  }
+}
+
+proof fn rest_is_unseen(props: [Prop], width: Size, height: Size, x: Int, y: Int, back: Pixel) {
+  spec on_stage = props.filter(prop => prop.is_on_stage(width, height))
+
+  require 0 <= x < width, 0 <= y < height
+  decreases props.size
+
+  claim stacked(props_at(props, x, y), back) == stacked(props_at(on_stage, x, y), back)
+
+  if props.last() is some(last) {
+    behind = props[..props.size - 1]
+    rest_is_unseen(behind, width, height, x, y, back)
+    prove props_at(props, x, y) == props_at(behind, x, y) + props_at([last], x, y)
+    kept = behind.filter(prop => prop.is_on_stage(width, height))
+    if last.is_on_stage(width, height) {
+      prove on_stage == kept + [last]
+      prove props_at(on_stage, x, y) == props_at(kept, x, y) + props_at([last], x, y)
+    } else {
+      prove on_stage == kept
+      prove last.look.at(last.sprite, x - last.x, y - last.y).alpha() == 0
+    }
+  }
+}
