@@ -211,7 +211,7 @@ proof fn untouched_is_same(
   change: Change,
   before: [Prop],
   after: [Prop],
-  height: Int,
+  height: Size,
   x: Int,
   y: Int,
   background: Pixel,

@@ -34,7 +34,7 @@ proof fn byte_is_changed(
   change: Change,
   last: [Prop],
   props: [Prop],
-  height: Int,
+  height: Size,
   at: Int,
   y: Int,
   before: u8,
@@ -61,7 +61,7 @@ proof fn one_more_column(
   before: [u8],
   after: [u8],
   width: Int,
-  height: Int,
+  height: Size,
   column: Column,
   change: Change,
   last: [Prop],

@@ -48,6 +48,16 @@ fn picture(bytes: [u8], paper: Pixel) -> Image {
   canvas
 }
 
+fn resaved(width: Int, height: Int, png: [u8]) -> List<u8> {
+  claim terminates
+  claim if succeeds { result.size == 4 }
+
+  saved = Image.from_straight_rgba(width, height, png).to_straight_rgba()
+  var stage = Stage.new(1, 1)
+  stage.draw([Prop { sprite: Frozen.of(Sprite.from_straight_rgba(width, height, saved)) }])
+  stage.to_straight_rgba()
+}
+
 // The package can only prove filled_by for its own closures, so these two are a game's.
 fn stripe(ink: Pixel) -> Image {
   claim result.get(1, 0) == ink
@@ -68,7 +78,7 @@ fn fade() -> Image {
 fn main() {
   ink = Pixel.of(1, 1, 1, 1) else return
   bytes = veiled(ink, ink).rgba()
-  _ = (last_byte(1, 1, bytes, 0, 0), picture(bytes, ink), stripe(ink), fade())
+  _ = (last_byte(1, 1, bytes, 0, 0), picture(bytes, ink), resaved(1, 1, bytes), stripe(ink), fade())
 }
 GAME
 
