@@ -98,6 +98,35 @@ So looks take 2 to 2.3 times as long as the plain session. Without AVX-512 it's 
 
 Each row has a fixed cost, so a million pixels are slower in a very narrow shape. Thirty veils of 16 × 62,500 take 33 ms a frame, and thirty of 1 × 1,000,000 take 0.4 s a frame and 3 GB.
 
+### Small changes
+    stet build bench/changes.stet -o tmp/changes && tmp/changes
+
+That changes one thing at a time among still veils of 1000 × 1000. Its times are in the table below.
+
+Moving one garment to another place in the order costs about what dragging it does. If several are reordered in one frame, the garments that they pass may be redrawn too. A placing whose rectangle is wholly off the stage is skipped. A garment that's loaded again is compared with the old one, once for each placing that's on the stage.
+
+Straight bytes cost nothing until they're asked for. On four cores, a million see-through pixels take about 1 ms to save, and 2 ms to load as a garment.
+
+### On the web
+**Build a web game as Wasm (`--wasm`), and not as a script (`--js`).** Both give the same pixels, but a script is far too slow to play.
+
+    stet run bench/changes.stet --release --wasm
+    stet run bench/session.stet --release --wasm -- 300
+
+These were timed on one machine, and the two web builds by `stet run` and not in a browser:
+
+| | Native | `--wasm` | `--js` |
+|-|-:|-:|-:|
+| Loading the session's wardrobe | 0.13 s | 0.5 s | 8 s |
+| 300 frames of the session | 14 ms | 110 ms | 40 s |
+| 300 frames of an 8 × 8 bead dragged over 29 veils | 3 ms | 12 ms | 140 s |
+| The same, if the veils are only 8 rows high | 3 ms | 11 ms | 2.3 s |
+| One frame of the large veils in which nothing changes | 0.002 ms | 0.005 ms | 0.5 s |
+| Bringing the bead to the front of thirty veils | 0.01 ms | 0.03 ms | 0.6 s |
+| Reloading a veil that's placed 3,000 times, all but once off the stage | 1 ms | 2 ms | 22 ms |
+
+In a script, a frame's time follows the size of every garment on the stage, even one that hasn't changed. That build can't see that two props share a sprite, so it compares all of their pixels in every frame.
+
 ## What's proved
 These hold for any sizes, pixels, positions and looks.
 
@@ -111,7 +140,7 @@ These hold for any sizes, pixels, positions and looks.
 - The two `from_straight_rgba` calls refuse only a wrong size, and give each pixel as `from_straight` does.
 - The two `to_straight_rgba` calls round each colour as the table of calls says. Loading those bytes as straight gives exactly the same frame back.
 - `Image.new` makes a transparent image, and a new stage shows just its background. `Image.get` gives the pixel at x and y, or none if that's outside the image.
-- No width, height or bytes make loading panic.
+- No width, height or bytes make loading panic, though a large enough image can still run out of memory.
 - Nothing else in the package panics, apart from the caller's mistakes that are listed below. A game that uses it can say `must not panic`.
 
 The claims are at the top of each function. They speak of `stacked` (pixel.stet), which is the plain blend, of `Look.at` (look.stet), which is a pixel of a garment's reworked copy, and of `Sprite.at`, which reads one pixel back out of the spans. Those about loading anything, saving and loading again, and turning up a highlight are in proved.stet, and the lemmas are in proofs/.
@@ -126,11 +155,11 @@ A game proves again whichever claims it relies on, which takes a minute or two t
 - Nothing is proved of what the demo paints or saves, or of the text of a `BadImage`.
 
 ## What's only tested
-That the shortcuts are taken is only tested: that empty, opaque and repeated blocks are kept as such, that what's hidden isn't drawn, and that a stage leaves alone what can't be seen to change. Without them the frames would still be right, but slow. What a look costs in time and memory is only measured, by hand.
+That the shortcuts are taken is only tested: that empty, opaque and repeated blocks are kept as such, that what's hidden isn't drawn, that a stage leaves alone what can't be seen to change, and that a garment's new place in the order redraws no more than that garment covers. Without them the frames would still be right, but slow. What a look costs in time and memory is only measured, by hand, and so are the web builds.
 
-The compiled code's frames are compared with test/plain.stet, which makes a mirrored, dyed, highlighted and faded copy of each garment, blends one channel at a time, and shares no code with the package. That's done on random scenes with layers over every edge, and on random sessions of moves, swaps and changes of order or look, up to three columns of tiles wide and three bands high. test/optimized.sh runs the same tests on optimized code.
+The compiled code's frames are compared with test/plain.stet, which makes a mirrored, dyed, highlighted and faded copy of each garment, blends one channel at a time, and shares no code with the package. That's done on random scenes with layers over every edge, and on random sessions of moves, swaps, reloads and changes of order or look, up to three columns of tiles wide and three bands high. Straight bytes are compared with it too, in and out, for every colour at every alpha. test/optimized.sh runs the same tests on optimized code.
 
-test/full_size.sh compares the optimized build, with and without AVX-512: for every colour, alpha and backdrop value, for every channel value under every dye value, highlight and opacity, and for a few frames each of the doll, the thirty veils and the four sessions. It checks that a stage and `compose` agree on every byte of the session's first 2,000 frames, with and without looks. It also fails if 300 frames of the doll or the veils take over 30 s.
+test/full_size.sh compares the optimized build, with and without AVX-512: for every colour, alpha and backdrop value, for every channel value under every dye value, highlight and opacity, and for a few frames each of the doll, the thirty veils and the four sessions. It checks that a stage and `compose` agree on every byte of the session's first 2,000 frames, with and without looks. It also fails if 300 frames of the doll or the veils take over 30 s, or if a small change in bench/changes.stet takes ten times as long as it should.
 
 ## What's checked at run time
 These mistakes of a caller's panic:

@@ -14,7 +14,7 @@ import ./tile { Piece, Tile, band_height, has_column, is_untouched, pixels_at, t
 
 // A sprite with its top left corner at x and y, which may be anywhere on or off the stage. Unlike a
 // Layer it shares its sprite, so a stage can keep it until the next frame, and can tell at once
-// that it's the same one.
+// that it's the same one, except in JavaScript.
 pub data Prop { sprite: Frozen<Sprite>, x: Int = 0, y: Int = 0, look: Look = Look {} }
 
 // The bytes are always those of `props` over the background. Nothing else can change them.
