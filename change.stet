@@ -14,6 +14,7 @@ fn Change.between(before: [Prop], after: [Prop], width: Size, height: Size) -> C
   (gone, come) = (before[..before.size - same_in_front], after[..after.size - same_in_front])
   var props = List<Prop>(), i: Size = 0, j: Size = 0
   while i < gone.size or j < come.size {
+    // Behind these depths, the frames differ only where a listed prop can be seen.
     invariant i <= gone.size and j <= come.size and differ_only_by(props, gone[..i], come[..j])
     decreases gone.size - i + come.size - j
 

@@ -1,13 +1,13 @@
 // Rules about several calls: what loading can't do to a game, and what saving or a highlight can't
 // do to a frame.
 
-import ./image { Image, has_pixel, is_premultiplied, is_valid_at, straight_pixel_of }
+import ./image { Image, has_pixel, is_premultiplied, straight_pixel_of }
 import ./look { Look }
 import ./paperdoll { Layer, layers_at }
-import ./pixel { Pixel, blended, scaled, stacked }
+import ./pixel { Pixel, blended, stacked }
 import ./sprite { Sprite }
 import ./stage { Prop, Stage, props_at }
-import ./straight { is_straight_at, is_straightened, unscaled }
+import ./straight { is_straightened }
 
 // Loads whatever a file says, as a game would. A loader's own `never panics` only covers what its
 // parameters' types let in.
@@ -48,17 +48,7 @@ pub fn save_and_load_image(image: Image) -> Image {
 
 proof fn pixels_come_back(saved: [u8], rgba: [u8]) {
   require is_premultiplied(rgba), is_straightened(saved, rgba)
-  claim every i in 0..rgba.size / 4 { has_pixel(rgba, i, straight_pixel_of(saved, i)) } by {
-    prove is_valid_at(rgba, i) and is_straight_at(saved, 4 * i, rgba, i)
-    colour_comes_back(rgba[4 * i], rgba[4 * i + 3])
-    colour_comes_back(rgba[4 * i + 1], rgba[4 * i + 3])
-    colour_comes_back(rgba[4 * i + 2], rgba[4 * i + 3])
-  }
-}
-
-proof fn colour_comes_back(colour: u8, alpha: u8) {
-  require colour <= alpha
-  claim scaled(unscaled(colour, alpha), alpha) == colour
+  claim every i in 0..rgba.size / 4 { has_pixel(rgba, i, straight_pixel_of(saved, i)) }
 }
 
 // A highlight can't make a pixel darker, or change how much is hidden. A stage and `compose` each

@@ -1,6 +1,6 @@
 // Turns premultiplied bytes into straight ones, as a PNG or a web canvas has them.
 
-import ./image { chunk_size, is_premultiplied, is_valid_at }
+import ./image { chunk_size, is_premultiplied }
 
 // The whole number nearest to 255 * colour / alpha, with a half going up. It's 0 for an empty
 // pixel.
@@ -31,8 +31,6 @@ internal fn straightened(rgba: [u8]) -> List<u8> {
 
   var straight = List.filled(rgba.size, u8(0))
   straight.parallel_chunks(4 * chunk_size, (start, edit chunk) => {
-    invariant every i in 0..min(start, rgba.size) / 4 { is_straight_at(straight, 4 * i, rgba, i) }
-
     straighten(rgba, start / 4, edit chunk)
   })
 
@@ -46,11 +44,8 @@ fn straighten(rgba: [u8], first: Size, edit chunk: [u8]) {
   claim every i in 0..chunk.size / 4 { is_straight_at(chunk, 4 * i, rgba, first + i) }
 
   for i in 0..chunk.size / 4 {
-    invariant every done in 0..i { is_straight_at(chunk, 4 * done, rgba, first + done) }
-
     at = 4 * (first + i)
     alpha = rgba[at + 3]
-    prove is_valid_at(rgba, first + i)
     chunk[4 * i] = unscale(rgba[at], alpha)
     chunk[4 * i + 1] = unscale(rgba[at + 1], alpha)
     chunk[4 * i + 2] = unscale(rgba[at + 2], alpha)

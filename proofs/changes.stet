@@ -35,7 +35,6 @@ proof fn one_more_pair(listed: [Prop], gone: [Prop], come: [Prop]) {
     }
   } by {
     if look_alike(gone[..i], come[..j], x, y) {
-      prove gone[i..] == come[j..]
       prove every back: Pixel {
         stacked(props_at(gone, x, y), back) == stacked(props_at(come, x, y), back)
       } by {
@@ -158,8 +157,6 @@ proof fn split_props(props: [Prop], split: Int, x: Int, y: Int, back: Pixel) {
   require 0 <= split <= props.size
   claim stacked(props_at(props, x, y), back)
     == stacked(props_at(props[split..], x, y), stacked(props_at(props[..split], x, y), back))
-
-  prove props_at(props, x, y) == props_at(props[..split], x, y) + props_at(props[split..], x, y)
 
   stack_joined(props_at(props[..split], x, y), props_at(props[split..], x, y), back)
 }

@@ -160,12 +160,6 @@ proof fn rest_is_unseen(props: [Prop], width: Size, height: Size, x: Int, y: Int
     rest_is_unseen(behind, width, height, x, y, back)
     prove props_at(props, x, y) == props_at(behind, x, y) + props_at([last], x, y)
     kept = behind.filter(prop => prop.is_on_stage(width, height))
-    if last.is_on_stage(width, height) {
-      prove on_stage == kept + [last]
-      prove props_at(on_stage, x, y) == props_at(kept, x, y) + props_at([last], x, y)
-    } else {
-      prove on_stage == kept
-      prove last.look.at(last.sprite, x - last.x, y - last.y).alpha() == 0
-    }
+    if not last.is_on_stage(width, height) { prove on_stage == kept }
   }
 }
