@@ -67,6 +67,8 @@ pub fn reworked(sheet: Sheet) -> List<u8> {
 
 // Multiplies each colour of straight bytes by its alpha.
 pub fn premultiplied(straight: [u8]) -> List<u8> {
+  require straight.size % 4 == 0
+
   straight.chunks(4).list().flat_map(pixel => [
     multiply(pixel[0], pixel[3]),
     multiply(pixel[1], pixel[3]),
@@ -77,6 +79,9 @@ pub fn premultiplied(straight: [u8]) -> List<u8> {
 
 // Divides each colour of premultiplied bytes by its alpha.
 pub fn straightened(rgba: [u8]) -> List<u8> {
+  require rgba.size % 4 == 0
+  require every i, byte in rgba { byte <= rgba[i / 4 * 4 + 3] }
+
   rgba.chunks(4).list().flat_map(pixel => [
     divide(pixel[0], pixel[3]),
     divide(pixel[1], pixel[3]),
