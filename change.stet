@@ -52,51 +52,63 @@ fn count_unpaired(gone: [Prop], come: [Prop], width: Size, height: Size) -> (Siz
   require gone.size + come.size > 0
   claim result.0 <= gone.size and result.1 <= come.size and result.0 + result.1 > 0
 
-  // When neighbours change places, either can be taken as the one that moved.
-  if are_paired(gone, 0, come, 1) and are_paired(gone, 1, come, 0) {
-    return if gone[0].is_smaller(come[0], width, height) { (1, 0) } else { (0, 1) }
+  (i, j) = nearest_pair(gone, come)
+
+  // Two pairs that cross can't both be kept, as when neighbours change places. These depths cover
+  // a garment that has moved, with one other change beside it.
+  for k in 0..=2 {
+    for l in 0..=2 {
+      crosses = (k < i and l > j) or (k > i and l < j)
+      if not (crosses and are_paired(gone, k, come, l)) { continue }
+      if is_smaller(gone[..k] + come[..l], gone[..i] + come[..j], width, height) { return (k, l) }
+    }
   }
 
-  // Trying every two depths would take quadratic time when many props have changed.
+  (i, j)
+}
+
+// Returns the depths of a pair, or the lists' sizes if it finds none. Trying every two depths would
+// take quadratic time when many props have changed.
+fn nearest_pair(gone: [Prop], come: [Prop]) -> (Size, Size) {
+  require gone.size + come.size > 0
+  claim result.0 <= gone.size and result.1 <= come.size and result.0 + result.1 > 0
+
   (lost, gained) = (max(gone.size - come.size, 0), max(come.size - gone.size, 0))
   for count in 1..max(gone.size, come.size) {
     for (i, j) in [
-      (count, 0),                              // Some props have left this depth...
-      (0, count),                              // ...or have come to it.
-      (count, count),                          // Some have changed where they are...
-      (count + 1, count),                      // ...and one has left too...
-      (count, count + 1),                      // ...or come...
+      (count, 0),  // Some props have left this depth...
+      (0, count),  // ...or have come to it.
+      (count, count - 1),  // Some have changed where they are, and one has left...
+      (count - 1, count),  // ...or one has come...
+      (count, count),  // ...or none has...
       (count - 1 + lost, count - 1 + gained),  // ...or all that the frame loses or gains.
     ] {
-      if i + j == 0 or not are_paired(gone, i, come, j) { continue }
-
-      // What's left after those that changed in place may be neighbours that changed places.
-      in_place = min(i, j)
-      return if in_place > 0 { (in_place, in_place) } else { (i, j) }
+      if i + j > 0 and are_paired(gone, i, come, j) { return (i, j) }
     }
   }
 
   (gone.size, come.size)
 }
 
-// Whether a prop lies on no more of a stage's blocks than another does. The limit is raised bit by
-// bit, so that the time follows the smaller one.
-fn Prop.is_smaller(self, other: Prop, width: Size, height: Size) -> Bool {
+// Whether some props lie on fewer of a stage's blocks than others do. The limit is raised bit by
+// bit, so that the time follows the smaller ones.
+fn is_smaller(props: [Prop], others: [Prop], width: Size, height: Size) -> Bool {
   for bits in 8..56 by 4 {
     limit = 1 << bits
-    (own, others) = (@count_blocks(width, height, limit), other.count_blocks(width, height, limit))
-    if min(own, others) < limit { return own <= others }
+    count = count_blocks(props, width, height, limit)
+    other_count = count_blocks(others, width, height, limit)
+    if min(count, other_count) < limit { return count < other_count }
   }
 
-  true
+  false
 }
 
-// Counts the blocks of a stage that a prop lies on, but stops at the limit.
-fn Prop.count_blocks(self, width: Size, height: Size, limit: Size) -> Size {
+// Counts the blocks of a stage that props lie on, but stops at the limit.
+fn count_blocks(props: [Prop], width: Size, height: Size, limit: Size) -> Size {
   var count: Size = 0
   for left in 0..width by tile_width {
     var pieces = List<Piece>()
-    tile.add_pieces(edit pieces, @sprite, @look, @x, @y, left, height)
+    add_all(edit pieces, props, left, height)
     (top, bottom) = rows_of(pieces, height)
     for y in top..bottom by tile_height {
       masks = tile.visibly_touched(pieces, [], y, tile.blocks_within(width - left, bottom - y))

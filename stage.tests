@@ -298,8 +298,12 @@ test "a garment's new place in the order costs no more than dragging it" (seed: 
 
     // It, or any other, may be dragged in the same frame.
     if rng.below(2) == 0 {
-      edit dragged = props[rng.below(props.size)]
-      allowed += stage.footprint([dragged, Prop { ..dragged, x: dragged.x + 9 }])
+      dragged_depth = rng.below(props.size)
+      edit dragged = props[dragged_depth]
+      dragging = stage.footprint([dragged, Prop { ..dragged, x: dragged.x + 9 }])
+
+      // Another's blocks may be counted against the cheaper of two ways to pair the rest.
+      allowed += if dragged_depth == depth { dragging } else { 2 * dragging }
       dragged.x += 9
     }
 
@@ -349,4 +353,21 @@ test "placings that are off the stage may come, go or change, and nothing is red
 
     expect stage.count_redrawn(props) == 0
   }
+}
+
+test "still veils aren't redrawn when a bead changes its place as another moves, goes or comes" {
+  bead = Prop { sprite: patch(8, 8, blue) }
+  veils = List.filled_by(3, k => Prop { sprite: veil(u8(k), 64, 12) })
+  (other_was, other_now) = each((0, 16), (16, 64), (64, 16))
+  (bead_was, bead_now, other_depth) = (each(0..=4), each(0..=4), each(0..=3))
+  [before, after] = [(bead_was, other_was), (bead_now, other_now)].map(((depth, x)) => {
+    var props = copy veils
+    props.insert(other_depth, Prop { sprite: patch(8, 8, red), x })
+    props.insert(depth, bead)
+    props
+  }) else panic("there are two frames")
+
+  var stage = Stage.new(64, 12)
+  stage.draw(before)
+  expect stage.count_redrawn(after) <= 8 * 2
 }
