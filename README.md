@@ -159,7 +159,7 @@ That the shortcuts are taken is only tested: that empty, opaque and repeated blo
 
 The compiled code's frames are compared with test/plain.stet, which makes a mirrored, dyed, highlighted and faded copy of each garment, blends one channel at a time, and shares no code with the package. That's done on random scenes with layers over every edge, and on random sessions of moves, swaps, reloads and changes of order or look, up to three columns of tiles wide and three bands high. Straight bytes are compared with it too, in and out, for every colour at every alpha. test/optimized.sh runs the same tests on optimized code.
 
-test/full_size.sh compares the optimized build, with and without AVX-512: for every colour, alpha and backdrop value, for every channel value under every dye value, highlight and opacity, and for a few frames each of the doll, the thirty veils and the four sessions. It checks that a stage and `compose` agree on every byte of the session's first 2,000 frames, with and without looks. It also fails if 300 frames of the doll or the veils take over 30 s. test/small_changes.sh fails if a change in bench/changes.stet takes ten times as long as it should.
+test/full_size.sh compares the optimized build, and test/no_avx512.sh the one without AVX-512: for every colour, alpha and backdrop value, for every channel value under every dye value, highlight and opacity, and for a few frames each of the doll, the thirty veils and the four sessions. The first also checks that a stage and `compose` agree on every byte of the session's first 2,000 frames, with and without looks. Both fail if 300 frames of the doll or the veils take over 30 s. test/small_changes.sh fails if a change in bench/changes.stet takes ten times as long as it should.
 
 ## What's checked at run time
 These mistakes of a caller's panic:

@@ -4,13 +4,11 @@ set -e
 
 mkdir -p tmp/full_size
 stet build bench/main.stet -o tmp/full_size/bench
-stet build bench/main.stet --no-avx512 -o tmp/full_size/bench_narrow
 stet build bench/session.stet -o tmp/full_size/session
 stet build demo/main.stet -o tmp/full_size/demo
 cd tmp/full_size
 
 ./bench
-./bench_narrow
 
 # A stage's frames are the ones that compose draws whole, byte for byte.
 for mode in plain looks; do
