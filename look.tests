@@ -1,9 +1,8 @@
+import ./helpers { Rgba, pixel_from }
 import ./image { Image }
 import ./paperdoll { Layer, compose }
 import ./stage { Prop, Stage }
 import ./tile { tile_width }
-
-type Rgba = [u8; 4]
 
 const red: Rgba = [255, 0, 0, 255]
 const green: Rgba = [0, 255, 0, 255]
@@ -17,10 +16,6 @@ fn garment(width: Size, pixels: [Rgba]) -> Frozen<Sprite> {
   Frozen.of(Sprite.from_rgba(width, pixels.size / width, pixels.flat_map(pixel => pixel)))
 }
 
-fn stage_of(width: Size, height: Size, background: Rgba = clear) -> Stage {
-  Stage.new(width, height, Image.from_rgba(1, 1, background).pixels[0])
-}
-
 // Draws the stage's next frame, and the same as a single picture.
 fn check(edit stage: Stage, props: [Prop], expected: [Rgba], background: Rgba = clear) {
   stage.draw(props)
@@ -31,13 +26,13 @@ fn check(edit stage: Stage, props: [Prop], expected: [Rgba], background: Rgba = 
     layers.push(Layer { sprite: prop.sprite, x: prop.x, y: prop.y, look: prop.look })
   }
 
-  compose(edit canvas, layers, Image.from_rgba(1, 1, background).pixels[0])
+  compose(edit canvas, layers, pixel_from(background))
   expect canvas.to_rgba() == stage.rgba()
 }
 
 test "a dye multiplies each colour, and leaves the alpha" {
   sprite = garment(2, [[200, 100, 50, 255], [90, 90, 90, 90]])
-  var stage = stage_of(2, 1)
+  var stage = Stage.new(2, 1)
   look = Look { dye: [255, 128, 0] }
   check(edit stage, [Prop { sprite, look }], [[200, 50, 0, 255], [90, 45, 0, 90]])
 }
@@ -46,7 +41,7 @@ test "the dye is rounded first, and then the opacity" {
   sprite = garment(1, [[150, 100, 50, 200]])
   dyed = Look { dye: [230, 120, 40] }
   faded = Look { ..dyed, opacity: 180 }
-  var stage = stage_of(1, 1), on_paper = stage_of(1, 1, paper)
+  var stage = Stage.new(1, 1), on_paper = Stage.new(1, 1, pixel_from(paper))
   check(edit stage, [Prop { sprite, look: dyed }], [[135, 47, 8, 200]])
 
   // Fading first would give 96, 33, 5 and 141.
@@ -62,7 +57,7 @@ test "what's behind a solid garment shows once it's faded at all" {
     (128, [128, 0, 127, 255]),
     (0, blue),
   ]
-  var stage = stage_of(64, 8)
+  var stage = Stage.new(64, 8)
   for (opacity, expected) in frames {
     props = [Prop { sprite: back }, Prop { sprite: front, look: Look { opacity } }]
     check(edit stage, props, List.filled(64 * 8, expected))
@@ -71,7 +66,7 @@ test "what's behind a solid garment shows once it's faded at all" {
 
 test "a change behind a faded garment is drawn" {
   screen = Prop { sprite: garment(64, List.filled(64, red)), look: Look { opacity: 254 } }
-  var stage = stage_of(64, 1)
+  var stage = Stage.new(64, 1)
   check(edit stage, [screen], List.filled(64, [254, 0, 0, 254]))
   behind = Prop { sprite: garment(64, List.filled(64, blue)) }
   check(edit stage, [behind, screen], List.filled(64, [254, 0, 1, 255]))
@@ -79,7 +74,7 @@ test "a change behind a faded garment is drawn" {
 
 test "mirroring flips the empty margins too, and comes before clipping" {
   sprite = garment(3, [red, green, clear])
-  var stage = stage_of(3, 1)
+  var stage = Stage.new(3, 1)
   for (x, expected) in [
     (0, [clear, green, red]),
     (-1, [green, red, clear]),
@@ -98,7 +93,7 @@ fn ruler(width: Size) -> List<Rgba> {
 
 test "a garment that's wider than a strip is mirrored as a whole" {
   pixels = ruler(1030)
-  var stage = stage_of(1030, 1)
+  var stage = Stage.new(1030, 1)
   prop = Prop { sprite: garment(1030, pixels), x: -3, look: mirrored }
   check(edit stage, [prop], pixels.reversed()[3..] + [clear, clear, clear])
   expect [0, 18, 19, 1026].flat_map(x => copy stage.rgba()[4 * x..4 * x + 4])
@@ -109,7 +104,7 @@ test "a mirrored garment is whole, however its strips lie on the columns of tile
   width = each(1, 16, tile_width - 1, tile_width, tile_width + 1, 2 * tile_width + 5)
   pixels = ruler(width)
   (sprite, flipped) = (garment(width, pixels), pixels.reversed())
-  var stage = stage_of(2 * tile_width + 3, 1)
+  var stage = Stage.new(2 * tile_width + 3, 1)
   for x in [
     -width,
     1 - width,
@@ -131,7 +126,7 @@ test "each change of look is shown, though nothing moves" {
   dyed = Look { dye: [255, 0, 0] }
   faded = Look { ..dyed, opacity: 128 }
   purple: Rgba = [128, 0, 127, 255]
-  var stage = stage_of(2, 1, blue)
+  var stage = Stage.new(2, 1, pixel_from(blue))
   for (look, expected) in [
     (Look {}, [paper, blue]),
     (dyed, [red, blue]),
@@ -148,13 +143,13 @@ test "one garment may be placed twice, with a look for each" {
   sprite = garment(2, [paper, [100, 100, 100, 100]])
   behind = Prop { sprite, look: Look { dye: [255, 0, 0] } }
   in_front = Prop { sprite, x: 1, look: Look { dye: [0, 0, 255], is_mirrored: true } }
-  var stage = stage_of(3, 1)
+  var stage = Stage.new(3, 1)
   check(edit stage, [behind, in_front], [red, [61, 0, 100, 161], blue])
 }
 
 test "a highlight is added to each colour" {
   sprite = garment(2, [[100, 50, 0, 255], [0, 0, 0, 255]])
-  var stage = stage_of(2, 1)
+  var stage = Stage.new(2, 1)
   look = Look { highlight: 40 }
   check(edit stage, [Prop { sprite, look }], [[140, 90, 40, 255], [40, 40, 40, 255]])
 }
@@ -162,7 +157,7 @@ test "a highlight is added to each colour" {
 test "a sum above 255 becomes 255" {
   sprite = garment(1, [[250, 249, 10, 255]])
   frames: List<(u8, Rgba)> = [(5, [255, 254, 15, 255]), (6, [255, 255, 16, 255]), (255, paper)]
-  var stage = stage_of(1, 1)
+  var stage = Stage.new(1, 1)
   for (highlight, expected) in frames {
     check(edit stage, [Prop { sprite, look: Look { highlight } }], [expected])
   }
@@ -172,7 +167,7 @@ test "a highlight comes after the dye, and before the opacity" {
   sprite = garment(1, [[200, 100, 50, 255]])
   lit = Look { dye: [255, 128, 0], highlight: 30 }
   faded = Look { ..lit, opacity: 128 }
-  var stage = stage_of(1, 1), on_blue = stage_of(1, 1, blue)
+  var stage = Stage.new(1, 1), on_blue = Stage.new(1, 1, pixel_from(blue))
   check(edit stage, [Prop { sprite, look: lit }], [[230, 80, 30, 255]])
   check(edit stage, [Prop { sprite, look: faded }], [[115, 40, 15, 128]])
   check(edit on_blue, [Prop { sprite, look: faded }], [[115, 40, 142, 255]], blue)
@@ -181,7 +176,7 @@ test "a highlight comes after the dye, and before the opacity" {
 
 test "a veil gets the whole highlight, and keeps its alpha" {
   prop = Prop { sprite: garment(1, [[40, 20, 10, 128]]), look: Look { highlight: 30 } }
-  var stage = stage_of(1, 1), on_blue = stage_of(1, 1, blue)
+  var stage = Stage.new(1, 1), on_blue = Stage.new(1, 1, pixel_from(blue))
   check(edit stage, [prop], [[70, 50, 40, 128]])
   check(edit on_blue, [prop], [[70, 50, 167, 255]], blue)
 }
@@ -189,7 +184,7 @@ test "a veil gets the whole highlight, and keeps its alpha" {
 test "a highlight takes no colour above its alpha, so an empty pixel stays empty" {
   sprite = garment(4, [[100, 50, 0, 128], [88, 87, 89, 128], [0, 0, 0, 1], clear])
   prop = Prop { sprite, look: Look { highlight: 40 } }
-  var stage = stage_of(4, 1), on_paper = stage_of(4, 1, paper)
+  var stage = Stage.new(4, 1), on_paper = Stage.new(4, 1, pixel_from(paper))
   check(edit stage, [prop], [[128, 90, 40, 128], [128, 127, 128, 128], [1, 1, 1, 1], clear])
 
   // The first red would otherwise come to 140 + 127, and carry into the green.
@@ -206,7 +201,7 @@ test "each change of highlight is shown, and none is left once it's off" {
     (Look { highlight: 61, opacity: 0 }, blue),
     (Look {}, cloth),
   ]
-  var stage = stage_of(64, 8, blue)
+  var stage = Stage.new(64, 8, pixel_from(blue))
   for (look, expected) in frames {
     check(edit stage, [Prop { sprite, look }], List.filled(64 * 8, expected), blue)
   }
@@ -215,7 +210,7 @@ test "each change of highlight is shown, and none is left once it's off" {
 test "a highlight goes with mirroring, and lights only its own placing" {
   sprite = garment(2, [red, green])
   in_front = Prop { sprite, x: 1, look: Look { is_mirrored: true, highlight: 100 } }
-  var stage = stage_of(4, 1, blue)
+  var stage = Stage.new(4, 1, pixel_from(blue))
   expected: List<Rgba> = [red, [100, 255, 100, 255], [255, 100, 100, 255], blue]
   check(edit stage, [Prop { sprite }, in_front], expected, blue)
 }

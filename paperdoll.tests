@@ -1,28 +1,15 @@
 import random
+import ./helpers { blue, patch, pixel_from, red, sketch }
 import ./scenes { look_of, random_large_size, random_rgba, random_sheet, random_size }
 import ./test/plain
-
-const red = Pixel.from_straight(255, 0, 0)
-const blue = Pixel.from_straight(0, 0, 255)
-
-fn patch(width: u8, height: u8, colour: Pixel) -> Sprite {
-  Sprite.new(Image.filled_by(width, height, (_, _) => colour))
-}
-
-// Shows an image's rows, with a letter for each pixel.
-fn sketch(canvas: Image) -> Text {
-  letters =
-    canvas.pixels.map(found => if found == red { "R" } else if found == blue { "B" } else { "." })
-  letters.chunks(canvas.width).map(row => row.join("")).join(" ")
-}
 
 test "later layers are in front" {
   (coat, scarf) = (patch(2, 1, red), patch(2, 1, blue))
   var canvas = Image.new(4, 1)
   compose(edit canvas, [Layer { sprite: coat }, Layer { sprite: scarf, x: 1 }])
-  expect sketch(canvas) == "RBB."
+  expect sketch(canvas.to_rgba(), canvas.width) == "RBB."
   compose(edit canvas, [Layer { sprite: scarf, x: 1 }, Layer { sprite: coat }])
-  expect sketch(canvas) == "RRB."
+  expect sketch(canvas.to_rgba(), canvas.width) == "RRB."
 }
 
 test "a dragged hat leaves no trail, and doesn't wrap round an edge" {
@@ -36,7 +23,7 @@ test "a dragged hat leaves no trail, and doesn't wrap round an edge" {
     (3, 0, "... ... ..."),
   ] {
     compose(edit canvas, [Layer { sprite: hat, x, y }])
-    expect sketch(canvas) == expected
+    expect sketch(canvas.to_rgba(), canvas.width) == expected
   }
 }
 
@@ -59,7 +46,7 @@ test "a layer can be as far away as a number can say" {
   for distance in far {
     for (x, y) in [(distance, 0), (0, distance), (distance, distance)] {
       compose(edit canvas, [Layer { sprite: hat, x, y }], blue)
-      expect sketch(canvas) == "BB BB"
+      expect sketch(canvas.to_rgba(), canvas.width) == "BB BB"
     }
   }
 }
@@ -70,7 +57,7 @@ test "a canvas or a sprite may have no pixels" {
   (hat, nothing) = (patch(1, 1, red), Sprite.new(empty))
   compose(edit empty, [Layer { sprite: hat }])
   compose(edit canvas, [Layer { sprite: nothing, x: -1, y: -1 }], blue)
-  expect empty.pixels.is_empty() and sketch(canvas) == "B"
+  expect empty.pixels.is_empty() and sketch(canvas.to_rgba(), canvas.width) == "B"
 }
 
 test "a layer that's wider than a strip is whole, wherever it lies on the columns of tiles" {
@@ -92,7 +79,8 @@ test "an opaque layer hides just what's behind it, at any offset within a block"
   (back_x, front_x) = (each(0, -5), each(0..=17))
   var canvas = Image.new(70, 1)
   compose(edit canvas, [Layer { sprite: back, x: back_x }, Layer { sprite: front, x: front_x }])
-  expect sketch(canvas) == "R".repeat(front_x) + "B".repeat(48) + "R".repeat(22 - front_x)
+  expect sketch(canvas.to_rgba(), canvas.width)
+    == "R".repeat(front_x) + "B".repeat(48) + "R".repeat(22 - front_x)
 }
 
 test "every frame equals the plain version's" (seed: Int) {
@@ -122,7 +110,7 @@ fn check_frames(edit rng: random.Rng, width: Size, height: Size) {
     }
 
     background = random_rgba(edit rng, rng.below(256))
-    compose(edit canvas, layers, Image.from_rgba(1, 1, background).pixels[0])
+    compose(edit canvas, layers, pixel_from(background))
     expect canvas.to_rgba() == plain.compose(canvas.width, canvas.height, background, sheets)
   }
 }

@@ -1,4 +1,5 @@
 import random
+import ./helpers { grey }
 import ./scenes { random_sheet, random_size }
 
 // Makes a sprite of one row, from stretches that each have an alpha and a length.
@@ -6,8 +7,6 @@ fn ribbon(stretches: [(u8, Size)]) -> Sprite {
   pixels = stretches.flat_map(((alpha, length)) => List.filled(length, grey(alpha)))
   Sprite.new(Image.filled_by(pixels.size, 1, (x, _) => pixels[x]))
 }
-
-fn grey(alpha: u8) -> Pixel { Pixel.from_straight(100, 100, 100, alpha) }
 
 // The opaque and the mixed blocks of the first row.
 fn Sprite.outline(self) -> (u64, u64) {

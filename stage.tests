@@ -1,31 +1,16 @@
 import random
+import ./helpers { blue, patch, pixel_from, red, sketch }
 import ./image { Image }
 import ./scenes { look_of, random_large_size, random_look, random_rgba, random_sheet, random_size }
 import ./test/plain
 
-const red = Pixel.from_straight(255, 0, 0)
-const blue = Pixel.from_straight(0, 0, 255)
-
-fn patch(width: u8, height: u8, colour: Pixel) -> Frozen<Sprite> {
-  Frozen.of(Sprite.new(Image.filled_by(width, height, (_, _) => colour)))
-}
-
-// Shows a stage's rows, with a letter for each pixel.
-fn Stage.sketch(self) -> Text {
-  letters = @rgba().chunks(4).map(found => {
-    if found == red.rgba() { "R" } else if found == blue.rgba() { "B" } else { "." }
-  })
-
-  letters.chunks(@width).map(row => row.join("")).join(" ")
-}
-
 test "a stage shows its background until it has props, and again when they're gone" {
   var stage = Stage.new(2, 2, blue)
-  expect stage.sketch() == "BB BB"
+  expect sketch(stage.rgba(), stage.width) == "BB BB"
   stage.draw([Prop { sprite: patch(1, 1, red), x: 1 }])
-  expect stage.sketch() == "BR BB"
+  expect sketch(stage.rgba(), stage.width) == "BR BB"
   stage.draw([])
-  expect stage.sketch() == "BB BB"
+  expect sketch(stage.rgba(), stage.width) == "BB BB"
 }
 
 test "a dragged hat leaves no trail, however far it goes" {
@@ -40,7 +25,7 @@ test "a dragged hat leaves no trail, however far it goes" {
     (-1, 1, "... R.. R.."),
   ] {
     stage.draw([Prop { sprite: hat, x, y }])
-    expect stage.sketch() == expected
+    expect sketch(stage.rgba(), stage.width) == expected
   }
 }
 
@@ -49,7 +34,7 @@ test "a change of order is drawn, though nothing moved" {
   var stage = Stage.new(3, 1)
   stage.draw([coat, scarf])
   stage.draw([scarf, coat])
-  expect stage.sketch() == "RRR"
+  expect sketch(stage.rgba(), stage.width) == "RRR"
 }
 
 test "a stage may have no pixels" {
@@ -145,7 +130,7 @@ test "a highlight darkens nothing, hides no more or less, and leaves no trace" (
   })
 
   background = random_rgba(edit rng, rng.below(256))
-  var stage = Stage.new(width, height, Image.from_rgba(1, 1, background).pixels[0])
+  var stage = Stage.new(width, height, pixel_from(background))
   stage.draw(props)
   unlit = copy stage.rgba()
 
@@ -214,7 +199,7 @@ test "a session on several columns and several bands equals the plain version's"
 fn check_session(edit rng: random.Rng, width: Size, height: Size) {
   var worn = List<(plain.Sheet, Frozen<Sprite>)>()
   background = random_rgba(edit rng, rng.below(256))
-  var stage = Stage.new(width, height, Image.from_rgba(1, 1, background).pixels[0])
+  var stage = Stage.new(width, height, pixel_from(background))
   for frame in 0..8 {
     for _ in 0..if frame == 0 { 8 } else { [0, 1, 1, 1, 2, 3][rng.below(6)] } {
       change(edit rng, edit worn, stage)

@@ -8,8 +8,7 @@ import ./sprite { Sprite }
 import ./stage { Prop, Stage }
 import ./test/plain
 
-// A stage that shows just this garment.
-fn stage_of(sprite: Sprite, background: Pixel = Pixel.transparent()) -> Stage {
+fn stage_showing(sprite: Sprite, background: Pixel = Pixel.transparent()) -> Stage {
   var stage = Stage.new(sprite.width, sprite.height, background)
   stage.draw([Prop { sprite: Frozen.of(sprite) }])
   stage
@@ -17,7 +16,7 @@ fn stage_of(sprite: Sprite, background: Pixel = Pixel.transparent()) -> Stage {
 
 test "a PNG's see-through pixel is drawn as the artist sees it" {
   grey = Pixel.from_straight(128, 128, 128)
-  expect stage_of(Sprite.from_straight_rgba(1, 1, [100, 50, 0, 128]), grey).rgba()
+  expect stage_showing(Sprite.from_straight_rgba(1, 1, [100, 50, 0, 128]), grey).rgba()
     == [114, 89, 64, 255]
 }
 
@@ -25,7 +24,7 @@ test "straight bytes are premultiplied only if I say that they're straight" {
   bytes: List<u8> = [100, 50, 0, 128, 255, 255, 255, 0, 200, 100, 50, 255, 255, 128, 1, 1]
   expected: List<u8> = [50, 25, 0, 128, 0, 0, 0, 0, 200, 100, 50, 255, 1, 1, 0, 1]
   expect Image.from_straight_rgba(4, 1, bytes).to_rgba() == expected
-  expect stage_of(Sprite.from_straight_rgba(4, 1, bytes)).rgba() == expected
+  expect stage_showing(Sprite.from_straight_rgba(4, 1, bytes)).rgba() == expected
 
   expect Image.from_rgba(4, 1, bytes) fails :not_premultiplied(1, 0)
   expect Sprite.from_rgba(4, 1, bytes) fails :not_premultiplied(1, 0)
@@ -34,7 +33,7 @@ test "straight bytes are premultiplied only if I say that they're straight" {
 fn check_loading(width: Size, height: Size, bytes: [u8]) {
   expected = plain.premultiplied(bytes)
   expect Image.from_straight_rgba(width, height, bytes).to_rgba() == expected
-  expect stage_of(Sprite.from_straight_rgba(width, height, bytes)).rgba() == expected
+  expect stage_showing(Sprite.from_straight_rgba(width, height, bytes)).rgba() == expected
 }
 
 test "every straight colour at every alpha loads as the plain version's" {
@@ -64,7 +63,7 @@ test "a frame is saved as straight bytes, and is the same afterward" {
   saved: List<u8> = [
     255, 255, 255, 128, 100, 50, 0, 128, 128, 0, 255, 2, 0, 0, 0, 0, 200, 100, 50, 255,
   ]
-  (stage, image) = (stage_of(Sprite.from_rgba(5, 1, frame)), Image.from_rgba(5, 1, frame))
+  (stage, image) = (stage_showing(Sprite.from_rgba(5, 1, frame)), Image.from_rgba(5, 1, frame))
   expect stage.to_straight_rgba() == saved and image.to_straight_rgba() == saved
   expect stage.rgba() == frame and image.to_rgba() == frame
   expect Image.from_straight_rgba(5, 1, saved).to_rgba() == frame
@@ -73,9 +72,9 @@ test "a frame is saved as straight bytes, and is the same afterward" {
 fn check_saving(width: Size, height: Size, frame: [u8]) {
   saved = Image.from_rgba(width, height, frame).to_straight_rgba()
   expect saved == plain.straightened(frame)
-  expect stage_of(Sprite.from_rgba(width, height, frame)).to_straight_rgba() == saved
+  expect stage_showing(Sprite.from_rgba(width, height, frame)).to_straight_rgba() == saved
   expect Image.from_straight_rgba(width, height, saved).to_rgba() == frame
-  expect stage_of(Sprite.from_straight_rgba(width, height, saved)).rgba() == frame
+  expect stage_showing(Sprite.from_straight_rgba(width, height, saved)).rgba() == frame
 }
 
 test "every colour at every alpha is saved as the plain version's, and loads back" {

@@ -1,8 +1,5 @@
+import ./helpers { grey, patch }
 import ./image { Image }
-
-fn patch(width: u8, alpha: u8) -> Sprite {
-  Sprite.new(Image.filled_by(width, 1, (_, _) => Pixel.from_straight(100, 100, 100, alpha)))
-}
 
 test "a row is clipped at both ends of the line" {
   alphas = [u8(255)].repeat(8) + [u8(0)].repeat(tile_width - 4) + [u8(90)].repeat(8)
@@ -15,7 +12,8 @@ test "a row is clipped at both ends of the line" {
 }
 
 test "blocks behind an opaque layer aren't drawn, but those behind a veil are" {
-  (wall, badge, coat, veil) = (patch(96, 255), patch(16, 255), patch(48, 255), patch(96, 90))
+  (wall, veil) = (patch(96, 1, grey(255)), patch(96, 1, grey(90)))
+  (badge, coat) = (patch(16, 1, grey(255)), patch(48, 1, grey(255)))
   var pieces = List<Piece>(), visits = List<Visit>()
   add_pieces(edit pieces, wall, Look {}, 0, 0, 0, 1)
   add_pieces(edit pieces, badge, Look {}, 32, 0, 0, 1)
@@ -27,7 +25,7 @@ test "blocks behind an opaque layer aren't drawn, but those behind a veil are" {
 }
 
 test "a dyed or lit layer still hides what's behind it, a faded one doesn't, and an unseen one is left out" {
-  (wall, coat) = (patch(96, 255), patch(48, 255))
+  (wall, coat) = (patch(96, 1, grey(255)), patch(48, 1, grey(255)))
   (look, expected): (Look, List<Int>) = each(
     (Look { dye: [1, 2, 3] }, [0b000111, 0b111000]),
     (Look { highlight: 9 }, [0b000111, 0b111000]),
