@@ -2,6 +2,8 @@
 
 import random
 import ./look { Look }
+import ./sprite { Sprite }
+import ./stage { Prop }
 import ./test/plain
 import ./tile { band_height, tile_width }
 
@@ -71,4 +73,13 @@ pub fn look_of(sheet: plain.Sheet) -> Look {
     is_mirrored: sheet.look.is_mirrored,
     highlight: sheet.look.highlight,
   }
+}
+
+pub fn sprite_of(sheet: plain.Sheet) -> Frozen<Sprite> {
+  Frozen.of(Sprite.from_rgba(sheet.width, sheet.height, sheet.rgba))
+}
+
+// Gives a sheet's place and look to a sprite that was made of it.
+pub fn prop_of(sheet: plain.Sheet, take sprite: Frozen<Sprite>) -> Prop {
+  Prop { sprite, x: sheet.x, y: sheet.y, look: look_of(sheet) }
 }

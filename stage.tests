@@ -1,7 +1,9 @@
 import random
 import ./helpers { blue, patch, pixel_from, red, sketch }
 import ./image { Image }
-import ./scenes { look_of, random_large_size, random_look, random_rgba, random_sheet, random_size }
+import ./scenes {
+  prop_of, random_large_size, random_look, random_rgba, random_sheet, random_size, sprite_of,
+}
 import ./test/plain
 
 test "a stage shows its background until it has props, and again when they're gone" {
@@ -44,15 +46,31 @@ test "a stage may have no pixels" {
   expect stage.rgba().is_empty()
 }
 
+// No pixel that's drawn can be this one, which has a colour above its alpha.
+const mark: [u8; 4] = [7, 7, 7, 0]
+
+// Draws these props. Returns the pixels that were written, with the mark in place of all others.
+fn Stage.redrawn(edit self, props: [Prop]) -> List<u8> {
+  var marked = Stage { ..self, bytes: mark.repeat(@width * @height) }
+  marked.draw(props)
+  @draw(props)
+  marked.bytes
+}
+
+// Draws these props, and returns how many blocks that wrote.
+fn Stage.count_redrawn(edit self, props: [Prop]) -> Int {
+  pixels = @redrawn(props)
+  pixels.chunks(4 * @width)
+    .list()
+    .sum(row => row.chunks(4 * block_size).list().count(block => block[..4] != mark))
+}
+
 test "only what can be seen to change is redrawn" {
   (hat, screen) = (patch(16, 1, red), Prop { sprite: patch(16, 1, blue), x: 32 })
   var stage = Stage.new(64, 1)
   stage.draw([Prop { sprite: hat, x: 16 }, screen])
-
-  // What's redrawn loses this mark.
-  stage.bytes = List.filled(4 * 64, u8(7))
-  stage.draw([Prop { sprite: hat, x: 32 }, screen])
-  expect stage.rgba().chunks(4 * 16).map(block => block[0]) == [7, 0, 7, 7]
+  pixels = stage.redrawn([Prop { sprite: hat, x: 32 }, screen])
+  expect pixels.chunks(4 * 16).map(block => block[0]) == [7, 0, 7, 7]
 }
 
 test "a new look redraws only where its garment was or is, and the same look nothing" {
@@ -72,39 +90,28 @@ test "a new look redraws only where its garment was or is, and the same look not
 
   var stage = Stage.new(64, 1)
   stage.draw([Prop { sprite: hat, look: Look { dye: [9, 9, 9] } }])
-
-  // What's redrawn loses this mark.
-  stage.bytes = List.filled(4 * 64, u8(7))
-  stage.draw([Prop { sprite: hat, look }])
-  expect stage.rgba().chunks(4 * 16).map(block => Int(block[0])) == expected
+  pixels = stage.redrawn([Prop { sprite: hat, look }])
+  expect pixels.chunks(4 * 16).map(block => Int(block[0])) == expected
 }
 
 test "a drag redraws only the blocks near what was dragged, in its own rows" (seed: Int) {
   var rng = random.new(seed)
   (width, height) = random_size(edit rng)
   sheets = List.filled_by(1 + rng.below(5), _ => random_sheet(edit rng, width, height))
-  var props = sheets.map(sheet => Prop {
-    sprite: Frozen.of(Sprite.from_rgba(sheet.width, sheet.height, sheet.rgba)),
-    x: sheet.x,
-    y: sheet.y,
-  })
-
+  var props = sheets.map(sheet => Prop { ..prop_of(sheet, sprite_of(sheet)), look: Look {} })
   var stage = Stage.new(width, height)
   stage.draw(props)
 
-  // No pixel that's drawn can be this one, which has a colour above its alpha.
-  mark: [u8; 4] = [7, 7, 7, 0]
-  stage.bytes = mark.repeat(width * height)
   depth = rng.below(props.size)
   sheet = sheets[depth]
   props[depth].x += rng.between(-20, 20)
   props[depth].y += rng.between(-2, 2)
-  stage.draw(props)
+  pixels = stage.redrawn(props)
 
   // A pixel's block of the sprite may lie across two of the stage's.
   garment = Image.from_rgba(sheet.width, sheet.height, sheet.rgba)
   places = [(sheet.x, sheet.y), (props[depth].x, props[depth].y)]
-  for i, found in stage.rgba().chunks(4).list() {
+  for i, found in pixels.chunks(4).list() {
     (x, y) = (i % width, i / width)
     expect found == mark or places.any(((left, top)) => has_ink_near(garment, x - left, y - top))
   }
@@ -118,16 +125,21 @@ fn has_ink_near(garment: Image, x: Int, y: Int) -> Bool {
   false
 }
 
+// Garments of all sizes, of which no two are placed alike. Some are mostly or wholly off the stage.
+fn random_props(edit rng: random.Rng, count: Size, width: Size, height: Size) -> List<Prop> {
+  List.filled_by(count, k => {
+    sheet = random_sheet(edit rng, width, height)
+    var prop = prop_of(sheet, sprite_of(sheet))
+    prop.look.highlight = u8(k)
+    prop
+  })
+}
+
 test "a highlight darkens nothing, hides no more or less, and leaves no trace" (seed: Int) {
   var rng = random.new(seed)
   (width, height) = random_size(edit rng)
-  sheets = List.filled_by(1 + rng.below(5), _ => random_sheet(edit rng, width, height))
-  props = sheets.map(sheet => Prop {
-    sprite: Frozen.of(Sprite.from_rgba(sheet.width, sheet.height, sheet.rgba)),
-    x: sheet.x,
-    y: sheet.y,
-    look: Look { ..look_of(sheet), highlight: 0 },
-  })
+  var props = random_props(edit rng, 1 + rng.below(5), width, height)
+  for edit prop in props { prop.look.highlight = 0 }
 
   background = random_rgba(edit rng, rng.below(256))
   var stage = Stage.new(width, height, pixel_from(background))
@@ -145,41 +157,57 @@ test "a highlight darkens nothing, hides no more or less, and leaves no trace" (
   expect stage.rgba() == unlit
 }
 
-// Makes one of the changes that a player can. A sheet is worn with the sprite that was made of it.
-fn change(edit rng: random.Rng, edit worn: List<(plain.Sheet, Frozen<Sprite>)>, stage: Stage) {
-  depth = rng.below(worn.size + 1)
-  if depth == worn.size or rng.below(5) == 0 {
+// The plain version draws the sheet, and the stage draws the sprite that was made of it.
+data Worn { sheet: plain.Sheet, sprite: Frozen<Sprite> }
+
+// What a player can do to a garment that's being worn.
+type Move =
+  | take_off
+  | swap_depths
+  | new_depth
+  | copy_another
+  | reload
+  | jump
+  | drag
+  | new_look
+  | new_dye
+  | new_opacity
+  | new_highlight
+  | mirror
+
+// Puts on a new garment, or makes a move with one that's worn. A drag is the likeliest move.
+fn play(edit rng: random.Rng, edit outfit: List<Worn>, stage: Stage) {
+  depth = rng.below(outfit.size + 1)
+  if depth == outfit.size or rng.below(5) == 0 {
     sheet = random_sheet(edit rng, stage.width, stage.height)
-    sprite = Frozen.of(Sprite.from_rgba(sheet.width, sheet.height, sheet.rgba))
-    worn.insert(depth, (sheet, sprite))
+    outfit.insert(depth, Worn { sheet, sprite: sprite_of(sheet) })
     return
   }
 
-  match rng.below(14) {
-    0 => worn.remove(depth)
-    1 => worn.swap(depth, rng.below(worn.size))
-    2 => worn[depth] = copy worn[rng.below(worn.size)]
-    3 => {
-      worn[depth].0.x = rng.below(stage.width) - worn[depth].0.width / 2
-      worn[depth].0.y = rng.below(stage.height) - worn[depth].0.height / 2
+  moves = Move.all[..] + [Move.drag, Move.drag]
+  match moves[rng.below(moves.size)] {
+    :take_off => _ = outfit.remove(depth)
+    :swap_depths => outfit.swap(depth, rng.below(outfit.size))
+    :new_depth => {
+      moved = outfit.remove(depth)
+      outfit.insert(rng.below(outfit.size + 1), moved)
     }
-    4 => worn[depth].0.look = random_look(edit rng)
-    5 => worn[depth].0.look.dye[rng.below(3)] = u8(rng.below(256))
-    6 => worn[depth].0.look.opacity = [u8(0), 128, 254, 255][rng.below(4)]
-    7 => worn[depth].0.look.is_mirrored = not worn[depth].0.look.is_mirrored
-    8 => worn[depth].0.look.highlight = [u8(0), 0, 1, 60, 255][rng.below(5)]
-    9 => {
-      moved = worn.remove(depth)
-      worn.insert(rng.below(worn.size + 1), moved)
+    :copy_another => outfit[depth] = copy outfit[rng.below(outfit.size)]
+    :reload => outfit[depth].sprite = sprite_of(outfit[depth].sheet)
+    :jump => {
+      edit sheet = outfit[depth].sheet
+      sheet.x = rng.below(stage.width) - sheet.width / 2
+      sheet.y = rng.below(stage.height) - sheet.height / 2
     }
-    10 => {
-      sheet = worn[depth].0
-      worn[depth].1 = Frozen.of(Sprite.from_rgba(sheet.width, sheet.height, sheet.rgba))
+    :drag => {
+      outfit[depth].sheet.x += rng.between(-20, 20)
+      outfit[depth].sheet.y += rng.between(-2, 2)
     }
-    else => {
-      worn[depth].0.x += rng.between(-20, 20)
-      worn[depth].0.y += rng.between(-2, 2)
-    }
+    :new_look => outfit[depth].sheet.look = random_look(edit rng)
+    :new_dye => outfit[depth].sheet.look.dye[rng.below(3)] = u8(rng.below(256))
+    :new_opacity => outfit[depth].sheet.look.opacity = [u8(0), 128, 254, 255][rng.below(4)]
+    :new_highlight => outfit[depth].sheet.look.highlight = [u8(0), 0, 1, 60, 255][rng.below(5)]
+    :mirror => outfit[depth].sheet.look.is_mirrored = not outfit[depth].sheet.look.is_mirrored
   }
 }
 
@@ -197,22 +225,16 @@ test "a session on several columns and several bands equals the plain version's"
 }
 
 fn check_session(edit rng: random.Rng, width: Size, height: Size) {
-  var worn = List<(plain.Sheet, Frozen<Sprite>)>()
+  var outfit = List<Worn>()
   background = random_rgba(edit rng, rng.below(256))
   var stage = Stage.new(width, height, pixel_from(background))
   for frame in 0..8 {
     for _ in 0..if frame == 0 { 8 } else { [0, 1, 1, 1, 2, 3][rng.below(6)] } {
-      change(edit rng, edit worn, stage)
+      play(edit rng, edit outfit, stage)
     }
 
-    stage.draw(worn.map(((sheet, sprite)) => Prop {
-      sprite,
-      x: sheet.x,
-      y: sheet.y,
-      look: look_of(sheet),
-    }))
-
-    expect stage.rgba() == plain.compose(width, height, background, worn.map(pair => pair.0))
+    stage.draw(outfit.map(worn => prop_of(worn.sheet, worn.sprite)))
+    expect stage.rgba() == plain.compose(width, height, background, outfit.map(worn => worn.sheet))
   }
 }
 
@@ -220,18 +242,6 @@ fn veil(k: u8, width: u8, height: u8) -> Frozen<Sprite> {
   Frozen.of(Sprite.new(Image.filled_by(width, height, (x, y) => {
     Pixel.from_straight(u8.wrap(x + k), u8.wrap(y), 0, 100)
   })))
-}
-
-// Draws these props, and returns how many blocks that wrote.
-fn Stage.count_redrawn(edit self, props: [Prop]) -> Int {
-  // No pixel that's drawn can be this one, which has a colour above its alpha.
-  mark: [u8; 4] = [7, 7, 7, 0]
-  var marked = Stage { ..self, bytes: mark.repeat(@width * @height) }
-  marked.draw(props)
-  @draw(props)
-  marked.bytes.chunks(4 * @width)
-    .list()
-    .sum(row => row.chunks(4 * block_size).list().count(block => block[..4] != mark))
 }
 
 test "a bead that's brought through thirty veils is all that's redrawn" {
@@ -248,19 +258,6 @@ test "a bead that's brought through thirty veils is all that's redrawn" {
     expect stage.count_redrawn(veils[..depth] + [bead] + veils[depth..]) == 8
     expect stage.rgba()[..4] == corner and stage.rgba()[4 * 8..4 * 9] == [36, 0, 0, 254]
   }
-}
-
-// Garments of all sizes, of which no two are placed alike. Some are mostly or wholly off the stage.
-fn random_props(edit rng: random.Rng, count: Size, width: Size, height: Size) -> List<Prop> {
-  List.filled_by(count, k => {
-    sheet = random_sheet(edit rng, width, height)
-    Prop {
-      sprite: Frozen.of(Sprite.from_rgba(sheet.width, sheet.height, sheet.rgba)),
-      x: sheet.x,
-      y: sheet.y,
-      look: Look { ..look_of(sheet), highlight: u8(k) },
-    }
-  })
 }
 
 // How many of the stage's blocks these props lie on.
