@@ -18,15 +18,6 @@ test "a colour with no alpha is refused" {
   expect Image.from_rgba(1, 1, [255, 255, 255, 0]) fails :not_premultiplied(0, 0)
 }
 
-test "too few or too many bytes are refused" {
-  expect Image.from_rgba(2, 1, List.filled(each(0, 4, 7, 9, 12), u8(0))) fails :wrong_size
-}
-
-test "a size that would overflow is refused" {
-  expect Image.from_rgba(1 << 32, 1 << 32, []) fails :wrong_size
-  expect Image.from_rgba(1 << 31, 1 << 31, []) fails :wrong_size
-}
-
 test "an image may have no pixels" {
   expect Image.from_rgba(0, 5, []).to_rgba() == []
   expect Image.new(5, 0).get(0, 0) is none

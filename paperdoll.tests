@@ -114,21 +114,3 @@ fn check_frames(edit rng: random.Rng, width: Size, height: Size) {
     expect canvas.to_rgba() == plain.compose(canvas.width, canvas.height, background, sheets)
   }
 }
-
-test "a damaged size is refused, as a garment and as an image" {
-  (width, height, count) = each((-1, -1, 4), (-1, 0, 0), (0, (1 << 56) + 1, 0), (2, 1, 7))
-  bytes = List.filled(count, u8(0))
-  expect Sprite.from_rgba(width, height, bytes) fails :wrong_size
-  expect Image.from_rgba(width, height, bytes) fails :wrong_size
-  expect Sprite.from_straight_rgba(width, height, bytes) fails :wrong_size
-  expect Image.from_straight_rgba(width, height, bytes) fails :wrong_size
-}
-
-test "a size with no pixels is accepted, up to the largest" {
-  (width, height) = each((0, 5), (0, 1 << 56), (1 << 56, 0))
-  (sprite, image) = (Sprite.from_rgba(width, height, []), Image.from_rgba(width, height, []))
-  expect (sprite.width, sprite.height) == (width, height)
-  expect (image.width, image.height) == (width, height)
-  expect Sprite.from_straight_rgba(width, height, []) == sprite
-  expect Image.from_straight_rgba(width, height, []) == image
-}

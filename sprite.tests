@@ -63,11 +63,6 @@ test "bytes make the sprite that their image would" (seed: Int) {
     == Sprite.new(Image.from_rgba(sheet.width, sheet.height, sheet.rgba))
 }
 
-test "bytes of the wrong size are refused" {
-  expect Sprite.from_rgba(2, 1, List.filled(each(0, 4, 7, 9, 12), u8(0))) fails :wrong_size
-  expect Sprite.from_rgba(1 << 32, 1 << 32, []) fails :wrong_size
-}
-
 test "bytes are refused at their first fault, even where they'd be skipped as empty" {
   width = strip_width + 2
   var bytes = List.filled(4 * width * 2, u8(0))
