@@ -64,6 +64,13 @@ test "what's behind a solid garment shows once it's faded at all" {
   }
 }
 
+test "each garment is faded on its own" {
+  look = Look { opacity: 128 }
+  props = [red, blue].map(colour => Prop { sprite: garment(1, [colour]), look })
+  var stage = Stage.new(1, 1)
+  check(edit stage, props, [[64, 0, 128, 192]])
+}
+
 test "a change behind a faded garment is drawn" {
   screen = Prop { sprite: garment(64, List.filled(64, red)), look: Look { opacity: 254 } }
   var stage = Stage.new(64, 1)

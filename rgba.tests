@@ -1,6 +1,6 @@
 // The sizes that raw bytes may have, which are the same for all four loaders.
 
-import ./image { Image }
+import ./image { BadImage, Image }
 import ./sprite { Sprite }
 
 fn check_wrong_size(width: Int, height: Int, bytes: [u8]) {
@@ -22,6 +22,13 @@ test "a size that would overflow is refused" {
 test "a width or a height that's negative or above 2^56 is refused" {
   (width, height, count) = each((-1, -1, 4), (-1, 0, 0), (0, (1 << 56) + 1, 0))
   check_wrong_size(width, height, List.filled(count, u8(0)))
+}
+
+test "bytes with a wrong size and a bad colour are refused for their size" {
+  bytes: List<u8> = [9, 0, 0, 0, 0, 0, 0, 0]
+  check_wrong_size(1, 1, bytes)
+  expect "{BadImage.wrong_size}"
+    == "the image doesn't have four bytes for each pixel of its width and height"
 }
 
 test "a size with no pixels is accepted, up to the largest" {

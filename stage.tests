@@ -39,6 +39,32 @@ test "a change of order is drawn, though nothing moved" {
   expect sketch(stage.rgba(), stage.width) == "RRR"
 }
 
+test "the same placing is blended as many times as it's listed" {
+  shade = Prop { sprite: patch(1, 1, pixel_from([50, 0, 0, 100])) }
+  var stage = Stage.new(1, 1)
+  for (count, expected) in [(3, [u8(99), 0, 0, 198]), (2, [80, 0, 0, 161]), (1, [50, 0, 0, 100])] {
+    stage.draw(List.filled(count, shade))
+    expect stage.rgba() == expected
+  }
+}
+
+test "drawing on a copy of a stage leaves the first as it was" {
+  var stage = Stage.new(1, 1, pixel_from([0, 0, 100, 100]))
+  stage.draw([Prop { sprite: patch(1, 1, pixel_from([64, 0, 0, 64])) }])
+  var other = copy stage
+  other.draw([])
+  expect other.rgba() == [0, 0, 100, 100]
+  expect stage.rgba() == [64, 0, 75, 139] and stage.to_straight_rgba() == [117, 0, 138, 139]
+}
+
+test "a garment that differs from the last only in its last pixel is drawn" {
+  var sash = [u8(10), 20, 30, 255].repeat(1030), stage = Stage.new(1030, 1)
+  stage.draw([Prop { sprite: Frozen.of(Sprite.from_rgba(1030, 1, sash)) }])
+  sash[4 * 1029 + 2] = 31
+  stage.draw([Prop { sprite: Frozen.of(Sprite.from_rgba(1030, 1, sash)) }])
+  expect stage.rgba()[4 * 1028..] == [10, 20, 30, 255, 10, 20, 31, 255]
+}
+
 test "a stage may have no pixels" {
   (width, height) = each((0, 0), (0, 1 << 50), (1 << 50, 0))
   var stage = Stage.new(width, height)

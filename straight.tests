@@ -2,6 +2,7 @@
 
 import random
 import ./image { Image }
+import ./look { Look }
 import ./pixel { Pixel }
 import ./scenes { random_sheet, random_size }
 import ./sprite { Sprite }
@@ -67,6 +68,13 @@ test "a frame is saved as straight bytes, and is the same afterward" {
   expect stage.to_straight_rgba() == saved and image.to_straight_rgba() == saved
   expect stage.rgba() == frame and image.to_rgba() == frame
   expect Image.from_straight_rgba(5, 1, saved).to_rgba() == frame
+}
+
+test "a PNG's pixel is loaded, given a look and saved" {
+  sprite = Frozen.of(Sprite.from_straight_rgba(1, 1, [200, 100, 50, 128]))
+  var stage = Stage.new(1, 1)
+  stage.draw([Prop { sprite, look: Look { dye: [255, 128, 0], highlight: 10, opacity: 200 } }])
+  expect stage.rgba() == [86, 27, 8, 100] and stage.to_straight_rgba() == [219, 69, 20, 100]
 }
 
 fn check_saving(width: Size, height: Size, frame: [u8]) {
