@@ -1,7 +1,8 @@
 import ./helpers { Rgba, pixel_from }
 import ./image { Image }
 import ./paperdoll { Layer, compose }
-import ./stage { Prop, Stage }
+import ./placing { Prop }
+import ./stage { Stage }
 import ./tile { tile_width }
 
 const red: Rgba = [255, 0, 0, 255]

@@ -14,22 +14,20 @@ part proofs/compose
 import ./image
 import ./look
 import ./pixel { stacked }
+import ./placing { placings_at }
 import ./proofs/grid { column_of, row_of, rows_of_band }
 import ./sprite { tile_height }
 import ./stage
-import ./tile { Piece, Tile, band_height, pixels_at, tile_width }
+import ./tile { Piece, Tile, band_height, depict, pixels_at, tile_width }
 
 pub type Pixel = pixel.Pixel
 pub type Image = image.Image
 pub type BadImage = image.BadImage
 pub type Sprite = sprite.Sprite
 pub type Look = look.Look
-pub type Prop = stage.Prop
+pub type Layer = placing.Layer
+pub type Prop = placing.Prop
 pub type Stage = stage.Stage
-
-// A sprite with its top left corner at x and y, which may be anywhere on or off the canvas. A layer
-// borrows its sprite, so it costs nothing to make new ones for each frame.
-pub data Layer { sprite: read Sprite, x: Int = 0, y: Int = 0, look: Look = Look {} }
 
 // Redraws the whole canvas: the background, and then the layers, of which the first is at the back.
 pub fn compose(edit canvas: Image, layers: [Layer], background: Pixel = Pixel.transparent()) {
@@ -52,7 +50,8 @@ pub fn compose(edit canvas: Image, layers: [Layer], background: Pixel = Pixel.tr
     invariant shows_up_to(canvas.pixels, width, column * tile_width, layers, background)
 
     left = column * tile_width
-    pieces = pieces_of(layers, left, height)
+    var pieces = List<Piece>()
+    tile.add_all(edit pieces, layers, left, height)
     spec before = canvas.pixels
     compose_column(edit canvas.pixels, width, left, pieces, background)
     proof one_more_column(before, canvas.pixels, width, height, left, pieces, layers, background)
@@ -69,24 +68,7 @@ pub fn compose(edit canvas: Image, layers: [Layer], background: Pixel = Pixel.tr
 }
 
 // The pixel that each layer has at the canvas's x and y.
-pub spec fn layers_at(layers: [Layer], x: Int, y: Int) -> [Pixel] {
-  layers.map(layer => layer.look.at(layer.sprite, x - layer.x, y - layer.y))
-}
-
-// Places the layers on the column of tiles that starts at `left`.
-fn pieces_of(layers: [Layer], left: Size, height: Size) -> List<Piece> {
-  from layers
-  claim depict(result, layers, left, height)
-
-  var pieces = List<Piece>()
-  for at, layer in layers {
-    spec before = pieces
-    tile.add_pieces(edit pieces, layer.sprite, layer.look, layer.x, layer.y, left, height)
-    proof one_more_layer(before, pieces, layers[..at], layer, left, height)
-  }
-
-  pieces
-}
+pub spec fn layers_at(layers: [Layer], x: Int, y: Int) -> [Pixel] { placings_at(layers, x, y) }
 
 // Shares the bands of the column of tiles that starts at `left` among the idle cores.
 fn compose_column(

@@ -5,8 +5,9 @@ import ./image { Image, has_pixel, is_premultiplied, straight_pixel_of }
 import ./look { Look }
 import ./paperdoll { Layer, layers_at }
 import ./pixel { Pixel, blended, stacked }
+import ./placing { Prop, placings_at }
 import ./sprite { Sprite }
-import ./stage { Prop, Stage, props_at }
+import ./stage { Stage }
 import ./straight { is_straightened }
 
 // Loads whatever a file says, as a game would. A loader's own `never panics` only covers what its
@@ -84,15 +85,17 @@ pub proof fn frame_is_no_darker(lit: [Prop], dim: [Prop], background: Pixel, x: 
   }
 
   claim is_no_darker(
-    stacked(props_at(lit, x, y), background),
-    stacked(props_at(dim, x, y), background),
+    stacked(placings_at(lit, x, y), background),
+    stacked(placings_at(dim, x, y), background),
   )
 
-  prove every i, prop in lit { is_no_darker(props_at(lit, x, y)[i], props_at(dim, x, y)[i]) } by {
+  prove every i, prop in lit {
+    is_no_darker(placings_at(lit, x, y)[i], placings_at(dim, x, y)[i])
+  } by {
     garment_is_no_darker(prop.sprite, prop.look, dim[i].look, x - prop.x, y - prop.y)
   }
 
-  stack_is_no_darker(props_at(lit, x, y), props_at(dim, x, y), background)
+  stack_is_no_darker(placings_at(lit, x, y), placings_at(dim, x, y), background)
 }
 
 // The same goes for a single picture.

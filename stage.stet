@@ -5,17 +5,15 @@ part change, proofs/changes, proofs/redrawing, proofs/showing
 import ./image { has_pixel, is_premultiplied }
 import ./look { Look }
 import ./pixel { Pixel, stacked }
+import ./placing { Prop, placings_at }
 import ./proofs/grid { column_of, row_and_column, row_of, rows_of_band }
 import ./proofs/ones { take_lowest }
 import ./proofs/stacks { are_clear, clear_stack, opaque_stack, stack_joined, unseen_stack }
 import ./sprite { Sprite, block_size, tile_height }
 import ./straight { is_straightened, straightened }
-import ./tile { Piece, Tile, band_height, has_column, is_untouched, pixels_at, tile_width }
-
-// A sprite with its top left corner at x and y, which may be anywhere on or off the stage. Unlike a
-// Layer it shares its sprite, so a stage can keep it until the next frame, and can tell at once
-// that it's the same one, except in JavaScript.
-pub data Prop { sprite: Frozen<Sprite>, x: Int = 0, y: Int = 0, look: Look = Look {} }
+import ./tile {
+  Piece, Tile, add_all, band_height, depict, has_column, is_untouched, pixels_at, tile_width,
+}
 
 // The bytes are always those of `props` over the background. Nothing else can change them.
 pub type Stage {
@@ -29,22 +27,13 @@ pub type Stage {
   // What's wholly off the stage isn't kept, so the next frame can't spend time on it.
   claim every prop in @props { prop.is_on_stage(@width, @height) }
 
-fn Prop.is_on_stage(self, width: Size, height: Size) -> Bool {
-  -@sprite.width < @x < width and -@sprite.height < @y < height
-}
-
 // The bytes are the props' own pixels, each in its look, blended one at a time from back to front.
 spec fn shows(bytes: [u8], width: Int, height: Int, props: [Prop], background: Pixel) -> Bool {
   every y in 0..height {
     every x in 0..width {
-      has_pixel(bytes, y * width + x, stacked(props_at(props, x, y), background))
+      has_pixel(bytes, y * width + x, stacked(placings_at(props, x, y), background))
     }
   }
-}
-
-// The pixel that each prop has at the stage's x and y.
-internal spec fn props_at(props: [Prop], x: Int, y: Int) -> [Pixel] {
-  props.map(prop => prop.look.at(prop.sprite, x - prop.x, y - prop.y))
 }
 
 // Makes a stage that shows just its background.
@@ -136,18 +125,6 @@ fn Column.new(props: [Prop], change: Change, left: Size, height: Size) -> Column
   proof depict_both(behind, pieces, props, split, left, height)
   add_all(edit changed, change.props, left, height)
   Column { left, pieces, in_front, changed }
-}
-
-fn add_all(edit pieces: List<Piece>, props: [Prop], left: Size, height: Size) {
-  from props
-  claim (old pieces).is_prefix_of(pieces) and depict(pieces[old pieces.size..], props, left, height)
-
-  spec count = pieces.size
-  for at, prop in props {
-    spec before = pieces
-    tile.add_pieces(edit pieces, prop.sprite, prop.look, prop.x, prop.y, left, height)
-    proof one_more_prop(before[count..], pieces[count..], props[..at], prop, left, height)
-  }
 }
 
 // Shares the rows that have changed among the idle cores.

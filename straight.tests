@@ -6,7 +6,8 @@ import ./look { Look }
 import ./pixel { Pixel }
 import ./scenes { random_sheet, random_size }
 import ./sprite { Sprite }
-import ./stage { Prop, Stage }
+import ./placing { Prop }
+import ./stage { Stage }
 import ./test/plain
 
 fn stage_showing(sprite: Sprite, background: Pixel = Pixel.transparent()) -> Stage {

@@ -12,6 +12,7 @@ part proofs/pieces, proofs/touches, proofs/visits
 import ./channels { Channels, source_of }
 import ./look { Look }
 import ./pixel { Pixel, blended, stacked }
+import ./placing { Layer, Placing, placings_at }
 import ./proofs/ones { count_by_shift, count_next, ones_below, take_lowest }
 import ./proofs/stacks { are_clear, has_opaque, stack_joined }
 import ./sprite {
@@ -68,8 +69,26 @@ internal spec fn pixels_at(pieces: [Piece], x: Int, y: Int) -> [Pixel] {
   pieces.map(piece => piece.at(x, y))
 }
 
+// On the column of tiles that starts at `left`, the pieces are as good as the placings.
+internal spec fn depict<P: Placing>(
+  pieces: [Piece],
+  placings: [P],
+  left: Int,
+  height: Int,
+) -> Bool {
+  opaque
+
+  every y in 0..height {
+    every x in 0..tile_width {
+      every back: Pixel {
+        stacked(pixels_at(pieces, x, y), back) == stacked(placings_at(placings, left + x, y), back)
+      }
+    }
+  }
+}
+
 // Left of `end`, the pieces are as good as a sprite that's x pixels into their column, at row y.
-internal spec fn are_cut_from(
+spec fn are_cut_from(
   pieces: [Piece],
   sprite: Sprite,
   look: Look,
@@ -95,8 +114,23 @@ internal spec fn are_cut_from(
 // Whether a mask of a tile has the block that's x pixels into its line.
 internal spec fn has_column(blocks: u64, x: Int) -> Bool { has_bit(blocks, 1 + x / block_size) }
 
+// Adds the placings' pieces on the column of tiles that starts at `left`, from back to front.
+internal fn add_all<P: Placing>(edit pieces: List<Piece>, placings: [P], left: Size, height: Size) {
+  from placings
+  claim (old pieces).is_prefix_of(pieces)
+  claim depict(pieces[old pieces.size..], placings, left, height)
+
+  spec count = pieces.size
+  for at, placing in placings {
+    spec before = pieces
+    layer = placing.as_layer()
+    add_pieces(edit pieces, layer.sprite, layer.look, layer.x, layer.y, left, height)
+    proof one_more_placing(before[count..], pieces[count..], placings[..at], placing, left, height)
+  }
+}
+
 // Adds the strips of a sprite at x and y that meet the column of tiles which starts at `left`.
-internal fn add_pieces(
+fn add_pieces(
   edit pieces: List<Piece>,
   sprite: Sprite,
   look: Look,

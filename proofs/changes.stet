@@ -8,7 +8,7 @@ spec fn differ_only_by(listed: [Prop], gone: [Prop], come: [Prop]) -> Bool {
 
   every x: Int {
     every y: Int {
-      not are_clear(props_at(listed, x, y)) or look_alike(gone, come, x, y)
+      not are_clear(placings_at(listed, x, y)) or look_alike(gone, come, x, y)
     }
   }
 }
@@ -17,7 +17,7 @@ spec fn look_alike(gone: [Prop], come: [Prop], x: Int, y: Int) -> Bool {
   opaque
 
   every back: Pixel {
-    stacked(props_at(gone, x, y), back) == stacked(props_at(come, x, y), back)
+    stacked(placings_at(gone, x, y), back) == stacked(placings_at(come, x, y), back)
   }
 }
 
@@ -36,7 +36,7 @@ proof fn one_more_pair(listed: [Prop], gone: [Prop], come: [Prop]) {
   } by {
     if look_alike(gone[..i], come[..j], x, y) {
       prove every back: Pixel {
-        stacked(props_at(gone, x, y), back) == stacked(props_at(come, x, y), back)
+        stacked(placings_at(gone, x, y), back) == stacked(placings_at(come, x, y), back)
       } by {
         split_props(gone, i, x, y, back)
         split_props(come, j, x, y, back)
@@ -54,16 +54,16 @@ proof fn more_unpaired(listed: [Prop], gone: [Prop], i: Int, come: [Prop], j: In
 
   prove every x: Int {
     every y: Int {
-      not are_clear(props_at(more, x, y)) or look_alike(gone, come, x, y)
+      not are_clear(placings_at(more, x, y)) or look_alike(gone, come, x, y)
     }
   } by {
-    if are_clear(props_at(more, x, y)) {
-      prove props_at(more, x, y)
-        == props_at(listed, x, y) + props_at(gone[i..], x, y) + props_at(come[j..], x, y)
-      prove are_clear(props_at(listed, x, y))
+    if are_clear(placings_at(more, x, y)) {
+      prove placings_at(more, x, y)
+        == placings_at(listed, x, y) + placings_at(gone[i..], x, y) + placings_at(come[j..], x, y)
+      prove are_clear(placings_at(listed, x, y))
       prove look_alike(gone[..i], come[..j], x, y)
       prove every back: Pixel {
-        stacked(props_at(gone, x, y), back) == stacked(props_at(come, x, y), back)
+        stacked(placings_at(gone, x, y), back) == stacked(placings_at(come, x, y), back)
       } by {
         clear_in_front(gone, i, x, y, back)
         clear_in_front(come, j, x, y, back)
@@ -73,11 +73,11 @@ proof fn more_unpaired(listed: [Prop], gone: [Prop], i: Int, come: [Prop], j: In
 }
 
 proof fn clear_in_front(props: [Prop], split: Int, x: Int, y: Int, back: Pixel) {
-  require 0 <= split <= props.size, are_clear(props_at(props[split..], x, y))
-  claim stacked(props_at(props, x, y), back) == stacked(props_at(props[..split], x, y), back)
+  require 0 <= split <= props.size, are_clear(placings_at(props[split..], x, y))
+  claim stacked(placings_at(props, x, y), back) == stacked(placings_at(props[..split], x, y), back)
 
   split_props(props, split, x, y, back)
-  unseen_stack(props_at(props[split..], x, y), stacked(props_at(props[..split], x, y), back))
+  unseen_stack(placings_at(props[split..], x, y), stacked(placings_at(props[..split], x, y), back))
 }
 
 spec fn Change.is_between(self, before: [Prop], after: [Prop]) -> Bool {
@@ -87,19 +87,6 @@ spec fn Change.is_between(self, before: [Prop], after: [Prop]) -> Bool {
   before[gone.size..] == after[come.size..] and differ_only_by(@props, gone, come)
 }
 
-// On the column of tiles that starts at `left`, the pieces are as good as the props.
-spec fn depict(pieces: [Piece], props: [Prop], left: Int, height: Int) -> Bool {
-  opaque
-
-  every y in 0..height {
-    every x in 0..tile_width {
-      every back: Pixel {
-        stacked(pixels_at(pieces, x, y), back) == stacked(props_at(props, left + x, y), back)
-      }
-    }
-  }
-}
-
 spec fn Column.is_of(self, props: [Prop], change: Change, height: Int) -> Bool {
   change.same_in_front <= props.size
     and depict(@pieces, props, @left, height)
@@ -107,58 +94,12 @@ spec fn Column.is_of(self, props: [Prop], change: Change, height: Int) -> Bool {
     and depict(@changed, change.props, @left, height)
 }
 
-proof fn one_more_prop(
-  before: [Piece],
-  pieces: [Piece],
-  props: [Prop],
-  prop: Prop,
-  left: Int,
-  height: Int,
-) {
-  require depict(before, props, left, height), before.is_prefix_of(pieces)
-  require tile.are_cut_from(
-    pieces[before.size..],
-    prop.sprite,
-    prop.look,
-    prop.x - left,
-    prop.y,
-    height,
-    tile_width,
-  )
-  claim depict(pieces, props + [prop], left, height)
-
-  prove pieces[..before.size] == before
-  prove every y in 0..height {
-    every x in 0..tile_width {
-      every back: Pixel {
-        stacked(pixels_at(pieces, x, y), back)
-          == stacked(props_at(props + [prop], left + x, y), back)
-      }
-    }
-  } by {
-    tile.sprite_is_added(
-      pieces,
-      before.size,
-      prop.sprite,
-      prop.look,
-      prop.x - left,
-      prop.y,
-      height,
-      x,
-      y,
-      back,
-    )
-    prove props_at(props + [prop], left + x, y)
-      == props_at(props, left + x, y) + [prop.look.at(prop.sprite, left + x - prop.x, y - prop.y)]
-  }
-}
-
 proof fn split_props(props: [Prop], split: Int, x: Int, y: Int, back: Pixel) {
   require 0 <= split <= props.size
-  claim stacked(props_at(props, x, y), back)
-    == stacked(props_at(props[split..], x, y), stacked(props_at(props[..split], x, y), back))
+  claim stacked(placings_at(props, x, y), back)
+    == stacked(placings_at(props[split..], x, y), stacked(placings_at(props[..split], x, y), back))
 
-  stack_joined(props_at(props[..split], x, y), props_at(props[split..], x, y), back)
+  stack_joined(placings_at(props[..split], x, y), placings_at(props[split..], x, y), back)
 }
 
 proof fn depict_pixel(
@@ -171,7 +112,7 @@ proof fn depict_pixel(
   back: Pixel,
 ) {
   require depict(pieces, props, left, height), 0 <= x < tile_width, 0 <= y < height
-  claim stacked(pixels_at(pieces, x, y), back) == stacked(props_at(props, left + x, y), back)
+  claim stacked(pixels_at(pieces, x, y), back) == stacked(placings_at(props, left + x, y), back)
 }
 
 proof fn depict_both(
@@ -191,7 +132,7 @@ proof fn depict_both(
   prove every y in 0..height {
     every x in 0..tile_width {
       every back: Pixel {
-        stacked(pixels_at(pieces, x, y), back) == stacked(props_at(props, left + x, y), back)
+        stacked(pixels_at(pieces, x, y), back) == stacked(placings_at(props, left + x, y), back)
       }
     }
   } by {
@@ -216,21 +157,21 @@ proof fn untouched_is_same(
   require 0 <= x < tile_width, 0 <= y < height
   require change.is_between(before, after), column.is_of(after, change, height)
   require is_untouched(column.changed, column.pieces[column.in_front..], x, y)
-  claim stacked(props_at(before, column.left + x, y), background)
-    == stacked(props_at(after, column.left + x, y), background)
+  claim stacked(placings_at(before, column.left + x, y), background)
+    == stacked(placings_at(after, column.left + x, y), background)
 
   (at, in_front) = (column.left + x, column.pieces[column.in_front..])
   (gone, come) =
     (before[..before.size - change.same_in_front], after[..after.size - change.same_in_front])
   (was, now) =
-    (stacked(props_at(gone, at, y), background), stacked(props_at(come, at, y), background))
+    (stacked(placings_at(gone, at, y), background), stacked(placings_at(come, at, y), background))
   split_props(before, gone.size, at, y, background)
   split_props(after, come.size, at, y, background)
   if are_clear(pixels_at(column.changed, x, y)) {
     clear_stack(pixels_at(column.changed, x, y))
 
     // The changed pieces are clear here, so the props that they were cut from are too.
-    clear_stack(props_at(change.props, at, y))
+    clear_stack(placings_at(change.props, at, y))
     prove look_alike(gone, come, at, y)
   } else {
     opaque_stack(pixels_at(in_front, x, y), was, now)

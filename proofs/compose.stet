@@ -2,66 +2,6 @@
 
 part of paperdoll
 
-// On the column of tiles that starts at `left`, the pieces are as good as the layers.
-spec fn depict(pieces: [Piece], layers: [Layer], left: Int, height: Int) -> Bool {
-  opaque
-
-  every y in 0..height {
-    every x in 0..tile_width {
-      every back: Pixel {
-        stacked(pixels_at(pieces, x, y), back) == stacked(layers_at(layers, left + x, y), back)
-      }
-    }
-  }
-}
-
-proof fn one_more_layer(
-  before: [Piece],
-  pieces: [Piece],
-  layers: [Layer],
-  layer: Layer,
-  left: Int,
-  height: Int,
-) {
-  require depict(before, layers, left, height), before.is_prefix_of(pieces)
-  require tile.are_cut_from(
-    pieces[before.size..],
-    layer.sprite,
-    layer.look,
-    layer.x - left,
-    layer.y,
-    height,
-    tile_width,
-  )
-  claim depict(pieces, layers + [layer], left, height)
-
-  prove pieces[..before.size] == before
-  prove every y in 0..height {
-    every x in 0..tile_width {
-      every back: Pixel {
-        stacked(pixels_at(pieces, x, y), back)
-          == stacked(layers_at(layers + [layer], left + x, y), back)
-      }
-    }
-  } by {
-    tile.sprite_is_added(
-      pieces,
-      before.size,
-      layer.sprite,
-      layer.look,
-      layer.x - left,
-      layer.y,
-      height,
-      x,
-      y,
-      back,
-    )
-    prove layers_at(layers + [layer], left + x, y)
-      == layers_at(layers, left + x, y)
-        + [layer.look.at(layer.sprite, left + x - layer.x, y - layer.y)]
-  }
-}
-
 // The pixels before `end` that are in the column of tiles have been drawn, and no other has
 // changed. They start at the canvas's row `top`.
 spec fn is_composed(

@@ -307,7 +307,7 @@ proof fn one_more_strip(
 }
 
 // Adding a sprite's pieces blends it over the ones that were there.
-internal proof fn sprite_is_added(
+proof fn sprite_is_added(
   pieces: [Piece],
   count: Int,
   sprite: Sprite,
@@ -334,4 +334,53 @@ internal proof fn sprite_is_added(
     pixels_at(pieces[count..], column, row),
     back,
   )
+}
+
+proof fn one_more_placing<P: Placing>(
+  before: [Piece],
+  pieces: [Piece],
+  placings: [P],
+  placing: P,
+  left: Int,
+  height: Int,
+) {
+  spec layer = placing.as_layer()
+
+  require depict(before, placings, left, height), before.is_prefix_of(pieces)
+  require are_cut_from(
+    pieces[before.size..],
+    layer.sprite,
+    layer.look,
+    layer.x - left,
+    layer.y,
+    height,
+    tile_width,
+  )
+
+  claim depict(pieces, placings + [placing], left, height)
+
+  prove pieces[..before.size] == before
+  prove every y in 0..height {
+    every x in 0..tile_width {
+      every back: Pixel {
+        stacked(pixels_at(pieces, x, y), back)
+          == stacked(placings_at(placings + [placing], left + x, y), back)
+      }
+    }
+  } by {
+    sprite_is_added(
+      pieces,
+      before.size,
+      layer.sprite,
+      layer.look,
+      layer.x - left,
+      layer.y,
+      height,
+      x,
+      y,
+      back,
+    )
+    prove placings_at(placings + [placing], left + x, y)
+      == placings_at(placings, left + x, y) + [placing.at(left + x, y)]
+  }
 }

@@ -6,7 +6,7 @@ part of stage
 spec fn frame_byte(props: [Prop], background: Pixel, at: Int, y: Int) -> u8 {
   opaque
 
-  byte_of(stacked(props_at(props, at / 4, y), background), at % 4)
+  byte_of(stacked(placings_at(props, at / 4, y), background), at % 4)
 }
 
 // The stage's columns before `end` show the new props, and the others still show the last ones.
@@ -111,7 +111,7 @@ proof fn finish_changing(
   require is_changed_up_to(bytes, width, end, last, props, background)
   claim every y in 0..height {
     every x in 0..width {
-      has_pixel(bytes, y * width + x, stacked(props_at(props, x, y), background))
+      has_pixel(bytes, y * width + x, stacked(placings_at(props, x, y), background))
     }
   } by {
     row_and_column(y, 4 * width)
@@ -128,7 +128,7 @@ proof fn frame_is_premultiplied(
   require bytes.size == 4 * width * height, shows(bytes, width, height, props, background)
   claim every i in 0..bytes.size / 4 { image.is_valid_at(bytes, i) } by {
     (x, y) = (i % width, i / width)
-    prove has_pixel(bytes, y * width + x, stacked(props_at(props, x, y), background))
+    prove has_pixel(bytes, y * width + x, stacked(placings_at(props, x, y), background))
   }
 }
 
@@ -140,7 +140,7 @@ proof fn shows_the_rest(bytes: [u8], width: Size, height: Size, props: [Prop], b
 
   claim every y in 0..height {
     every x in 0..width {
-      has_pixel(bytes, y * width + x, stacked(props_at(props, x, y), background))
+      has_pixel(bytes, y * width + x, stacked(placings_at(props, x, y), background))
     }
   } by {
     rest_is_unseen(props, width, height, x, y, background)
@@ -153,12 +153,12 @@ proof fn rest_is_unseen(props: [Prop], width: Size, height: Size, x: Int, y: Int
   require 0 <= x < width, 0 <= y < height
   decreases props.size
 
-  claim stacked(props_at(props, x, y), back) == stacked(props_at(on_stage, x, y), back)
+  claim stacked(placings_at(props, x, y), back) == stacked(placings_at(on_stage, x, y), back)
 
   if props.last() is some(last) {
     behind = props[..props.size - 1]
     rest_is_unseen(behind, width, height, x, y, back)
-    prove props_at(props, x, y) == props_at(behind, x, y) + props_at([last], x, y)
+    prove placings_at(props, x, y) == placings_at(behind, x, y) + placings_at([last], x, y)
     kept = behind.filter(prop => prop.is_on_stage(width, height))
     if not last.is_on_stage(width, height) { prove on_stage == kept }
   }
