@@ -48,6 +48,16 @@ fn picture(bytes: [u8], paper: Pixel) -> Image {
   canvas
 }
 
+fn pinned(badge: Sprite, look: Look, paper: Pixel) -> Image {
+  claim if look.at(badge, 0, 0).alpha() == 255 { result.get(1, 0) == look.at(badge, 0, 0) }
+
+  layers = [Layer { sprite: badge, x: 1, look }]
+  var canvas = Image.new(2, 1)
+  paperdoll.compose(edit canvas, layers, paper)
+  prove paperdoll.layers_at(layers, 1, 0) == [look.at(badge, 0, 0)]
+  canvas
+}
+
 fn resaved(width: Int, height: Int, png: [u8]) -> List<u8> {
   claim terminates
   claim if succeeds { result.size == 4 }
@@ -79,6 +89,7 @@ fn main() {
   ink = Pixel.of(1, 1, 1, 1) else return
   bytes = veiled(ink, ink).rgba()
   _ = (last_byte(1, 1, bytes, 0, 0), picture(bytes, ink), resaved(1, 1, bytes), stripe(ink), fade())
+  _ = pinned(Sprite.new(stripe(ink)), Look {}, ink)
 }
 GAME
 
