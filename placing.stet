@@ -19,18 +19,25 @@ internal fn Prop.is_on_stage(self, width: Size, height: Size) -> Bool {
   -@sprite.width < @x < width and -@sprite.height < @y < height
 }
 
-// The code draws `as_layer`, and the claims speak of `at`. Neither is written in terms of the
-// other, so that they can't share a slip.
+// The code draws `as_layer`, and the claims speak of `at`. Each type writes both from its own
+// fields, so that they can't share a slip, and has to prove that they agree.
 internal trait Placing {
   as_layer(self) -> Layer uses nothing
+    claim never panics
+    claim terminates
 
   // The pixel that it has at the canvas's x and y.
   spec at(self, x: Int, y: Int) -> Pixel
+    claim result == layer_at(@as_layer(), x, y)
+}
+
+spec fn layer_at(layer: Layer, x: Int, y: Int) -> Pixel {
+  layer.look.at(layer.sprite, x - layer.x, y - layer.y)
 }
 
 pub Layer is Placing {
   fn as_layer(self) -> Layer { self }
-  spec fn at(self, x: Int, y: Int) -> Pixel { @look.at(@sprite, x - @x, y - @y) }
+  spec fn at(self, x: Int, y: Int) -> Pixel { layer_at(self, x, y) }
 }
 
 pub Prop is Placing {

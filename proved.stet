@@ -3,9 +3,9 @@
 
 import ./image { Image, has_pixel, is_premultiplied, straight_pixel_of }
 import ./look { Look }
-import ./paperdoll { Layer, layers_at }
+import ./paperdoll
 import ./pixel { Pixel, blended, stacked }
-import ./placing { Prop, placings_at }
+import ./placing { Placing, placings_at }
 import ./sprite { Sprite }
 import ./stage { Stage }
 import ./straight { is_straightened }
@@ -77,11 +77,14 @@ pub proof fn garment_is_no_darker(sprite: Sprite, lit: Look, dim: Look, x: Int, 
   scaling_keeps_order(dyed.lit(lit.highlight), dyed.lit(dim.highlight), Pixel.white(dim.opacity))
 }
 
-// Any of a stage's highlights may be turned up, on any background.
-pub proof fn frame_is_no_darker(lit: [Prop], dim: [Prop], background: Pixel, x: Int, y: Int) {
+// Any of the highlights may be turned up, on any background, on a stage or in a single picture.
+pub proof fn frame_is_no_darker<P: Placing>(lit: [P], dim: [P], background: Pixel, x: Int, y: Int) {
   require lit.size == dim.size
-  require every i, prop in lit {
-    prop == Prop { ..dim[i], look: prop.look } and is_turned_up(prop.look, dim[i].look)
+  require every i, placing in lit {
+    (layer, dim_layer) = (placing.as_layer(), dim[i].as_layer())
+    identical(layer.sprite, dim_layer.sprite)
+      and (layer.x, layer.y) == (dim_layer.x, dim_layer.y)
+      and is_turned_up(layer.look, dim_layer.look)
   }
 
   claim is_no_darker(
@@ -89,36 +92,12 @@ pub proof fn frame_is_no_darker(lit: [Prop], dim: [Prop], background: Pixel, x: 
     stacked(placings_at(dim, x, y), background),
   )
 
-  prove every i, prop in lit {
-    is_no_darker(placings_at(lit, x, y)[i], placings_at(dim, x, y)[i])
-  } by {
-    garment_is_no_darker(prop.sprite, prop.look, dim[i].look, x - prop.x, y - prop.y)
+  prove every i, placing in lit { is_no_darker(placing.at(x, y), dim[i].at(x, y)) } by {
+    (layer, dim_look) = (placing.as_layer(), dim[i].as_layer().look)
+    garment_is_no_darker(layer.sprite, layer.look, dim_look, x - layer.x, y - layer.y)
   }
 
   stack_is_no_darker(placings_at(lit, x, y), placings_at(dim, x, y), background)
-}
-
-// The same goes for a single picture.
-pub proof fn picture_is_no_darker(lit: [Layer], dim: [Layer], background: Pixel, x: Int, y: Int) {
-  require lit.size == dim.size
-  require every i, layer in lit {
-    identical(layer.sprite, dim[i].sprite)
-      and (layer.x, layer.y) == (dim[i].x, dim[i].y)
-      and is_turned_up(layer.look, dim[i].look)
-  }
-
-  claim is_no_darker(
-    stacked(layers_at(lit, x, y), background),
-    stacked(layers_at(dim, x, y), background),
-  )
-
-  prove every i, layer in lit {
-    is_no_darker(layers_at(lit, x, y)[i], layers_at(dim, x, y)[i])
-  } by {
-    garment_is_no_darker(layer.sprite, layer.look, dim[i].look, x - layer.x, y - layer.y)
-  }
-
-  stack_is_no_darker(layers_at(lit, x, y), layers_at(dim, x, y), background)
 }
 
 proof fn stack_is_no_darker(lit: [Pixel], dim: [Pixel], background: Pixel) {
