@@ -1,4 +1,4 @@
-// How a piece's masks are tied to its pixels, for the proofs of tile.stet.
+// How a piece's masks are tied to its pixels, for the proofs of piece.stet and visible.stet.
 
 part of tile
 
@@ -14,59 +14,9 @@ spec fn Piece.starts(self, kind: Kind, y: Int) -> u64 {
 // The tile's block that holds the start of the piece's block at this index of a line.
 spec fn Piece.place(self, at: Int) -> Int { (at + block_size - @skew) / block_size - 1 }
 
-// The piece's blocks at these places have been drawn on a line, and the rest is as it was.
-spec fn Piece.has_drawn(self, y: Int, places: u64, before: Line, after: Line) -> Bool {
-  opaque
-
-  every at in 0..line_size {
-    after[at]
-      == if has_bit(places, @place(at)) {
-        blended(@at(at - block_size, y), before[at])
-      } else {
-        before[at]
-      }
-  }
-}
-
-spec fn Visit.visible(self, kind: Kind, k: Int) -> u64 {
-  require 0 <= k < tile_height
-
-  @blocks[k] & @piece.starts(kind, @piece.y + @row + k)
-}
-
-spec fn Visit.has_drawn(self, kind: Kind, before: Lines, after: Lines) -> Bool {
-  every k in 0..tile_height {
-    @piece.has_drawn(@piece.y + @row + k, @visible(kind, k), before[k], after[k])
-  }
-}
-
 proof fn moved_bit(piece: Piece, mask: u64, place: Int) {
   require 0 <= place < 64
   claim has_bit(piece.moved(mask), place) == has_bit(mask, place + piece.dropped - piece.skipped)
-}
-
-// Counting the dropped blocks and then the moved ones is counting them all.
-proof fn moved_count(piece: Piece, mask: u64, end: Int) {
-  require 0 <= end <= 64, end + piece.dropped - piece.skipped <= 64
-  decreases end
-  claim ones_below(mask, piece.dropped) + ones_below(piece.moved(mask), end)
-    == ones_below(mask, max(end + piece.dropped - piece.skipped, 0))
-
-  if end > 0 {
-    moved_count(piece, mask, end - 1)
-    moved_bit(piece, mask, end - 1)
-    count_next(piece.moved(mask), end - 1)
-    if end > piece.skipped { count_next(mask, end - 1 + piece.dropped - piece.skipped) }
-  }
-}
-
-proof fn counted_by_masks(mask: u64, dropped: Shift, moved: u64, bits: u64) {
-  require bits != 0
-  claim (mask & ((u64(1) << dropped) - 1)).count_ones() == ones_below(mask, dropped)
-  claim (moved & (bits ^ (bits - 1))).count_ones() == ones_below(moved, bits.trailing_zeros() + 1)
-
-  place = bits.trailing_zeros()
-  if place < 63 { prove bits ^ (bits - 1) == (u64(1) << (place + 1)) - 1 }
 }
 
 // The strip's block that starts in the tile's block at this place.
@@ -82,87 +32,6 @@ proof fn start_bit(piece: Piece, kind: Kind, row: Int, place: Int) {
 
   mask = piece.strip.spans(kind).masks[row]
   moved_bit(piece, if piece.look.is_mirrored { flipped(mask) } else { mask }, place)
-}
-
-// These two are draw_row's ways to count the kept blocks, up to and including one of its own.
-proof fn counted_from_left(piece: Piece, kind: Kind, row: Size, bits: u64) {
-  spec kept = piece.strip.spans(kind).masks[row] & ~piece.strip.repeats[row]
-  spec k = piece.block_at(bits.trailing_zeros())
-
-  require row < piece.strip.repeats.size, bits != 0, not piece.look.is_mirrored
-  require has_bit(piece.starts(kind, piece.y + row), bits.trailing_zeros())
-
-  claim 0 <= k < 64
-  claim (kept & ((u64(1) << piece.dropped) - 1)).count_ones()
-      + (piece.moved(kept) & (bits ^ (bits - 1))).count_ones()
-    == ones_below(kept, k + 1)
-
-  start_bit(piece, kind, row, bits.trailing_zeros())
-  moved_count(piece, kept, bits.trailing_zeros() + 1)
-  counted_by_masks(kept, piece.dropped, piece.moved(kept), bits)
-}
-
-proof fn counted_from_right(piece: Piece, kind: Kind, row: Size, place: Int) {
-  spec kept = piece.strip.spans(kind).masks[row] & ~piece.strip.repeats[row]
-  spec k = piece.block_at(place)
-
-  require row < piece.strip.repeats.size, has_bit(piece.starts(kind, piece.y + row), place)
-
-  claim 0 <= k < 64 and (kept <<% (63 - k)).count_ones() == ones_below(kept, k + 1)
-
-  count_by_shift(kept, k)
-}
-
-// The block that draw_row counts its way to was kept, and has the piece's pixels.
-proof fn block_is_kept(piece: Piece, kind: Kind, row: Size, place: Int, number: Int) {
-  spec at = place * block_size + piece.skew
-  spec is_mirrored = piece.look.is_mirrored
-
-  require row < piece.strip.repeats.size, has_bit(piece.starts(kind, piece.y + row), place)
-  require 0 <= piece.block_at(place) < 64
-  require number == piece.strip.spans(kind).number(piece.strip.repeats, row, piece.block_at(place))
-
-  claim if kind == :opaque {
-    0 <= number < piece.strip.colours.size and every x in at..at + block_size {
-      pixel = opaque_pixel(piece.strip.colours[number], source_of(x - at, is_mirrored))
-      piece.at(x - block_size, piece.y + row) == piece.look.tinted(pixel) and pixel.alpha() == 255
-    }
-  }
-
-  claim if kind == :mixed {
-    0 <= number < piece.strip.pixels.size and every x in at..at + block_size {
-      piece.at(x - block_size, piece.y + row)
-        == piece.look.tinted(piece.strip.pixels[number][source_of(x - at, is_mirrored)])
-    }
-  }
-
-  has_block(piece.strip, kind, row, piece.block_at(place))
-}
-
-proof fn one_more_block(
-  piece: Piece,
-  y: Int,
-  done: u64,
-  more: u64,
-  place: Int,
-  first: Line,
-  before: Line,
-  after: Line,
-) {
-  spec at = place * block_size + piece.skew
-
-  require piece.has_drawn(y, done, first, before), not has_bit(done, place)
-  require every k in -1..65 { has_bit(more, k) == (has_bit(done, k) or k == place) }
-  require every x in 0..line_size {
-    after[x]
-      == if at <= x < at + block_size {
-        blended(piece.at(x - block_size, y), before[x])
-      } else {
-        before[x]
-      }
-  }
-
-  claim piece.has_drawn(y, more, first, after)
 }
 
 // A pixel is transparent unless it's in a span, and opaque in an opaque one that isn't faded.

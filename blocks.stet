@@ -1,0 +1,204 @@
+// Draws the blocks of a piece that can be seen, in its look.
+
+part of tile
+
+simd fn copy_opaque(edit pixels: Lines, visit: Visit) {
+  proved require visit.piece.is_plain
+  claim visit.has_drawn(:opaque, old pixels, pixels)
+
+  visit.draw(:opaque, :plain, edit pixels)
+}
+
+simd fn blend_mixed(edit pixels: Lines, visit: Visit) {
+  proved require visit.piece.is_plain
+  claim visit.has_drawn(:mixed, old pixels, pixels)
+
+  visit.draw(:mixed, :plain, edit pixels)
+}
+
+simd fn opaque_in_look(edit pixels: Lines, visit: Visit) {
+  claim visit.has_drawn(:opaque, old pixels, pixels)
+
+  if visit.piece.look.highlight == 0 {
+    visit.draw(:opaque, :unlit, edit pixels)
+  } else {
+    visit.draw(:opaque, :lit, edit pixels)
+  }
+}
+
+simd fn mixed_in_look(edit pixels: Lines, visit: Visit) {
+  claim visit.has_drawn(:mixed, old pixels, pixels)
+
+  if visit.piece.look.highlight == 0 {
+    visit.draw(:mixed, :unlit, edit pixels)
+  } else {
+    visit.draw(:mixed, :lit, edit pixels)
+  }
+}
+
+// How much of a look is applied: none, all but the highlight, or all of it.
+type Style = plain | unlit | lit
+
+// Whether drawing in this style leaves out nothing that the piece has.
+spec fn Piece.suits(self, style: Style) -> Bool {
+  match style {
+    :plain => @is_plain
+    :unlit => @look.highlight == 0
+    :lit => true
+  }
+}
+
+// Draws the blocks of one kind that can be seen. It's inline, so that `kind` and `style` are
+// constants, and a piece pays nothing for a look or a highlight that it doesn't have.
+inline fn Visit.draw(self, kind: Kind, style: Style, edit pixels: Lines) {
+  proved require @piece.suits(style)
+  claim @has_drawn(kind, old pixels, pixels)
+
+  for k in 0..tile_height {
+    @piece.draw_row(kind, style, @row + k, @blocks[k], edit pixels[k])
+  }
+}
+
+inline fn Piece.draw_row(self, kind: Kind, style: Style, row: Size, blocks: u64, edit line: Line) {
+  proved require row < @strip.repeats.size, @suits(style)
+  claim @has_drawn(@y + row, blocks & @starts(kind, @y + row), old line, line)
+
+  (is_plain, is_lit) = (style == :plain, style == :lit)
+  spans = @strip.spans(kind)
+  (mask, is_mirrored) = (spans.masks[row], not is_plain and @look.is_mirrored)
+  visible = blocks & @moved(if is_mirrored { flipped(mask) } else { mask })
+  prove visible == blocks & @starts(kind, @y + row)
+  if visible == 0 { return }
+
+  // A block's pixels are the last that were kept, up to and including its own place.
+  (kept, start) = (mask & ~@strip.repeats[row], spans.starts[row])
+  before = start + (kept & ((u64(1) << @dropped) - 1)).count_ones() - 1
+  (moved, turn) = (@moved(kept), 1 + @dropped - @skipped)
+  look = @look
+  var bits = visible
+  while bits != 0 {
+    invariant @has_drawn(@y + row, visible & ~bits, old line, line)
+
+    place = bits.trailing_zeros()
+    at = place * block_size + @skew
+    number = if is_mirrored {
+      start + (kept <<% (place + turn)).count_ones() - 1
+    } else {
+      before + (moved & (bits ^ (bits - 1))).count_ones()
+    }
+
+    proof {
+      take_lowest(visible, bits)
+      if is_mirrored {
+        counted_from_right(self, kind, row, place)
+      } else {
+        counted_from_left(self, kind, row, bits)
+      }
+
+      block_is_kept(self, kind, row, place, number)
+    }
+
+    spec undrawn = line
+    match kind {
+      :opaque if is_plain => copy_block(@strip.colours[number], at, edit line)
+      :mixed if is_plain => blend_block(@strip.pixels[number], at, edit line)
+      :opaque => {
+        colours = @strip.colours[number]
+        colours[..].prefetch(3 * prefetch_distance)
+        draw_in_look(Channels.of_colours(colours, is_mirrored), look, is_lit, true, at, edit line)
+      }
+      :mixed => {
+        block = @strip.pixels[number][..]
+        block.prefetch(prefetch_distance)
+        draw_in_look(Channels.of_pixels(block, is_mirrored), look, is_lit, false, at, edit line)
+      }
+    }
+
+    proof one_more_block(
+      self,
+      @y + row,
+      visible & ~bits,
+      visible & ~(bits & (bits - 1)),
+      place,
+      old line,
+      undrawn,
+      line,
+    )
+    bits &= bits - 1
+  }
+}
+
+inline fn copy_block(colours: Colours, at: Size, edit line: Line) {
+  proved require at + block_size <= line_size
+  claim every x in 0..line_size {
+    line[x] == if at <= x < at + block_size { opaque_pixel(colours, x - at) } else { (old line)[x] }
+  }
+
+  // Having a row of 64 bytes is what gets the caller a version for AVX-512.
+  var bytes = [u8(0); 64]
+  for i in 0..3 * block_size { bytes[i] = colours[i] }
+  for i in 0..block_size {
+    line[at + i] = Pixel.opaque(bytes[3 * i], bytes[3 * i + 1], bytes[3 * i + 2])
+  }
+}
+
+// A tile reads only a few rows of each layer, which is too little for the processor to see a
+// stream.
+const prefetch_distance = 32 * block_size
+
+inline fn blend_block(block: Block, at: Size, edit line: Line) {
+  proved require at + block_size <= line_size
+  claim every x in 0..line_size {
+    line[x]
+      == if at <= x < at + block_size {
+        blended(block[x - at], (old line)[x])
+      } else {
+        (old line)[x]
+      }
+  }
+
+  // The loop is only vectorized if this is a slice.
+  front = block[..]
+  front.prefetch(prefetch_distance)
+  for i in 0..block_size {
+    invariant every x in 0..line_size {
+      line[x]
+        == if at <= x < at + i { blended(block[x - at], (old line)[x]) } else { (old line)[x] }
+    }
+
+    line[at + i] = front[i].over(line[at + i])
+  }
+}
+
+// The look is applied on the way to the line, so nothing is kept for it. The block has been
+// mirrored already.
+inline fn draw_in_look(
+  block: Channels,
+  look: Look,
+  is_lit: Bool,
+  is_opaque: Bool,
+  at: Size,
+  edit line: Line,
+) {
+  proved require at + block_size <= line_size, block.is_valid()
+  proved require is_lit or look.highlight == 0
+  proved require not is_opaque or block.is_opaque()
+  claim every x in 0..line_size {
+    line[x]
+      == if at <= x < at + block_size {
+        blended(look.tinted(block.at(x - at)), (old line)[x])
+      } else {
+        (old line)[x]
+      }
+  }
+
+  var front = block.times(Pixel.opaque(look.dye[0], look.dye[1], look.dye[2]))
+  if is_lit { front = front.lit(look.highlight) }
+  if look.opacity != 255 { front = front.times(Pixel.white(look.opacity)) }
+  prove every i in 0..block_size { front.at(i) == look.tinted(block.at(i)) } by {
+    unfold look.tinted(block.at(i))
+  }
+
+  if look.opacity != 255 or not is_opaque { front = front.over(line[at..at + block_size]) }
+  front.store(edit line[at..at + block_size])
+}
