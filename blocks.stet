@@ -2,56 +2,33 @@
 
 part of tile
 
-simd fn copy_opaque(edit pixels: Lines, visit: Visit) {
-  proved require visit.piece.is_plain
+simd fn draw_opaque(edit pixels: Lines, visit: Visit) {
   claim visit.has_drawn(:opaque, old pixels, pixels)
 
-  visit.draw(:opaque, :plain, edit pixels)
+  visit.draw(:opaque, edit pixels)
 }
 
-simd fn blend_mixed(edit pixels: Lines, visit: Visit) {
-  proved require visit.piece.is_plain
+simd fn draw_mixed(edit pixels: Lines, visit: Visit) {
   claim visit.has_drawn(:mixed, old pixels, pixels)
 
-  visit.draw(:mixed, :plain, edit pixels)
+  visit.draw(:mixed, edit pixels)
 }
 
-simd fn opaque_in_look(edit pixels: Lines, visit: Visit) {
-  claim visit.has_drawn(:opaque, old pixels, pixels)
+// Draws the blocks of one kind that can be seen. Everything from here on is inline, so each kind
+// and style gets a loop of its own, in which both are constants. A piece then pays nothing for a
+// look or a highlight that it doesn't have.
+inline fn Visit.draw(self, kind: Kind, edit pixels: Lines) {
+  claim @has_drawn(kind, old pixels, pixels)
 
-  if visit.piece.look.highlight == 0 {
-    visit.draw(:opaque, :unlit, edit pixels)
-  } else {
-    visit.draw(:opaque, :lit, edit pixels)
+  match @piece.style {
+    :plain => @draw_rows(kind, :plain, edit pixels)
+    :unlit => @draw_rows(kind, :unlit, edit pixels)
+    :lit => @draw_rows(kind, :lit, edit pixels)
   }
 }
 
-simd fn mixed_in_look(edit pixels: Lines, visit: Visit) {
-  claim visit.has_drawn(:mixed, old pixels, pixels)
-
-  if visit.piece.look.highlight == 0 {
-    visit.draw(:mixed, :unlit, edit pixels)
-  } else {
-    visit.draw(:mixed, :lit, edit pixels)
-  }
-}
-
-// How much of a look is applied: none, all but the highlight, or all of it.
-type Style = plain | unlit | lit
-
-// Whether drawing in this style leaves out nothing that the piece has.
-spec fn Piece.suits(self, style: Style) -> Bool {
-  match style {
-    :plain => @is_plain
-    :unlit => @look.highlight == 0
-    :lit => true
-  }
-}
-
-// Draws the blocks of one kind that can be seen. It's inline, so that `kind` and `style` are
-// constants, and a piece pays nothing for a look or a highlight that it doesn't have.
-inline fn Visit.draw(self, kind: Kind, style: Style, edit pixels: Lines) {
-  proved require @piece.suits(style)
+inline fn Visit.draw_rows(self, kind: Kind, style: Style, edit pixels: Lines) {
+  proved require style == @piece.style
   claim @has_drawn(kind, old pixels, pixels)
 
   for k in 0..tile_height {
@@ -60,12 +37,11 @@ inline fn Visit.draw(self, kind: Kind, style: Style, edit pixels: Lines) {
 }
 
 inline fn Piece.draw_row(self, kind: Kind, style: Style, row: Size, blocks: u64, edit line: Line) {
-  proved require row < @strip.repeats.size, @suits(style)
+  proved require row < @strip.repeats.size, style == @style
   claim @has_drawn(@y + row, blocks & @starts(kind, @y + row), old line, line)
 
-  (is_plain, is_lit) = (style == :plain, style == :lit)
   spans = @strip.spans(kind)
-  (mask, is_mirrored) = (spans.masks[row], not is_plain and @look.is_mirrored)
+  (mask, is_mirrored) = (spans.masks[row], style != :plain and @look.is_mirrored)
   visible = blocks & @moved(if is_mirrored { flipped(mask) } else { mask })
   prove visible == blocks & @starts(kind, @y + row)
   if visible == 0 { return }
@@ -100,17 +76,17 @@ inline fn Piece.draw_row(self, kind: Kind, style: Style, row: Size, blocks: u64,
 
     spec undrawn = line
     match kind {
-      :opaque if is_plain => copy_block(@strip.colours[number], at, edit line)
-      :mixed if is_plain => blend_block(@strip.pixels[number], at, edit line)
+      :opaque if style == :plain => copy_block(@strip.colours[number], at, edit line)
+      :mixed if style == :plain => blend_block(@strip.pixels[number], at, edit line)
       :opaque => {
         colours = @strip.colours[number]
         colours[..].prefetch(3 * prefetch_distance)
-        draw_in_look(Channels.of_colours(colours, is_mirrored), look, is_lit, true, at, edit line)
+        draw_in_look(Channels.of_colours(colours, is_mirrored), kind, look, style, at, edit line)
       }
       :mixed => {
         block = @strip.pixels[number][..]
         block.prefetch(prefetch_distance)
-        draw_in_look(Channels.of_pixels(block, is_mirrored), look, is_lit, false, at, edit line)
+        draw_in_look(Channels.of_pixels(block, is_mirrored), kind, look, style, at, edit line)
       }
     }
 
@@ -174,15 +150,15 @@ inline fn blend_block(block: Block, at: Size, edit line: Line) {
 // mirrored already.
 inline fn draw_in_look(
   block: Channels,
+  kind: Kind,
   look: Look,
-  is_lit: Bool,
-  is_opaque: Bool,
+  style: Style,
   at: Size,
   edit line: Line,
 ) {
   proved require at + block_size <= line_size, block.is_valid()
-  proved require is_lit or look.highlight == 0
-  proved require not is_opaque or block.is_opaque()
+  proved require style == :lit or look.highlight == 0
+  proved require kind == :mixed or block.is_opaque()
   claim every x in 0..line_size {
     line[x]
       == if at <= x < at + block_size {
@@ -193,12 +169,12 @@ inline fn draw_in_look(
   }
 
   var front = block.times(Pixel.opaque(look.dye[0], look.dye[1], look.dye[2]))
-  if is_lit { front = front.lit(look.highlight) }
+  if style == :lit { front = front.lit(look.highlight) }
   if look.opacity != 255 { front = front.times(Pixel.white(look.opacity)) }
   prove every i in 0..block_size { front.at(i) == look.tinted(block.at(i)) } by {
     unfold look.tinted(block.at(i))
   }
 
-  if look.opacity != 255 or not is_opaque { front = front.over(line[at..at + block_size]) }
+  if look.opacity != 255 or kind == :mixed { front = front.over(line[at..at + block_size]) }
   front.store(edit line[at..at + block_size])
 }

@@ -5,11 +5,18 @@ part of tile
 type Shift = Int where 0 <= it < 64
 type Position = Int where -(1 << 58) <= it <= 1 << 58
 
+// How much of a look has to be applied: none, all but the highlight, or all of it.
+type Style = plain | unlit | lit
+
+fn style_of(look: Look) -> Style {
+  if look == Look {} { :plain } else if look.highlight == 0 { :unlit } else { :lit }
+}
+
 // A strip of a sprite, placed on one column of tiles.
 internal type Piece {
   strip: read Strip,
   look: Look,
-  is_plain: Bool,
+  style: Style,
 
   // The canvas's row at which the strip starts.
   y: Position,
@@ -24,7 +31,7 @@ internal type Piece {
   spill: Shift,
 }
   claim @spill == Int(@skew > 0) and (@dropped == 0 or @skipped == 0)
-  claim @is_plain == (@look == Look {})
+  claim (@style == :plain) == (@look == Look {}) and (@style == :lit) == (@look.highlight > 0)
 
 // The pixel that a piece has x pixels into its column of tiles, on the canvas's row y.
 internal spec fn Piece.at(self, x: Int, y: Int) -> Pixel {
@@ -157,7 +164,7 @@ fn add_pieces(
     piece = Piece {
       strip,
       look,
-      is_plain: look == Look {},
+      style: style_of(look),
       y: y + strip.top,
       dropped: max(-block, 0),
       skipped: max(block, 0),

@@ -84,10 +84,9 @@ internal fn Tile.draw(edit self, pieces: [Piece], top: Size, blocks: Masks, back
     invariant will_show(pieces, top, blocks, background, visits[..at], @pixels)
 
     spec undrawn = @pixels
-    is_plain = visit.piece.is_plain
-    if is_plain { copy_opaque(edit @pixels, visit) } else { opaque_in_look(edit @pixels, visit) }
+    draw_opaque(edit @pixels, visit)
     spec copied = @pixels
-    if is_plain { blend_mixed(edit @pixels, visit) } else { mixed_in_look(edit @pixels, visit) }
+    draw_mixed(edit @pixels, visit)
     proof one_visit_less(
       pieces,
       top,
