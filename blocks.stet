@@ -46,10 +46,7 @@ inline fn Piece.draw_row(self, kind: Kind, style: Style, row: Size, blocks: u64,
   prove visible == blocks & @starts(kind, @y + row)
   if visible == 0 { return }
 
-  // A block's pixels are the last that were kept, up to and including its own place.
   (kept, start) = (mask & ~@strip.repeats[row], spans.starts[row])
-  before = start + (kept & ((u64(1) << @dropped) - 1)).count_ones() - 1
-  (moved, turn) = (@moved(kept), 1 + @dropped - @skipped)
   look = @look
   var bits = visible
   while bits != 0 {
@@ -57,22 +54,10 @@ inline fn Piece.draw_row(self, kind: Kind, style: Style, row: Size, blocks: u64,
 
     place = bits.trailing_zeros()
     at = place * block_size + @skew
-    number = if is_mirrored {
-      start + (kept <<% (place + turn)).count_ones() - 1
-    } else {
-      before + (moved & (bits ^ (bits - 1))).count_ones()
-    }
-
-    proof {
-      take_lowest(visible, bits)
-      if is_mirrored {
-        counted_from_right(self, kind, row, place)
-      } else {
-        counted_from_left(self, kind, row, bits)
-      }
-
-      block_is_kept(self, kind, row, place, number)
-    }
+    proof take_lowest(visible, bits)
+    proof start_bit(self, kind, row, place)
+    number = @block_number(start, kept, bits, is_mirrored)
+    proof block_is_kept(self, kind, row, place, number)
 
     spec undrawn = line
     match kind {
@@ -102,6 +87,33 @@ inline fn Piece.draw_row(self, kind: Kind, style: Style, row: Size, blocks: u64,
     )
     bits &= bits - 1
   }
+}
+
+// Says where the strip keeps the pixels of the block that's drawn at the lowest of the tile's
+// `bits`. Its row's `kept` blocks are numbered from `start`, and a repeat has the number of the
+// last one before it. So this counts them from the strip's left, up to and including that block.
+//
+// Either way of counting could serve both directions, but is a few percent slower in the other's.
+inline fn Piece.block_number(self, start: Size, kept: u64, bits: u64, is_mirrored: Bool) -> Int {
+  spec block = @block_at(bits.trailing_zeros())
+
+  proved require bits != 0, is_mirrored == @look.is_mirrored, 0 <= block < 64
+  claim result == start + ones_below(kept, block + 1) - 1
+
+  if is_mirrored {
+    // The tile's left is the strip's right, so the blocks that don't count are those that are laid
+    // down before this one. They and the spare bit are shifted out of the top of the mask.
+    uncounted = bits.trailing_zeros() + (@dropped - @skipped + 1)
+    proof count_by_shift(kept, block)
+    return start - 1 + (kept <<% uncounted).count_ones()
+  }
+
+  // These are the blocks that were dropped off the tile's left, and then those that are on it.
+  off_tile = kept & ((u64(1) << @dropped) - 1)
+  on_tile = @moved(kept) & (bits ^ (bits - 1))
+  proof moved_count(self, kept, bits.trailing_zeros() + 1)
+  proof counted_by_masks(kept, @dropped, @moved(kept), bits)
+  start - 1 + off_tile.count_ones() + on_tile.count_ones()
 }
 
 inline fn copy_block(colours: Colours, at: Size, edit line: Line) {

@@ -52,35 +52,6 @@ proof fn counted_by_masks(mask: u64, dropped: Shift, moved: u64, bits: u64) {
   if place < 63 { prove bits ^ (bits - 1) == (u64(1) << (place + 1)) - 1 }
 }
 
-// These two are draw_row's ways to count the kept blocks, up to and including one of its own.
-proof fn counted_from_left(piece: Piece, kind: Kind, row: Size, bits: u64) {
-  spec kept = piece.strip.spans(kind).masks[row] & ~piece.strip.repeats[row]
-  spec k = piece.block_at(bits.trailing_zeros())
-
-  require row < piece.strip.repeats.size, bits != 0, not piece.look.is_mirrored
-  require has_bit(piece.starts(kind, piece.y + row), bits.trailing_zeros())
-
-  claim 0 <= k < 64
-  claim (kept & ((u64(1) << piece.dropped) - 1)).count_ones()
-      + (piece.moved(kept) & (bits ^ (bits - 1))).count_ones()
-    == ones_below(kept, k + 1)
-
-  start_bit(piece, kind, row, bits.trailing_zeros())
-  moved_count(piece, kept, bits.trailing_zeros() + 1)
-  counted_by_masks(kept, piece.dropped, piece.moved(kept), bits)
-}
-
-proof fn counted_from_right(piece: Piece, kind: Kind, row: Size, place: Int) {
-  spec kept = piece.strip.spans(kind).masks[row] & ~piece.strip.repeats[row]
-  spec k = piece.block_at(place)
-
-  require row < piece.strip.repeats.size, has_bit(piece.starts(kind, piece.y + row), place)
-
-  claim 0 <= k < 64 and (kept <<% (63 - k)).count_ones() == ones_below(kept, k + 1)
-
-  count_by_shift(kept, k)
-}
-
 // The block that draw_row counts its way to was kept, and has the piece's pixels.
 proof fn block_is_kept(piece: Piece, kind: Kind, row: Size, place: Int, number: Int) {
   spec at = place * block_size + piece.skew
