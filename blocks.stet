@@ -122,11 +122,8 @@ inline fn copy_block(colours: Colours, at: Size, edit line: Line) {
     line[x] == if at <= x < at + block_size { opaque_pixel(colours, x - at) } else { (old line)[x] }
   }
 
-  // Having a row of 64 bytes is what gets the caller a version for AVX-512.
-  var bytes = [u8(0); 64]
-  for i in 0..3 * block_size { bytes[i] = colours[i] }
   for i in 0..block_size {
-    line[at + i] = Pixel.opaque(bytes[3 * i], bytes[3 * i + 1], bytes[3 * i + 2])
+    line[at + i] = Pixel.opaque(colours[3 * i], colours[3 * i + 1], colours[3 * i + 2])
   }
 }
 

@@ -83,6 +83,8 @@ internal inline fn Channels.of_colours(colours: Colours, is_mirrored: Bool) -> C
     result.at(i) == opaque_pixel(colours, source_of(i, is_mirrored))
   }
 
+  // The 48 bytes are padded to a whole AVX-512 vector, which one shuffle then spreads into words.
+  // Read straight from `colours`, each block takes three more vector instructions.
   var bytes = [u8(0); 64], words = [u32(0); block_size]
   for i in 0..3 * block_size { bytes[i] = colours[i] }
   for i in 0..block_size {
