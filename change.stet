@@ -1,4 +1,18 @@
 // Finds which props have changed from one frame to the next.
+//
+// A prop that's in both frames, with the same sprite, place and look, can make a pair. The pairs
+// have to keep their order, and whatever isn't in one is redrawn. Any choice of pairs gives the
+// right frame, so the choice only decides the time.
+//
+// Finding the best pairs would take too long, so they're taken one at a time, from back to front.
+// Unless some props are exactly alike, each of these is sure to be cheap. It redraws no more blocks
+// than the props that changed lie on:
+// - Any number keep their place in the order, and are dragged, given a new look or replaced.
+// - Any number are taken off. One that leaves the stage counts as taken off.
+// - Any number are put on.
+// - One goes to any other place in the order.
+//
+// A frame that mixes those, or that reorders several props, may redraw still ones too.
 
 part of stage
 
@@ -6,100 +20,156 @@ part of stage
 // in both, in the same order. So does one that's hidden by the `same_in_front` that both end with.
 type Change { props: List<Prop>, same_in_front: Size }
 
-// Goes through both frames from back to front, and lists each prop that it doesn't pair up.
+// How many props are left unpaired in the frame before and the frame after, to get to a pair.
+type Skip { before: Size, after: Size }
+
 fn Change.between(before: [Prop], after: [Prop], width: Size, height: Size) -> Change {
   claim result.is_between(before, after)
 
   same_in_front = after.common_suffix(before).size
-  (gone, come) = (before[..before.size - same_in_front], after[..after.size - same_in_front])
-  var props = List<Prop>(), i: Size = 0, j: Size = 0
-  while i < gone.size or j < come.size {
-    // Behind these depths, the frames differ only where a listed prop can be seen.
-    invariant i <= gone.size and j <= come.size and differ_only_by(props, gone[..i], come[..j])
-    decreases gone.size - i + come.size - j
-
-    if are_paired(gone, i, come, j) {
-      proof one_more_pair(props, gone[..i + 1], come[..j + 1])
-      i += 1
-      j += 1
-    } else {
-      (went, came) = count_unpaired(gone[i..], come[j..], width, height)
-      proof more_unpaired(props, gone[..i + went], i, come[..j + came], j)
-      props.extend(gone[i..i + went])
-      props.extend(come[j..j + came])
-      i += went
-      j += came
-    }
-  }
+  props = unpaired(
+    before[..before.size - same_in_front],
+    after[..after.size - same_in_front],
+    width,
+    height,
+  )
 
   Change { props, same_in_front }
 }
 
-fn are_paired(gone: [Prop], i: Size, come: [Prop], j: Size) -> Bool {
-  claim result == (i < gone.size and j < come.size and gone[i] == come[j])
+// Goes through both frames from back to front, and lists each prop that it doesn't pair up.
+fn unpaired(before: [Prop], after: [Prop], width: Size, height: Size) -> List<Prop> {
+  claim differ_only_by(result, before, after)
 
-  if i >= gone.size or j >= come.size { return false }
-  (was, now) = (gone[i], come[j])
+  var props = List<Prop>(), i: Size = 0, j: Size = 0
+  while i < before.size or j < after.size {
+    // Behind these depths, the frames differ only where a listed prop can be seen.
+    invariant i <= before.size
+      and j <= after.size
+      and differ_only_by(props, before[..i], after[..j])
+    decreases before.size - i + after.size - j
+
+    if are_paired(before, i, after, j) {
+      proof one_more_pair(props, before[..i + 1], after[..j + 1])
+      i += 1
+      j += 1
+    } else {
+      skip = choose_skip(before[i..], after[j..], width, height)
+      proof more_unpaired(props, before[..i + skip.before], i, after[..j + skip.after], j)
+      props.extend(before[i..i + skip.before])
+      props.extend(after[j..j + skip.after])
+      i += skip.before
+      j += skip.after
+    }
+  }
+
+  props
+}
+
+fn are_paired(before: [Prop], i: Size, after: [Prop], j: Size) -> Bool {
+  claim result == (i < before.size and j < after.size and before[i] == after[j])
+
+  if i >= before.size or j >= after.size { return false }
+  (was, now) = (before[i], after[j])
 
   // The sprites come last, since equal ones that were loaded separately are read to the end. So is
   // a sprite that both share, in JavaScript, or if it's compared as `was.sprite == now.sprite`.
   was.x == now.x and was.y == now.y and was.look == now.look and was == now
 }
 
-// Given two lists whose first props differ, says how many to pass over in each, on the way to the
-// next pair. Any answer gives the right frame, and a good one leaves little to redraw.
-fn count_unpaired(gone: [Prop], come: [Prop], width: Size, height: Size) -> (Size, Size) {
-  require gone.size + come.size > 0
-  claim result.0 <= gone.size and result.1 <= come.size and result.0 + result.1 > 0
+// Chooses the next pair of two lists whose first props differ. That's the nearest one, unless it
+// would rule out another that leaves less to redraw.
+fn choose_skip(before: [Prop], after: [Prop], width: Size, height: Size) -> Skip {
+  require before.size + after.size > 0
+  claim result.moves_on(before, after)
 
-  (i, j) = nearest_pair(gone, come)
+  nearest = nearest_skip(before, after)
+  for rival in short_skips {
+    if not (rival.crosses(nearest) and rival.reaches_pair(before, after)) { continue }
 
-  // Two pairs that cross can't both be kept, as when neighbours change places. These depths cover
-  // a garment that has moved, with one other change beside it.
-  for k in 0..=2 {
-    for l in 0..=2 {
-      crosses = (k < i and l > j) or (k > i and l < j)
-      if not (crosses and are_paired(gone, k, come, l)) { continue }
-      if is_smaller(gone[..k] + come[..l], gone[..i] + come[..j], width, height) { return (k, l) }
-    }
+    (props, nearest_props) = (rival.props(before, after), nearest.props(before, after))
+    if has_fewer_blocks(props, nearest_props, width, height) { return rival }
   }
 
-  (i, j)
+  nearest
 }
 
-// Returns the depths of a pair, or the lists' sizes if it finds none. Trying every two depths would
-// take quadratic time when many props have changed.
-fn nearest_pair(gone: [Prop], come: [Prop]) -> (Size, Size) {
-  require gone.size + come.size > 0
-  claim result.0 <= gone.size and result.1 <= come.size and result.0 + result.1 > 0
+// When two neighbours change places, either could be the one that moved. These skips of up to two
+// props reach the pair that the nearest rules out, even if a third prop beside them has changed.
+const short_skips = [(0, 1), (0, 2), (1, 0), (1, 1), (1, 2), (2, 0), (2, 1), (2, 2)].map(
+  ((before, after)) => Skip { before, after }
+)
 
-  (lost, gained) = (max(gone.size - come.size, 0), max(come.size - gone.size, 0))
-  for count in 1..max(gone.size, come.size) {
-    for (i, j) in [
-      (count, 0),  // Some props have left this depth...
-      (0, count),  // ...or have come to it.
-      (count, count - 1),  // Some have changed where they are, and one has left...
-      (count - 1, count),  // ...or one has come...
-      (count, count),  // ...or none has...
-      (count - 1 + lost, count - 1 + gained),  // ...or all that the frame loses or gains.
+// Tries longer and longer skips of the usual shapes, and skips everything if none reaches a pair.
+// Trying every shape would take quadratic time when many props have changed.
+fn nearest_skip(before: [Prop], after: [Prop]) -> Skip {
+  require before.size + after.size > 0
+  claim result.moves_on(before, after)
+
+  (lost, gained) = (max(before.size - after.size, 0), max(after.size - before.size, 0))
+  for count in 1..max(before.size, after.size) {
+    for skip in [
+      // Some props were taken off here, or some were put on.
+      Skip { before: count, after: 0 },
+      Skip { before: 0, after: count },
+
+      // Some changed in place, with one more taken off, one more put on, or neither.
+      Skip { before: count, after: count - 1 },
+      Skip { before: count - 1, after: count },
+      Skip { before: count, after: count },
+
+      // Some changed in place, and all that the frame has lost or gained were next to them.
+      Skip { before: count - 1 + lost, after: count - 1 + gained },
     ] {
-      if i + j > 0 and are_paired(gone, i, come, j) { return (i, j) }
+      if skip.reaches_pair(before, after) { return skip }
     }
   }
 
-  (gone.size, come.size)
+  Skip { before: before.size, after: after.size }
 }
 
-// Whether some props lie on fewer of a stage's blocks than others do. The limit is raised bit by
-// bit, so that the time follows the smaller ones.
-fn is_smaller(props: [Prop], others: [Prop], width: Size, height: Size) -> Bool {
-  for bits in 8..56 by 4 {
-    limit = 1 << bits
+// It stays within both lists, and passes at least one prop.
+spec fn Skip.moves_on(self, before: [Prop], after: [Prop]) -> Bool {
+  @before <= before.size and @after <= after.size and @before + @after > 0
+}
+
+fn Skip.reaches_pair(self, before: [Prop], after: [Prop]) -> Bool {
+  @before + @after > 0 and are_paired(before, @before, after, @after)
+}
+
+// Whether their pairs are in one order before and the other after, so that only one can be kept.
+fn Skip.crosses(self, other: Skip) -> Bool {
+  (@before < other.before and @after > other.after)
+    or (@before > other.before and @after < other.after)
+}
+
+// The props that it leaves to be redrawn.
+fn Skip.props(self, before: [Prop], after: [Prop]) -> List<Prop> {
+  require @before <= before.size, @after <= after.size
+
+  before[..@before] + after[..@after]
+}
+
+// Counting all of a veil's blocks would take far longer than redrawing a bead. So both counts stop
+// at a limit, which starts at about a small garment's size, and grows until one of them is under
+// it. The time then follows the smaller count, and growing quickly means that little is counted
+// twice.
+const first_limit = 256
+const limit_growth = 16
+
+// Whether some props lie on fewer of a stage's blocks than others do.
+fn has_fewer_blocks(props: [Prop], others: [Prop], width: Size, height: Size) -> Bool {
+  var limit: Size = first_limit
+  while limit <= Size.max_items() {
+    decreases Size.max_items() - limit
+
     count = count_blocks(props, width, height, limit)
     other_count = count_blocks(others, width, height, limit)
     if min(count, other_count) < limit { return count < other_count }
+    limit *= limit_growth
   }
 
+  // No stage has this many blocks.
   false
 }
 

@@ -2,71 +2,75 @@
 
 part of stage
 
-// Wherever the listed props are all transparent, `gone` and `come` look the same.
-spec fn differ_only_by(listed: [Prop], gone: [Prop], come: [Prop]) -> Bool {
+// Wherever the listed props are all transparent, `before` and `after` look the same.
+spec fn differ_only_by(listed: [Prop], before: [Prop], after: [Prop]) -> Bool {
   opaque
 
   every x: Int {
     every y: Int {
-      not are_clear(placings_at(listed, x, y)) or look_alike(gone, come, x, y)
+      not are_clear(placings_at(listed, x, y)) or look_alike(before, after, x, y)
     }
   }
 }
 
-spec fn look_alike(gone: [Prop], come: [Prop], x: Int, y: Int) -> Bool {
+spec fn look_alike(before: [Prop], after: [Prop], x: Int, y: Int) -> Bool {
   opaque
 
   every back: Pixel {
-    stacked(placings_at(gone, x, y), back) == stacked(placings_at(come, x, y), back)
+    stacked(placings_at(before, x, y), back) == stacked(placings_at(after, x, y), back)
   }
 }
 
-proof fn one_more_pair(listed: [Prop], gone: [Prop], come: [Prop]) {
-  spec i = gone.size - 1
-  spec j = come.size - 1
+proof fn one_more_pair(listed: [Prop], before: [Prop], after: [Prop]) {
+  spec i = before.size - 1
+  spec j = after.size - 1
 
-  require i >= 0, j >= 0, gone[i] == come[j], differ_only_by(listed, gone[..i], come[..j])
+  require i >= 0, j >= 0, before[i] == after[j], differ_only_by(listed, before[..i], after[..j])
 
-  claim differ_only_by(listed, gone, come)
+  claim differ_only_by(listed, before, after)
 
   prove every x: Int {
     every y: Int {
-      not look_alike(gone[..i], come[..j], x, y) or look_alike(gone, come, x, y)
+      not look_alike(before[..i], after[..j], x, y) or look_alike(before, after, x, y)
     }
   } by {
-    if look_alike(gone[..i], come[..j], x, y) {
+    if look_alike(before[..i], after[..j], x, y) {
       prove every back: Pixel {
-        stacked(placings_at(gone, x, y), back) == stacked(placings_at(come, x, y), back)
+        stacked(placings_at(before, x, y), back) == stacked(placings_at(after, x, y), back)
       } by {
-        split_props(gone, i, x, y, back)
-        split_props(come, j, x, y, back)
+        split_props(before, i, x, y, back)
+        split_props(after, j, x, y, back)
       }
     }
   }
 }
 
-proof fn more_unpaired(listed: [Prop], gone: [Prop], i: Int, come: [Prop], j: Int) {
-  spec more = listed + gone[i..] + come[j..]
+proof fn more_unpaired(listed: [Prop], before: [Prop], i: Int, after: [Prop], j: Int) {
+  spec more = listed + before[i..] + after[j..]
 
-  require 0 <= i <= gone.size, 0 <= j <= come.size, differ_only_by(listed, gone[..i], come[..j])
+  require 0 <= i <= before.size,
+    0 <= j <= after.size,
+    differ_only_by(listed, before[..i], after[..j])
 
-  claim differ_only_by(more, gone, come)
+  claim differ_only_by(more, before, after)
 
   prove every x: Int {
     every y: Int {
-      not are_clear(placings_at(more, x, y)) or look_alike(gone, come, x, y)
+      not are_clear(placings_at(more, x, y)) or look_alike(before, after, x, y)
     }
   } by {
     if are_clear(placings_at(more, x, y)) {
       prove placings_at(more, x, y)
-        == placings_at(listed, x, y) + placings_at(gone[i..], x, y) + placings_at(come[j..], x, y)
+        == placings_at(listed, x, y)
+          + placings_at(before[i..], x, y)
+          + placings_at(after[j..], x, y)
       prove are_clear(placings_at(listed, x, y))
-      prove look_alike(gone[..i], come[..j], x, y)
+      prove look_alike(before[..i], after[..j], x, y)
       prove every back: Pixel {
-        stacked(placings_at(gone, x, y), back) == stacked(placings_at(come, x, y), back)
+        stacked(placings_at(before, x, y), back) == stacked(placings_at(after, x, y), back)
       } by {
-        clear_in_front(gone, i, x, y, back)
-        clear_in_front(come, j, x, y, back)
+        clear_in_front(before, i, x, y, back)
+        clear_in_front(after, j, x, y, back)
       }
     }
   }
@@ -83,8 +87,10 @@ proof fn clear_in_front(props: [Prop], split: Int, x: Int, y: Int, back: Pixel) 
 spec fn Change.is_between(self, before: [Prop], after: [Prop]) -> Bool {
   if @same_in_front > min(before.size, after.size) { return false }
 
-  (gone, come) = (before[..before.size - @same_in_front], after[..after.size - @same_in_front])
-  before[gone.size..] == after[come.size..] and differ_only_by(@props, gone, come)
+  (rest_before, rest_after) =
+    (before[..before.size - @same_in_front], after[..after.size - @same_in_front])
+  before[rest_before.size..] == after[rest_after.size..]
+    and differ_only_by(@props, rest_before, rest_after)
 }
 
 spec fn Column.is_of(self, props: [Prop], change: Change, height: Int) -> Bool {
@@ -161,21 +167,23 @@ proof fn untouched_is_same(
     == stacked(placings_at(after, column.left + x, y), background)
 
   (at, in_front) = (column.left + x, column.pieces[column.in_front..])
-  (gone, come) =
+  (rest_before, rest_after) =
     (before[..before.size - change.same_in_front], after[..after.size - change.same_in_front])
-  (was, now) =
-    (stacked(placings_at(gone, at, y), background), stacked(placings_at(come, at, y), background))
-  split_props(before, gone.size, at, y, background)
-  split_props(after, come.size, at, y, background)
+  (was, now) = (
+    stacked(placings_at(rest_before, at, y), background),
+    stacked(placings_at(rest_after, at, y), background),
+  )
+  split_props(before, rest_before.size, at, y, background)
+  split_props(after, rest_after.size, at, y, background)
   if are_clear(pixels_at(column.changed, x, y)) {
     clear_stack(pixels_at(column.changed, x, y))
 
     // The changed pieces are clear here, so the props that they were cut from are too.
     clear_stack(placings_at(change.props, at, y))
-    prove look_alike(gone, come, at, y)
+    prove look_alike(rest_before, rest_after, at, y)
   } else {
     opaque_stack(pixels_at(in_front, x, y), was, now)
-    depict_pixel(in_front, after[come.size..], column.left, height, x, y, was)
-    depict_pixel(in_front, after[come.size..], column.left, height, x, y, now)
+    depict_pixel(in_front, after[rest_after.size..], column.left, height, x, y, was)
+    depict_pixel(in_front, after[rest_after.size..], column.left, height, x, y, now)
   }
 }
