@@ -16,13 +16,14 @@ import ./look
 import ./pixel { stacked }
 import ./placing { placings_at }
 import ./proofs/grid { column_of, row_of, rows_of_band }
+import ./rgba
 import ./sprite { tile_height }
 import ./stage
 import ./tile { Piece, Tile, band_height, depict, pixels_at, tile_width }
 
 pub type Pixel = pixel.Pixel
 pub type Image = image.Image
-pub type BadImage = image.BadImage
+pub type BadImage = rgba.BadImage
 pub type Sprite = sprite.Sprite
 pub type Look = look.Look
 pub type Layer = placing.Layer

@@ -1,14 +1,15 @@
 // Rules about several calls: what loading can't do to a game, and what saving or a highlight can't
 // do to a frame.
 
-import ./image { Image, has_pixel, is_premultiplied, straight_pixel_of }
+import ./image { Image }
 import ./look { Look }
 import ./paperdoll
 import ./pixel { Pixel, blended, stacked }
 import ./placing { Placing, placings_at }
+import ./rgba { has_pixel, is_premultiplied }
 import ./sprite { Sprite }
 import ./stage { Stage }
-import ./straight { is_straightened }
+import ./straight { is_straightened, straight_pixel_of }
 
 // Loads whatever a file says, as a game would. A loader's own `never panics` only covers what its
 // parameters' types let in.

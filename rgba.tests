@@ -1,6 +1,6 @@
 // The sizes that raw bytes may have, which are the same for all four loaders.
 
-import ./image { BadImage, Image }
+import ./image { Image }
 import ./sprite { Sprite }
 
 fn check_wrong_size(width: Int, height: Int, bytes: [u8]) {

@@ -8,12 +8,14 @@ part proofs/sprite
 
 import masks { bitmask_x16 }
 import parallel
-import ./image {
-  BadImage, Image, has_pixel, has_size, is_first_fault, is_premultiplied, is_right_size, pixel_of,
-  read_pixels, straight_pixel_of,
-}
+import ./image { Image }
 import ./pixel { Pixel }
 import ./proofs/ones { count_grows, count_next, lowest_bit, ones_below }
+import ./rgba {
+  BadImage, has_pixel, has_size, is_first_fault, is_premultiplied, is_right_size, pixel_of,
+  read_pixels,
+}
+import ./straight { straight_pixel_of }
 
 // This many pixels make one AVX-512 vector, or two of AVX2's.
 internal const block_size = 16

@@ -2,13 +2,13 @@
 
 part change, proofs/changes, proofs/redrawing, proofs/showing
 
-import ./image { has_pixel, is_premultiplied }
 import ./look { Look }
 import ./pixel { Pixel, stacked }
 import ./placing { Prop, placings_at }
 import ./proofs/grid { column_of, row_and_column, row_of, rows_of_band }
 import ./proofs/ones { take_lowest }
 import ./proofs/stacks { are_clear, clear_stack, opaque_stack, stack_joined, unseen_stack }
+import ./rgba { has_pixel, is_premultiplied, is_valid_at }
 import ./sprite { Sprite, block_size, tile_height }
 import ./straight { is_straightened, straightened }
 import ./tile {

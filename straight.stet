@@ -1,6 +1,38 @@
-// Turns premultiplied bytes into straight ones, as a PNG or a web canvas has them.
+// Converts to and from straight bytes, as a PNG or a web canvas has them. Their colours haven't
+// been multiplied by their alpha.
 
-import ./image { chunk_size, is_premultiplied }
+import ./pixel { Pixel }
+import ./rgba { chunk_size, is_premultiplied }
+
+// What straight bytes' pixel number i is once it's premultiplied.
+internal spec fn straight_pixel_of(bytes: [u8], i: Int) -> Pixel {
+  opaque
+
+  if not (0 <= i < bytes.size / 4) { return Pixel.transparent() }
+  Pixel.from_straight(bytes[4 * i], bytes[4 * i + 1], bytes[4 * i + 2], bytes[4 * i + 3])
+}
+
+internal fn premultiplied(straight: [u8]) -> List<Pixel> {
+  claim result.size == straight.size / 4
+  claim every i, pixel in result { pixel == straight_pixel_of(straight, i) }
+
+  var pixels = List.filled(straight.size / 4, Pixel.transparent())
+  pixels.parallel_chunks(chunk_size, (start, edit chunk) => {
+    read_straight_pixels(straight, start, edit chunk)
+  })
+
+  pixels
+}
+
+simd fn read_straight_pixels(bytes: [u8], start: Size, edit pixels: [Pixel]) {
+  require 4 * (start + pixels.size) <= bytes.size
+  claim every i, pixel in pixels { pixel == straight_pixel_of(bytes, start + i) }
+
+  for i in 0..pixels.size {
+    at = 4 * (start + i)
+    pixels[i] = Pixel.from_straight(bytes[at], bytes[at + 1], bytes[at + 2], bytes[at + 3])
+  }
+}
 
 // The whole number nearest to 255 * colour / alpha, with a half going up. It's 0 for an empty
 // pixel.

@@ -3,7 +3,6 @@
 import random
 import ./image { Image }
 import ./look { Look }
-import ./pixel { Pixel }
 import ./scenes { random_sheet, random_size }
 import ./sprite { Sprite }
 import ./placing { Prop }

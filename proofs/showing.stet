@@ -126,7 +126,7 @@ proof fn frame_is_premultiplied(
   background: Pixel,
 ) {
   require bytes.size == 4 * width * height, shows(bytes, width, height, props, background)
-  claim every i in 0..bytes.size / 4 { image.is_valid_at(bytes, i) } by {
+  claim every i in 0..bytes.size / 4 { is_valid_at(bytes, i) } by {
     (x, y) = (i % width, i / width)
     prove has_pixel(bytes, y * width + x, stacked(placings_at(props, x, y), background))
   }
