@@ -1,131 +1,7 @@
-// Rules about several calls: what loading can't do to a game, and what saving or a highlight can't
-// do to a frame.
+// Stet looks for a file of this name, and proves the modules that it imports along with the
+// package. Each of them states a rule that takes several calls, and so fits on no one function.
 
-import ./image { Image }
-import ./look { Look }
+import ./laws/highlights
+import ./laws/loading
+import ./laws/round_trip
 import ./paperdoll
-import ./pixel { Pixel, blended, stacked }
-import ./placing { Placing, placings_at }
-import ./rgba { has_pixel, is_premultiplied }
-import ./sprite { Sprite }
-import ./stage { Stage }
-import ./straight { is_straightened, straight_pixel_of }
-
-// Loads whatever a file says, as a game would. A loader's own `never panics` only covers what its
-// parameters' types let in.
-pub fn load_anything(width: Int, height: Int, bytes: [u8]) {
-  claim never panics
-
-  _ = Image.from_rgba(width, height, bytes) catch _ {}
-  _ = Sprite.from_rgba(width, height, bytes) catch _ {}
-  _ = Image.from_straight_rgba(width, height, bytes) catch _ {}
-  _ = Sprite.from_straight_rgba(width, height, bytes) catch _ {}
-}
-
-// A frame that's saved as straight bytes loads back exactly, as an image and as a garment.
-pub fn save_and_load_frame(stage: Stage) -> (Image, Sprite) {
-  claim succeeds and result.0.to_rgba() == stage.rgba()
-  claim succeeds and every y in 0..stage.height {
-    every x in 0..stage.width {
-      has_pixel(stage.rgba(), y * stage.width + x, result.1.at(x, y))
-    }
-  }
-
-  saved = stage.to_straight_rgba()
-  proof pixels_come_back(saved, stage.rgba())
-  (
-    Image.from_straight_rgba(stage.width, stage.height, saved),
-    Sprite.from_straight_rgba(stage.width, stage.height, saved),
-  )
-}
-
-// So does an image.
-pub fn save_and_load_image(image: Image) -> Image {
-  claim succeeds and result == image
-
-  saved = image.to_straight_rgba()
-  proof pixels_come_back(saved, image.to_rgba())
-  Image.from_straight_rgba(image.width, image.height, saved)
-}
-
-proof fn pixels_come_back(saved: [u8], rgba: [u8]) {
-  require is_premultiplied(rgba), is_straightened(saved, rgba)
-  claim every i in 0..rgba.size / 4 { has_pixel(rgba, i, straight_pixel_of(saved, i)) }
-}
-
-// A highlight can't make a pixel darker, or change how much is hidden. A stage and `compose` each
-// claim that their pixels are the ones that these lemmas speak of.
-
-// No colour of `lit` is darker than `dim`'s, and it hides just as much.
-spec fn is_no_darker(lit: Pixel, dim: Pixel) -> Bool {
-  lit.red() >= dim.red()
-    and lit.green() >= dim.green()
-    and lit.blue() >= dim.blue()
-    and lit.alpha() == dim.alpha()
-}
-
-// The looks are the same, except that `lit` may have more highlight.
-spec fn is_turned_up(lit: Look, dim: Look) -> Bool {
-  lit.highlight >= dim.highlight and Look { ..lit, highlight: dim.highlight } == dim
-}
-
-pub proof fn garment_is_no_darker(sprite: Sprite, lit: Look, dim: Look, x: Int, y: Int) {
-  require is_turned_up(lit, dim)
-  claim is_no_darker(lit.at(sprite, x, y), dim.at(sprite, x, y))
-
-  pixel = sprite.at(if dim.is_mirrored { sprite.width - 1 - x } else { x }, y)
-  dyed = pixel.times(Pixel.opaque(dim.dye[0], dim.dye[1], dim.dye[2]))
-  scaling_keeps_order(dyed.lit(lit.highlight), dyed.lit(dim.highlight), Pixel.white(dim.opacity))
-}
-
-// Any of the highlights may be turned up, on any background, on a stage or in a single picture.
-pub proof fn frame_is_no_darker<P: Placing>(lit: [P], dim: [P], background: Pixel, x: Int, y: Int) {
-  require lit.size == dim.size
-  require every i, placing in lit {
-    (layer, dim_layer) = (placing.as_layer(), dim[i].as_layer())
-    identical(layer.sprite, dim_layer.sprite)
-      and (layer.x, layer.y) == (dim_layer.x, dim_layer.y)
-      and is_turned_up(layer.look, dim_layer.look)
-  }
-
-  claim is_no_darker(
-    stacked(placings_at(lit, x, y), background),
-    stacked(placings_at(dim, x, y), background),
-  )
-
-  prove every i, placing in lit { is_no_darker(placing.at(x, y), dim[i].at(x, y)) } by {
-    (layer, dim_look) = (placing.as_layer(), dim[i].as_layer().look)
-    garment_is_no_darker(layer.sprite, layer.look, dim_look, x - layer.x, y - layer.y)
-  }
-
-  stack_is_no_darker(placings_at(lit, x, y), placings_at(dim, x, y), background)
-}
-
-proof fn stack_is_no_darker(lit: [Pixel], dim: [Pixel], background: Pixel) {
-  require lit.size == dim.size, every i, front in lit { is_no_darker(front, dim[i]) }
-  decreases lit.size
-  claim is_no_darker(stacked(lit, background), stacked(dim, background))
-
-  if lit.size > 0 {
-    last = lit.size - 1
-    stack_is_no_darker(lit[..last], dim[..last], background)
-    blend_is_no_darker(
-      lit[last],
-      dim[last],
-      stacked(lit[..last], background),
-      stacked(dim[..last], background),
-    )
-  }
-}
-
-proof fn blend_is_no_darker(lit: Pixel, dim: Pixel, lit_back: Pixel, dim_back: Pixel) {
-  require is_no_darker(lit, dim), is_no_darker(lit_back, dim_back)
-  claim is_no_darker(blended(lit, lit_back), blended(dim, dim_back))
-
-  scaling_keeps_order(lit_back, dim_back, Pixel.white(255 - dim.alpha()))
-}
-
-proof fn scaling_keeps_order(lit: Pixel, dim: Pixel, factor: Pixel) {
-  require is_no_darker(lit, dim)
-  claim is_no_darker(lit.times(factor), dim.times(factor))
-}

@@ -7,8 +7,9 @@ work=$(mktemp -d)
 trap 'rm -rf "$work"' EXIT
 
 # The other scripts are writing to tmp/, so the package is added from a copy of its source.
-mkdir -p "$work/paperdoll/proofs"
+mkdir -p "$work/paperdoll/laws" "$work/paperdoll/proofs"
 cp ./*.stet "$work/paperdoll"
+cp laws/*.stet "$work/paperdoll/laws"
 cp proofs/*.stet "$work/paperdoll/proofs"
 cd "$work"
 stet new game tool empty
