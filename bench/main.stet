@@ -79,11 +79,11 @@ fn veil(number: u8) -> Image {
 
 // Times the hat's whole drag, and compares frames in which it's home or over an edge.
 fn check_scene(scene: Str, images: [Image]) {
-  outfit = images.map(image => Sprite.new(image))
+  outfit = images.map(image => Frozen.of(Sprite.new(image)))
   var canvas = Image.new(side, side)
   start = Clock.monotonic()
   for frame in 0..frames {
-    paperdoll.compose(edit canvas, wardrobe.layers_at(frame, outfit))
+    paperdoll.compose(edit canvas, layers_of(wardrobe.props_at(frame, outfit)))
   }
 
   elapsed = Clock.monotonic() - start
@@ -91,10 +91,20 @@ fn check_scene(scene: Str, images: [Image]) {
   if elapsed > time_limit { fail TooSlow { scene, milliseconds: elapsed.ms() } }
 
   for frame in [0, 6, 26, 41, 77] {
-    layers = wardrobe.layers_at(frame, outfit)
+    props = wardrobe.props_at(frame, outfit)
+    layers = layers_of(props)
     paperdoll.compose(edit canvas, layers)
     compare("{scene}, frame {frame}", canvas, images, layers)
   }
+}
+
+fn layers_of(props: [Prop]) -> List<Layer> {
+  var layers = List<Layer>()
+  for prop in props {
+    layers.push(Layer { sprite: prop.sprite, x: prop.x, y: prop.y, look: prop.look })
+  }
+
+  layers
 }
 
 // Plays the start of the long session on a stage, and compares a frame now and then. What a stage

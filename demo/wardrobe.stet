@@ -2,7 +2,7 @@
 // would export it, so most of it is empty.
 
 import math { tau }
-import paperdoll { Image, Layer, Look, Sprite }
+import paperdoll { Image, Look, Prop, Sprite }
 import ./paint { Fabric, Patch, Shape, paint }
 
 pub const side = 1000
@@ -30,24 +30,15 @@ pub fn paint_all<T: Owned>(keep: fn(Image) -> T) -> List<T> {
 
 // Places the layers for one frame. In each 100 frames, the hat leaves the doll's head, passes over
 // all four edges of the canvas, and comes back.
-pub fn layers_at(frame: Int, outfit: [Sprite]) -> List<Layer> {
+pub fn props_at(frame: Int, outfit: [Frozen<Sprite>]) -> List<Prop> {
   angle = tau * F64(frame % 100) / 100.0
   x = (520.0 * angle.sin()).to_int_clamped(-side, side)
   y = (300.0 * (1.0 - angle.cos()) - 330.0 * (2.0 * angle).sin()).to_int_clamped(-side, side)
 
-  var layers = List<Layer>()
-  for i, sprite in outfit {
-    look = look_of(i)
-    layers.push(
-      if i < outfit.size - dragged_layers {
-        Layer { sprite, look }
-      } else {
-        Layer { sprite, x, y, look }
-      }
-    )
-  }
-
-  layers
+  List.filled_by(outfit.size, i => {
+    prop = Prop { sprite: outfit[i], look: look_of(i) }
+    if i < outfit.size - dragged_layers { prop } else { Prop { ..prop, x, y } }
+  })
 }
 
 // The white apron is dyed gold, the skirt is sheer enough to show the petticoat, and the hat's bow,
