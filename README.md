@@ -83,7 +83,7 @@ That loads 120 garments of 1000 × 1000 pixels, and plays 10,000 frames of thirt
 | The frames, on a stage | 1.0 s | 0.35 s | 86 MB |
 | The frames, by `compose` and `to_rgba` | 12 s | 4 to 5 s | 90 MB |
 
-Those garments have a grain. In plain colours they take 34 MB. A stage gains nothing when every layer moves, and the worst scene, of thirty veils as large as the canvas, takes about 4 ms a frame on four cores (bench/main.stet). Even a tiny frame takes 0.2 µs.
+Those garments have a grain. In plain colours they take 34 MB. A stage gains nothing when every layer moves, and the worst scene, of thirty veils as large as the canvas, takes about 4 ms a frame on four cores (bench/pictures.stet). Even a tiny frame takes 0.2 µs.
 
 Add `looks` after the number to have every garment dyed and mirrored, and the dragged one faded. Add `picker` to have nothing move, and one garment get a new dye in every frame, or `pulse` to have it get a new highlight. These were timed in turns, on a busier machine than the table above:
 

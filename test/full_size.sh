@@ -1,14 +1,17 @@
 #!/bin/sh
-# Runs the benchmarks and the demo as optimized builds, which are the only ones with vector code.
+# Runs the comparisons, the benchmarks and the demo as optimized builds, which are the only ones
+# with vector code.
 set -e
 
 mkdir -p tmp/full_size
-stet build bench/main.stet -o tmp/full_size/bench
+stet build bench/against_plain.stet -o tmp/full_size/against_plain
+stet build bench/pictures.stet -o tmp/full_size/pictures
 stet build bench/session.stet -o tmp/full_size/session
 stet build demo/main.stet -o tmp/full_size/demo
 cd tmp/full_size
 
-./bench
+./against_plain
+./pictures
 
 # A stage's frames are the ones that compose draws whole, byte for byte.
 for mode in plain looks; do

@@ -3,5 +3,7 @@
 set -e
 
 mkdir -p tmp/no_avx512
-stet build bench/main.stet --no-avx512 -o tmp/no_avx512/bench
-tmp/no_avx512/bench
+stet build bench/against_plain.stet --no-avx512 -o tmp/no_avx512/against_plain
+stet build bench/pictures.stet --no-avx512 -o tmp/no_avx512/pictures
+tmp/no_avx512/against_plain
+tmp/no_avx512/pictures

@@ -1,23 +1,21 @@
-// Checks the built code, with its real vector instructions, at the size that the spec speaks of.
+// Compares the built code, with its real vector instructions, with the plain version. Its scenes
+// are of the size that the spec speaks of.
 
 import paperdoll { Image, Layer, Look, Pixel, Prop, Sprite, Stage }
 import ../demo/wardrobe { side }
 import ../test/plain
 import ./game { Mode, Player }
+import ./outfits { layers_of }
 
-const frames = 300
-
-// The spec asks for "seconds". This leaves room for a slow and busy machine.
-const time_limit = 30s
+const session_frames = 300
 
 data Mismatch { scene: Text }
-data TooSlow { scene: Text, milliseconds: Int }
 
 fn main() {
   check_every_blend()
   check_every_tint()
   check_scene("the doll", wardrobe.paint_all(image => image))
-  check_scene("thirty veils", List.filled_by(30, number => veil(u8(number))))
+  check_scene("thirty veils", outfits.veils())
   for mode in Mode.all { check_session(mode) }
 }
 
@@ -70,41 +68,16 @@ fn check_every_tint() {
   }
 }
 
-// A layer with nothing to skip or copy, which is the most work that one can be.
-fn veil(number: u8) -> Image {
-  Image.filled_by(side, side, (x, y) => {
-    Pixel.from_straight(u8.wrap(x), u8.wrap(y), number *% 37, u8(1 + (x + 3 * y + number) % 60))
-  })
-}
-
-// Times the hat's whole drag, and compares frames in which it's home or over an edge.
+// Compares frames of the hat's drag in which it's home or over an edge.
 fn check_scene(scene: Str, images: [Image]) {
   outfit = images.map(image => Frozen.of(Sprite.new(image)))
   var canvas = Image.new(side, side)
-  start = Clock.monotonic()
-  for frame in 0..frames {
-    paperdoll.compose(edit canvas, layers_of(wardrobe.props_at(frame, outfit)))
-  }
-
-  elapsed = Clock.monotonic() - start
-  Console.print("{scene}: {frames} frames in {elapsed.ms()} ms")
-  if elapsed > time_limit { fail TooSlow { scene, milliseconds: elapsed.ms() } }
-
   for frame in [0, 6, 26, 41, 77] {
     props = wardrobe.props_at(frame, outfit)
     layers = layers_of(props)
     paperdoll.compose(edit canvas, layers)
     compare("{scene}, frame {frame}", canvas, images, layers)
   }
-}
-
-fn layers_of(props: [Prop]) -> List<Layer> {
-  var layers = List<Layer>()
-  for prop in props {
-    layers.push(Layer { sprite: prop.sprite, x: prop.x, y: prop.y, look: prop.look })
-  }
-
-  layers
 }
 
 // Plays the start of the long session on a stage, and compares a frame now and then. What a stage
@@ -117,7 +90,7 @@ fn check_session(mode: Mode) {
   })
 
   var player = Player.new(mode), stage = Stage.new(side, side)
-  for frame in 0..frames {
+  for frame in 0..session_frames {
     player.play(frame)
     stage.draw(player.outfit.map(worn => Prop {
       sprite: garments[worn.garment],
