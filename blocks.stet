@@ -50,12 +50,12 @@ inline fn Piece.draw_row(self, kind: Kind, style: Style, row: Size, blocks: u64,
   look = @look
   var bits = visible
   while bits != 0 {
+    // The blocks that have been taken out of `bits` are drawn, and no others.
     invariant @has_drawn(@y + row, visible & ~bits, old line, line)
 
     place = bits.trailing_zeros()
     at = place * block_size + @skew
     proof take_lowest(visible, bits)
-    proof start_bit(self, kind, row, place)
     number = @block_number(start, kept, bits, is_mirrored)
     proof block_is_kept(self, kind, row, place, number)
 

@@ -135,6 +135,7 @@ fn redraw(edit bytes: [u8], width: Size, height: Size, column: Column, backgroun
   (top, bottom) = rows_of(column.changed, height)
   proof other_rows_are_untouched(column, width, height, top, bottom)
   if top >= bottom {
+    // No row has changed, so leaving them all alone counts as redrawing them.
     proof skip_lines(column, bytes, bytes, 0, height, width, 0, background)
     return
   }
