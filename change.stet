@@ -81,7 +81,8 @@ fn are_paired(before: [Prop], i: Size, after: [Prop], j: Size) -> Bool {
 // would rule out another that leaves less to redraw.
 fn choose_skip(before: [Prop], after: [Prop], width: Size, height: Size) -> Skip {
   require before.size + after.size > 0
-  claim result.moves_on(before, after)
+  claim result.before <= before.size and result.after <= after.size
+  claim result.before + result.after > 0
 
   nearest = nearest_skip(before, after)
   for rival in short_skips {
@@ -104,7 +105,8 @@ const short_skips = [(0, 1), (0, 2), (1, 0), (1, 1), (1, 2), (2, 0), (2, 1), (2,
 // Trying every shape would take quadratic time when many props have changed.
 fn nearest_skip(before: [Prop], after: [Prop]) -> Skip {
   require before.size + after.size > 0
-  claim result.moves_on(before, after)
+  claim result.before <= before.size and result.after <= after.size
+  claim result.before + result.after > 0
 
   (lost, gained) = (max(before.size - after.size, 0), max(after.size - before.size, 0))
   for count in 1..max(before.size, after.size) {
@@ -128,11 +130,6 @@ fn nearest_skip(before: [Prop], after: [Prop]) -> Skip {
   Skip { before: before.size, after: after.size }
 }
 
-// It stays within both lists, and passes at least one prop.
-spec fn Skip.moves_on(self, before: [Prop], after: [Prop]) -> Bool {
-  @before <= before.size and @after <= after.size and @before + @after > 0
-}
-
 fn Skip.reaches_pair(self, before: [Prop], after: [Prop]) -> Bool {
   @before + @after > 0 and are_paired(before, @before, after, @after)
 }
@@ -151,25 +148,19 @@ fn Skip.props(self, before: [Prop], after: [Prop]) -> List<Prop> {
 }
 
 // Counting all of a veil's blocks would take far longer than redrawing a bead. So both counts stop
-// at a limit, which starts at about a small garment's size, and grows until one of them is under
-// it. The time then follows the smaller count, and growing quickly means that little is counted
-// twice.
-const first_limit = 256
-const limit_growth = 16
+// at a limit, which is raised until one of them is under it, and the time follows the smaller one.
+// The first limit is about a small garment's blocks. Each is 16 times the last, so that little is
+// counted twice, and the eleventh is more than any stage has.
+const count_limits = List<Size>.filled_by(11, n => 256 * 16.pow(n))
 
 // Whether some props lie on fewer of a stage's blocks than others do.
 fn has_fewer_blocks(props: [Prop], others: [Prop], width: Size, height: Size) -> Bool {
-  var limit: Size = first_limit
-  while limit <= Size.max_items() {
-    decreases Size.max_items() - limit
-
+  for limit in count_limits {
     count = count_blocks(props, width, height, limit)
     other_count = count_blocks(others, width, height, limit)
     if min(count, other_count) < limit { return count < other_count }
-    limit *= limit_growth
   }
 
-  // No stage has this many blocks.
   false
 }
 
