@@ -1,8 +1,7 @@
 import ./helpers { Rgba, pixel_from }
 import ./image { Image }
 import ./paperdoll { Layer, compose }
-import ./placing { Prop }
-import ./stage { Stage }
+import ./stage { Prop, Stage }
 import ./tile { tile_width }
 
 const red: Rgba = [255, 0, 0, 255]

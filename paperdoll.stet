@@ -14,7 +14,7 @@ part proofs/compose
 import ./image
 import ./look
 import ./pixel { stacked }
-import ./placing { placings_at }
+import ./placing { Parts, Placing, placings_at }
 import ./proofs/grid { column_of, row_of, rows_of_band }
 import ./rgba
 import ./sprite { tile_height }
@@ -26,9 +26,19 @@ pub type Image = image.Image
 pub type BadImage = rgba.BadImage
 pub type Sprite = sprite.Sprite
 pub type Look = look.Look
-pub type Layer = placing.Layer
-pub type Prop = placing.Prop
+pub type Prop = stage.Prop
 pub type Stage = stage.Stage
+
+// A sprite with its top left corner at x and y, which may be anywhere on or off the canvas. A layer
+// borrows its sprite, so it costs nothing to make new ones for each frame.
+//
+// It's declared here since a game couldn't give an alias a trait of its own.
+pub data Layer { sprite: read Sprite, x: Int = 0, y: Int = 0, look: Look = Look {} }
+
+pub Layer is Placing {
+  fn parts(self) -> Parts { Parts { sprite: @sprite, x: @x, y: @y, look: @look } }
+  spec fn at(self, x: Int, y: Int) -> Pixel { @look.at(@sprite, x - @x, y - @y) }
+}
 
 // Redraws the whole canvas: the background, and then the layers, of which the first is at the back.
 pub fn compose(edit canvas: Image, layers: [Layer], background: Pixel = Pixel.transparent()) {

@@ -96,8 +96,8 @@ internal fn add_all<P: Placing>(edit pieces: List<Piece>, placings: [P], left: S
   spec count = pieces.size
   for at, placing in placings {
     spec before = pieces
-    layer = placing.as_layer()
-    add_pieces(edit pieces, layer.sprite, layer.look, layer.x, layer.y, left, height)
+    parts = placing.parts()
+    add_pieces(edit pieces, parts.sprite, parts.look, parts.x, parts.y, left, height)
     proof one_more_placing(before[count..], pieces[count..], placings[..at], placing, left, height)
   }
 }

@@ -2,8 +2,8 @@
 
 import random
 import ./look { Look }
-import ./placing { Prop }
 import ./sprite { Sprite }
+import ./stage { Prop }
 import ./test/plain
 import ./tile { band_height, tile_width }
 

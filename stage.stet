@@ -4,7 +4,7 @@ part change, proofs/changes, proofs/redrawing, proofs/showing
 
 import ./look { Look }
 import ./pixel { Pixel, stacked }
-import ./placing { Prop, placings_at }
+import ./placing { Parts, Placing, placings_at }
 import ./proofs/grid { column_of, row_and_column, row_of, rows_of_band }
 import ./proofs/ones { take_lowest }
 import ./proofs/stacks { are_clear, clear_stack, opaque_stack, stack_joined, unseen_stack }
@@ -13,6 +13,16 @@ import ./sprite { Sprite, block_size, tile_height }
 import ./straight { is_straightened, straightened }
 import ./tile {
   Piece, Tile, add_all, band_height, depict, has_column, is_untouched, pixels_at, tile_width,
+}
+
+// A sprite with its top left corner at x and y, which may be anywhere on or off the stage. Unlike a
+// Layer it shares its sprite, so a stage can keep it until the next frame, and can tell at once
+// that it's the same one, except in JavaScript.
+pub data Prop { sprite: Frozen<Sprite>, x: Int = 0, y: Int = 0, look: Look = Look {} }
+
+pub Prop is Placing {
+  fn parts(self) -> Parts { Parts { sprite: @sprite, x: @x, y: @y, look: @look } }
+  spec fn at(self, x: Int, y: Int) -> Pixel { @look.at(@sprite, x - @x, y - @y) }
 }
 
 // The bytes are always those of `props` over the background. Nothing else can change them.
@@ -26,6 +36,10 @@ pub type Stage {
   claim shows(@bytes, @width, @height, @props, @background)
   // What's wholly off the stage isn't kept, so the next frame can't spend time on it.
   claim every prop in @props { prop.is_on_stage(@width, @height) }
+
+fn Prop.is_on_stage(self, width: Size, height: Size) -> Bool {
+  -@sprite.width < @x < width and -@sprite.height < @y < height
+}
 
 // The bytes are the props' own pixels, each in its look, blended one at a time from back to front.
 spec fn shows(bytes: [u8], width: Int, height: Int, props: [Prop], background: Pixel) -> Bool {

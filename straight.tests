@@ -5,8 +5,7 @@ import ./image { Image }
 import ./look { Look }
 import ./scenes { random_sheet, random_size }
 import ./sprite { Sprite }
-import ./placing { Prop }
-import ./stage { Stage }
+import ./stage { Prop, Stage }
 import ./test/plain
 
 fn stage_showing(sprite: Sprite, background: Pixel = Pixel.transparent()) -> Stage {

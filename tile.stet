@@ -13,7 +13,7 @@ part piece, visible, blocks, proofs/pieces, proofs/touches, proofs/visits, proof
 import ./channels { Channels, source_of }
 import ./look { Look }
 import ./pixel { Pixel, blended, stacked }
-import ./placing { Layer, Placing, placings_at }
+import ./placing { Placing, placings_at }
 import ./proofs/ones { count_by_shift, count_next, ones_below, take_lowest }
 import ./proofs/stacks { are_clear, has_opaque, stack_joined }
 import ./sprite {

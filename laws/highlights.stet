@@ -32,10 +32,10 @@ pub proof fn garment_is_no_darker(sprite: Sprite, lit: Look, dim: Look, x: Int, 
 pub proof fn frame_is_no_darker<P: Placing>(lit: [P], dim: [P], background: Pixel, x: Int, y: Int) {
   require lit.size == dim.size
   require every i, placing in lit {
-    (layer, dim_layer) = (placing.as_layer(), dim[i].as_layer())
-    identical(layer.sprite, dim_layer.sprite)
-      and (layer.x, layer.y) == (dim_layer.x, dim_layer.y)
-      and is_turned_up(layer.look, dim_layer.look)
+    (parts, dim_parts) = (placing.parts(), dim[i].parts())
+    identical(parts.sprite, dim_parts.sprite)
+      and (parts.x, parts.y) == (dim_parts.x, dim_parts.y)
+      and is_turned_up(parts.look, dim_parts.look)
   }
 
   claim is_no_darker(
@@ -44,8 +44,8 @@ pub proof fn frame_is_no_darker<P: Placing>(lit: [P], dim: [P], background: Pixe
   )
 
   prove every i, placing in lit { is_no_darker(placing.at(x, y), dim[i].at(x, y)) } by {
-    (layer, dim_look) = (placing.as_layer(), dim[i].as_layer().look)
-    garment_is_no_darker(layer.sprite, layer.look, dim_look, x - layer.x, y - layer.y)
+    (parts, dim_look) = (placing.parts(), dim[i].parts().look)
+    garment_is_no_darker(parts.sprite, parts.look, dim_look, x - parts.x, y - parts.y)
   }
 
   stack_is_no_darker(placings_at(lit, x, y), placings_at(dim, x, y), background)

@@ -213,15 +213,15 @@ proof fn one_more_placing<P: Placing>(
   left: Int,
   height: Int,
 ) {
-  spec layer = placing.as_layer()
+  spec parts = placing.parts()
 
   require depict(before, placings, left, height), before.is_prefix_of(pieces)
   require are_cut_from(
     pieces[before.size..],
-    layer.sprite,
-    layer.look,
-    layer.x - left,
-    layer.y,
+    parts.sprite,
+    parts.look,
+    parts.x - left,
+    parts.y,
     height,
     tile_width,
   )
@@ -240,10 +240,10 @@ proof fn one_more_placing<P: Placing>(
     sprite_is_added(
       pieces,
       before.size,
-      layer.sprite,
-      layer.look,
-      layer.x - left,
-      layer.y,
+      parts.sprite,
+      parts.look,
+      parts.x - left,
+      parts.y,
       height,
       x,
       y,

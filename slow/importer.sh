@@ -59,6 +59,17 @@ fn pinned(badge: Sprite, look: Look, paper: Pixel) -> Image {
   canvas
 }
 
+// A game may give a Layer a trait of its own, whatever the package's traits call their members.
+trait Clickable {
+  at(self, x: Int, y: Int) -> Bool
+}
+
+Layer is Clickable {
+  fn at(self, x: Int, y: Int) -> Bool { @x == x and @y == y }
+}
+
+pub fn is_clicked(layer: Layer) -> Bool { layer.at(0, 0) }
+
 fn resaved(width: Int, height: Int, png: [u8]) -> List<u8> {
   claim terminates
   claim if succeeds { result.size == 4 }
