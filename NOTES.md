@@ -12,7 +12,6 @@
 9. Memory doesn't grow with the number of looks that I've used.
 
 ## Other rules
-- A layer's x and y are its top left corner, in whole pixels from the canvas's top left. x runs right, and y runs down.
 - A highlight isn't scaled by the alpha, so a veil or a shadow turns white sooner than solid cloth does.
 - Each garment is faded on its own, never as a group. The background has no look.
 - A new highlight costs about what a new dye does.
